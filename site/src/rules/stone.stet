@@ -1,0 +1,71 @@
+// The stone as a body with weight. Everything here is measured afresh from its exact outline.
+import ./convex { after, before }
+import ./grid { Share }
+import ./outline { Outline }
+import ./vector { Vector }
+
+pub const block_side = 88.0
+pub const block_kilograms = 1000
+
+pub type Stone {
+  outline: Outline,
+  // These run clockwise, and are measured from the middle of the uncut block.
+  pub readonly corners: List<Vector>,
+  pub readonly area: F64,
+  pub readonly center: Vector,
+  // The moment of inertia about the center, for each unit of mass.
+  pub readonly inertia: F64,
+}
+  claim @corners.size == @outline.corners.size
+
+// Which corner a chisel takes, and how far the cut reaches along the sides before and after it.
+pub data Bite { corner: Int, back: Share, ahead: Share }
+
+pub fn Stone.block() -> Stone { measure(Outline.square()) }
+pub fn Stone.sides(self) -> Int { @corners.size }
+
+pub fn Stone.kilograms(self) -> Int {
+  (F64(block_kilograms) * @area / (block_side * block_side)).round().to_int_clamped()
+}
+
+pub fn Stone.corner_before(self, corner: Int) -> Vector { @corners[before(corner, @sides())] }
+pub fn Stone.corner_after(self, corner: Int) -> Vector { @corners[after(corner, @sides())] }
+
+pub fn Stone.bitten(self, bite: Bite) -> Stone {
+  claim result.sides() == @sides() + 1
+
+  var exact = @outline
+  exact.slice(bite.corner, bite.back, bite.ahead)
+  measure(exact)
+}
+
+// The triangle that a bite would take off.
+pub fn Stone.chip(self, bite: Bite) -> List<Vector> {
+  tip = @corners[bite.corner]
+  start = tip.toward(@corner_before(bite.corner), F64(bite.back) / 100.0)
+  end = tip.toward(@corner_after(bite.corner), F64(bite.ahead) / 100.0)
+  [start, tip, end]
+}
+
+// This adds up the triangles that each side makes with the middle of the uncut block.
+fn measure(take exact: Outline) -> Stone {
+  scale = block_side / 2.0 / F64(outline.half_side)
+  corners = exact.corners.map(corner => Vector(F64(corner.x), F64(corner.y)) * scale)
+  var area = 0.0, first_moment = Vector {}, second_moment = 0.0
+  for i, a in corners {
+    b = corners[after(i, corners.size)]
+    triangle = a.cross(b) / 2.0
+    area += triangle
+    first_moment += (a + b) * (triangle / 3.0)
+    second_moment += (a.dot(a) + a.dot(b) + b.dot(b)) * triangle / 6.0
+  }
+
+  center = first_moment / area
+  Stone {
+    outline: exact,
+    corners,
+    area,
+    center,
+    inertia: second_moment / area - center.dot(center),
+  }
+}

@@ -1,0 +1,32 @@
+import ./grid { Share }
+import ./vector { Vector }
+
+test "the uncut block has a square's weight, center and inertia" {
+  block = Stone.block()
+  expect block.sides() == 4 and block.kilograms() == 1000
+  expect block.center.length() < 1e-9
+  expect block.inertia.is_near(block_side * block_side / 6.0, 1e-6)
+}
+
+test "cutting to the middle of two sides takes an eighth, and moves the center away" {
+  stone = Stone.block().bitten(Bite { corner: 1, back: 50, ahead: 50 })
+  expect stone.sides() == 5 and stone.kilograms() == 875
+
+  // The chip's center was a third of a side out each way, and the rest is seven times as heavy.
+  expect stone.center.distance_to(Vector(-block_side / 21.0, block_side / 21.0)) < 1e-9
+}
+
+test "the stone loses just the chip that's shown" (bites: List<(u8, Share, Share)>) {
+  var stone = Stone.block()
+  for (corner, back, ahead) in bites[..min(bites.size, 12)] {
+    bite = Bite { corner: Int(corner) % stone.sides(), back, ahead }
+    chip = stone.chip(bite)
+    rest = stone.bitten(bite)
+    expect (stone.area - rest.area).is_near(
+      (chip[1] - chip[0]).cross(chip[2] - chip[0]) / 2.0,
+      1e-6,
+    )
+    expect rest.kilograms() <= stone.kilograms()
+    stone = rest
+  }
+}
