@@ -1,0 +1,103 @@
+// What the player has set out on a hill.
+import json { Json }
+import ./ground { Plank }
+import ./hills { Hill }
+import ./run { Run }
+import ./tumble { Course }
+import ./vector { Vector }
+
+// Pieces stay clear of the waiting block and of the mill's door.
+const first_x = hills.brink + 40
+const last_x = hills.mill - 20
+
+const shortest_ramp = 60
+const longest_ramp = 280
+
+// How far above the hill a chisel's tip may be.
+const lowest_chisel = 30
+const highest_chisel = 230
+
+pub type Kind = chisel | ramp
+
+// A chisel has its tip at x and y. A ramp is a plank that rests on the hill at each end.
+pub type Piece = chisel(x: Int, y: Int) | ramp(left: Int, right: Int)
+pub Piece is Json
+
+pub fn Piece.kind(self) -> Kind {
+  if self is :chisel(_, _) { :chisel } else { :ramp }
+}
+
+pub fn supply(hill: Hill, kind: Kind) -> Int {
+  if kind == :chisel { hill.chisels } else { hill.ramps }
+}
+
+pub type Layout { pub readonly hill: Hill, pub readonly pieces: List<Piece> }
+  claim @pieces.count(piece => piece.kind() == :chisel) <= @hill.chisels
+  claim @pieces.count(piece => piece.kind() == :ramp) <= @hill.ramps
+
+// The pieces may come from storage, so each is fitted to the hill, and any surplus is left out.
+pub fn Layout.new(hill: Hill, pieces: [Piece] = []) -> Layout {
+  var layout = Layout { hill, pieces: [] }
+  for piece in pieces { _ = layout.add(piece) }
+
+  layout
+}
+
+pub fn Layout.spare(self, kind: Kind) -> Int {
+  supply(@hill, kind) - @pieces.count(piece => piece.kind() == kind)
+}
+
+// Returns false if there's none of that kind left.
+pub fn Layout.add(edit self, piece: Piece) -> Bool {
+  claim result == (old @spare(piece.kind()) > 0)
+  claim @pieces.size == old @pieces.size + (if result { 1 } else { 0 })
+
+  if @spare(piece.kind()) <= 0 { return false }
+  @pieces.push(fitted(piece, @hill))
+  true
+}
+
+pub fn Layout.move(edit self, index: Int, piece: Piece) {
+  require 0 <= index < @pieces.size, @pieces[index].kind() == piece.kind()
+
+  @pieces[index] = fitted(piece, @hill)
+}
+
+pub fn Layout.remove(edit self, index: Int) { _ = @pieces.remove(index) }
+
+// The nearest place to this where the piece is allowed.
+fn fitted(piece: Piece, hill: Hill) -> Piece {
+  claim result.kind() == piece.kind()
+
+  match piece {
+    :chisel(wanted_x, y) => {
+      x = wanted_x.clamp(first_x, last_x)
+      floor = hill.ground().y_at(F64(x)).to_int_clamped()
+      :chisel(x, y.clamp(floor - highest_chisel, floor - lowest_chisel))
+    }
+    :ramp(wanted_left, right) => {
+      span = Int((i128(right) - wanted_left).clamp(shortest_ramp, longest_ramp))
+      left = wanted_left.clamp(first_x, last_x - span)
+      :ramp(left, left + span)
+    }
+  }
+}
+
+pub fn plank(hill: Hill, left: Int, right: Int) -> Plank {
+  bare = hill.ground()
+  Plank { left: bare.point_at(F64(left)), right: bare.point_at(F64(right)) }
+}
+
+pub fn Layout.course(self) -> Course {
+  var surface = @hill.ground(), chisels = List<Vector>()
+  for piece in @pieces {
+    match piece {
+      :chisel(x, y) => chisels.push(Vector(F64(x), F64(y)))
+      :ramp(left, right) => surface = surface.with_plank(plank(@hill, left, right))
+    }
+  }
+
+  Course { ground: surface, chisels, brink: F64(hills.brink), mill: F64(hills.mill) }
+}
+
+pub fn Layout.roll(self) -> Run { tumble.roll(@course()) }

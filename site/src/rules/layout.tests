@@ -1,0 +1,17 @@
+import ./hills { Hill }
+
+test "a piece is kept on the hill, and a surplus one is left out" {
+  layout = Layout(:ditch, [:chisel(0, 900), :ramp(1300, 9000), :ramp(400, 500), :chisel(640, -900)])
+  expect layout.pieces == [:chisel(240, -5), :ramp(1100, 1380), :chisel(640, 55)]
+  expect layout.spare(:chisel) == 3 and layout.spare(:ramp) == 0
+}
+
+test "a ramp that lies flat on a slope changes nothing" {
+  expect Layout(:ditch, [:ramp(300, 500)]).roll() == Layout(:ditch).roll()
+}
+
+test "any pieces at all can be rolled past" (hill: Hill, pieces: List<Piece>) {
+  layout = Layout(hill, pieces)
+  expect Layout(hill, layout.pieces) == layout
+  expect layout.roll().cuts.size <= hill.chisels
+}

@@ -1,0 +1,49 @@
+// The record of one trip down the hill. The forecast, the roll and the replay all read the same
+// one.
+import ./stone { Stone }
+import ./vector { Pose, Vector }
+
+// The stone came here from the frame before by turning about `pivot`. `spin` is negative while it's
+// rocking back.
+pub data Frame { time: F64, pose: Pose, pivot: Vector, spin: F64 }
+
+// `chisel` is a position in the list of chisels, and `chip` is measured as the stone's corners are.
+pub data Cut { frame: Frame, chisel: Int, chip: List<Vector>, kilograms: Int, rest: Stone }
+
+// A landing, and the spin that it cost.
+pub data Thud { time: F64, point: Vector, force: F64 }
+
+pub data Run {
+  frames: List<Frame>,
+  cuts: List<Cut> = [],
+  thuds: List<Thud> = [],
+  has_arrived: Bool = false,
+} where frames.size >= 1
+
+pub fn Run.last(self) -> Frame { @frames[@frames.size - 1] }
+pub fn Run.duration(self) -> F64 { @last().time }
+
+pub fn Run.cuts_by(self, time: F64) -> [Cut] {
+  @cuts[..@cuts.partition_point(cut => cut.frame.time <= time)]
+}
+
+pub fn Run.stone_at(self, time: F64) -> Stone { stone_after(@cuts_by(time)) }
+
+pub fn stone_after(cuts: [Cut]) -> Stone {
+  if cuts.last() is some(cut) { cut.rest } else { Stone.block() }
+}
+
+// The score is the weight of the stone that's left, and there's none unless it reached the mill.
+pub fn Run.score(self) -> Int? {
+  if @has_arrived { stone_after(@cuts).kilograms() } else { none }
+}
+
+pub fn Run.frame_at(self, time: F64) -> Frame {
+  index = @frames.partition_point(frame => frame.time <= time)
+  if index == 0 { return @frames[0] }
+  next = @frames.get(index) else return @last()
+  previous = @frames[index - 1]
+  share = (time - previous.time) / (next.time - previous.time)
+  pose = previous.pose.swung(next.pivot, (next.pose.angle - previous.pose.angle) * share)
+  Frame { time, pose, pivot: next.pivot, spin: previous.spin + (next.spin - previous.spin) * share }
+}
