@@ -10,6 +10,11 @@ pub data Frame { time: F64, pose: Pose, pivot: Vector, spin: F64 }
 // `chisel` is a position in the list of chisels, and `chip` is measured as the stone's corners are.
 pub data Cut { frame: Frame, chisel: Int, chip: List<Vector>, kilograms: Int, rest: Stone }
 
+pub fn Cut.chip_center(self) -> Vector { (@chip[0] + @chip[1] + @chip[2]) / 3.0 }
+
+// Where on the hillside the chip came off.
+pub fn Cut.place(self) -> Vector { @frame.pose.place(@chip_center()) }
+
 // A landing, and the spin that it cost.
 pub data Thud { time: F64, point: Vector, force: F64 }
 

@@ -1,0 +1,34 @@
+import test_tabs { BrowserTab, TestColor, css, open_tab, wait }
+import ./rules/camera { Camera }
+import ./rules/vector { Vector }
+
+pub fn hillside() -> Text { css("#hillside") }
+
+pub fn open_game() -> BrowserTab {
+  tab = open_tab("/")
+  tab.set_frame_rate(5)
+  settle()
+  tab
+}
+
+// Waits for the canvas to be painted.
+pub fn settle() { wait(450ms) }
+
+// Where a point of the world is on the canvas, until someone pans or zooms.
+pub fn pixel(tab: BrowserTab, x: F64, y: F64) -> Vector {
+  box = tab.bounding_box(hillside())
+  Camera.home(Vector(box.width.round(), box.height.round())).to_pixel(Vector(x, y))
+}
+
+pub fn color(tab: BrowserTab, x: F64, y: F64) -> TestColor {
+  settle()
+  at = pixel(tab, x, y)
+  tab.color_at(hillside(), at.x, at.y)
+}
+
+// Whether the dark eye in the middle of the stone is drawn here.
+pub fn has_stone_at(tab: BrowserTab, x: F64, y: F64) -> Bool {
+  color(tab, x, y) == TestColor { r: 0x5d, g: 0x51, b: 0x48, a: 255 }
+}
+
+pub fn headline(tab: BrowserTab) -> Text { tab.texts(css(".report h2")).join("") }

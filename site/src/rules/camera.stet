@@ -1,0 +1,57 @@
+// Which part of the hillside is on the canvas.
+import ./vector { Vector }
+
+// The part of the world that's worth looking at.
+const world_middle = Vector(815.0, 195.0)
+const world_size = Vector(1690.0, 790.0)
+
+const closest_scale = 4.0
+
+// Below this, the block is too small to work on.
+const smallest_working_scale = 0.5
+
+// `size` is the canvas's, and `scale` is how many of its pixels a unit of the world takes.
+pub data Camera { size: Vector, center: Vector, scale: F64 }
+
+// The whole hill if there's room for it, and otherwise its top.
+pub fn Camera.home(size: Vector) -> Camera {
+  scale = if widest_scale(size) < smallest_working_scale { 0.66 } else { 0.0 }
+  Camera { size, center: Vector(330.0, 60.0), scale }.confined()
+}
+
+fn widest_scale(size: Vector) -> F64 { min(size.x / world_size.x, size.y / world_size.y) }
+
+pub fn Camera.to_world(self, pixel: Vector) -> Vector { @center + (pixel - @size / 2.0) / @scale }
+pub fn Camera.to_pixel(self, point: Vector) -> Vector { (point - @center) * @scale + @size / 2.0 }
+
+pub fn Camera.aimed(self, center: Vector, scale: F64) -> Camera {
+  Camera { size: @size, center, scale }.confined()
+}
+
+// Moves and zooms so that what was under the pixel `from` is under `to`.
+pub fn Camera.dragged(self, from: Vector, to: Vector, zoom: F64) -> Camera {
+  scale = @aimed(@center, @scale * zoom).scale
+  @aimed(@to_world(from) - (to - @size / 2.0) / scale, scale)
+}
+
+pub fn Camera.shows(self, point: Vector) -> Bool {
+  pixel = @to_pixel(point)
+  20.0 <= pixel.x <= @size.x - 20.0 and 20.0 <= pixel.y <= @size.y - 20.0
+}
+
+pub fn Camera.toward(self, target: Camera, share: F64) -> Camera {
+  scale = @scale + (target.scale - @scale) * share
+  Camera { size: target.size, center: @center.toward(target.center, share), scale }
+}
+
+fn Camera.confined(self) -> Camera {
+  scale = max(min(@scale, closest_scale), widest_scale(@size))
+  room = (world_size - @size / scale) / 2.0
+  offset = @center - world_middle
+  center = world_middle + Vector(within(offset.x, room.x), within(offset.y, room.y))
+  Camera { size: @size, center, scale }
+}
+
+fn within(offset: F64, room: F64) -> F64 {
+  if room > 0.0 { offset.clamp(-room, room) } else { 0.0 }
+}

@@ -1,0 +1,22 @@
+import ./vector { Vector }
+
+const desktop = Camera.home(Vector(1280.0, 660.0))
+const block = Vector(186.0, -44.0)
+const mill = Vector(1520.0, 400.0)
+
+test "a desktop starts with the whole hill, and a phone with the block" {
+  phone = Camera.home(Vector(390.0, 500.0))
+  expect desktop.shows(block) and desktop.shows(mill)
+  expect phone.shows(block) and not phone.shows(mill)
+}
+
+test "zooming keeps the point under the pointer" {
+  pointer = Vector(500.0, 300.0)
+  zoomed = desktop.dragged(pointer, pointer, 2.0)
+  expect zoomed.scale == desktop.scale * 2.0
+  expect zoomed.to_world(pointer).distance_to(desktop.to_world(pointer)) < 1e-9
+}
+
+test "the hill can't be dragged or zoomed out of sight" {
+  expect desktop.dragged(Vector {}, Vector(9000.0, 9000.0), 0.01) == desktop
+}

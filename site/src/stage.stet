@@ -1,0 +1,48 @@
+// The canvas, and the loop that paints it.
+import browser
+import ./art/pen { Pen }
+import ./playback
+import ./rules/camera { Camera }
+import ./rules/vector { Vector }
+import ./scene
+
+pub view Stage() {
+  <canvas
+    id="hillside"
+    role="img"
+    aria-label="The hillside"
+    on.mount={await animate(element)}
+  ></canvas>
+}
+
+fn animate(canvas: HTMLCanvasElement) {
+  pen = Pen { context: canvas.get_context("2d") else return }
+  var last_frame = await Window.next_frame()
+  loop {
+    now = await Window.next_frame()
+
+    // A hidden tab gets no frames, so a long gap counts as a short one.
+    seconds = min(now - last_frame, 250.0) / 1000.0
+    last_frame = now
+    playback.advance(seconds)
+    camera =
+      Camera.home(Vector(F64(max(canvas.client_width, 1)), F64(max(canvas.client_height, 1))))
+    aim(pen, camera)
+    scene.draw(pen, now / 1000.0)
+  }
+}
+
+// Gives the canvas a pixel for each of the screen's, and has the pen draw in the world's units.
+fn aim(pen: Pen, camera: Camera) {
+  canvas = pen.context.canvas
+  density = min(window.device_pixel_ratio, 2.0)
+  width = (camera.size.x * density).round().to_int_clamped()
+  height = (camera.size.y * density).round().to_int_clamped()
+  if canvas.width != width { canvas.width = width }
+  if canvas.height != height { canvas.height = height }
+
+  (scale, origin) = (camera.scale * density, camera.to_pixel(Vector {}) * density)
+  pen.context.set_transform(scale, 0, 0, scale, origin.x, origin.y)
+  pen.context.line_cap = :round
+  pen.context.line_join = :round
+}

@@ -1,0 +1,23 @@
+// The card in the corner of the hillside, which says how things stand.
+import ../playback
+import ../words
+import ../workshop
+import ./stars { Stars }
+
+pub view Report() {
+  <section class="report" role="status">
+    if playback.phase == :ended { <Outcome/> }
+  </section>
+}
+
+view Outcome() {
+  live sides = workshop.run.stone_at(workshop.run.duration()).sides()
+
+  if workshop.run.score() is some(kilograms) {
+    <h2>"{kilograms} kg delivered" <Stars count={workshop.hill.stars(kilograms)}/></h2>
+    <p>"A millstone with {@sides} sides. {words.next_star(workshop.hill, kilograms)}"</p>
+  } else {
+    <h2>"Stuck, {words.shortfall(workshop.run)}"</h2>
+    <p>"With {@sides} sides, it was too slow to get over its next corner, and rocked back."</p>
+  }
+}
