@@ -80,3 +80,6 @@ h1 { margin: 0 auto 0 0; font-size: 1.45rem; white-space: nowrap; }
 .toolbar button { min-height: 2.6rem; }
 .toolbar .end { margin-left: auto; }
 .toolbar .primary { padding-inline: 1.4rem; font-weight: 600; }
+.toolbar .edits { display: flex; }
+.spare { padding: 0 0.5em; border-radius: 1em; background: #f0e2c2; font-size: 0.85em; }
+.toasts { --toasts-inset: auto 1rem 5rem auto; }

@@ -1,4 +1,6 @@
 import widgets/tabs
+import widgets/toasts
+import widgets/tooltips
 import ./playback
 import ./rules/hills { Hill }
 import ./stage { Stage }
@@ -25,5 +27,7 @@ view Page() {
       <Report/>
     </tabs.Panel>
     <Toolbar/>
+    <toasts.ToastList/>
+    <tooltips.Tooltips/>
   </main>
 }

@@ -1,5 +1,5 @@
-import test_tabs { role, wait }
-import ./helpers { color, has_stone_at, headline, open_game }
+import test_tabs { wait }
+import ./helpers { choose_hill, color, has_stone_at, headline, open_game }
 
 with test_tabs
 
@@ -27,7 +27,7 @@ test "choosing another hill stops the roll" {
   tab = open_game()
   tab.click("Tip the block")
   wait(1s)
-  tab.click(role(:tab, "The Ditch"))
+  choose_hill(tab, "The Ditch")
   wait(8s)
   expect tab.is_visible("Tip the block") and has_stone_at(tab, 186.0, -44.0)
 }

@@ -32,3 +32,30 @@ pub fn has_stone_at(tab: BrowserTab, x: F64, y: F64) -> Bool {
 }
 
 pub fn headline(tab: BrowserTab) -> Text { tab.texts(css(".report h2")).join("") }
+
+pub fn point_at(tab: BrowserTab, x: F64, y: F64) {
+  at = pixel(tab, x, y)
+  tab.point_at(hillside(), at.x, at.y)
+}
+
+pub fn click_at(tab: BrowserTab, x: F64, y: F64) {
+  point_at(tab, x, y)
+  tab.pointer_down()
+  tab.pointer_up()
+}
+
+// This looks for the red handle, which is to the right of the tip.
+pub fn has_chisel_at(tab: BrowserTab, x: F64, y: F64) -> Bool {
+  color(tab, x + 32.0, y) == TestColor { r: 0xa8, g: 0x3f, b: 0x28, a: 255 }
+}
+
+pub fn has_plank_at(tab: BrowserTab, x: F64, y: F64) -> Bool {
+  color(tab, x, y + 5.0) == TestColor { r: 0xe0, g: 0xb1, b: 0x72, a: 255 }
+}
+
+pub fn spares(tab: BrowserTab) -> List<Text> { tab.texts(css(".spare")) }
+
+pub fn choose_hill(tab: BrowserTab, title: Str) {
+  tab.click(css("[role=tab]", text: title))
+  settle()
+}

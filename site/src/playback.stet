@@ -10,6 +10,7 @@ pub var phase = Phase.planning
 pub var time = 0.0
 
 pub fn plan() {
+  workshop.let_go()
   @phase = :planning
   @time = 0.0
 }
@@ -20,6 +21,7 @@ pub fn go_to(hill: Hill) {
 }
 
 pub fn tip() {
+  workshop.let_go()
   @phase = :rolling
   @time = 0.0
 }

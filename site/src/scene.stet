@@ -5,6 +5,7 @@ import ./art/land
 import ./art/mason
 import ./art/mill
 import ./art/pen { Pen }
+import ./art/pieces
 import ./art/sky
 import ./playback
 import ./workshop
@@ -15,9 +16,14 @@ pub fn draw(pen: Pen, clock: F64) {
   sky.draw(pen, workshop.hill, clock)
   land.draw_tree(pen, clock)
   mill.draw(pen, ground, sail_angle())
+  for piece in workshop.layout.pieces { pieces.draw_support(pen, workshop.layout, piece) }
   land.draw(pen, ground)
   mason.draw(pen, min(time * 5.0, 3.0 - time * 2.0).clamp(0.0, 1.0), clock)
   block.draw(pen, workshop.run.stone_at(time), workshop.run.frame_at(time).pose)
+  for index, piece in workshop.layout.pieces {
+    pieces.draw(pen, workshop.layout, piece, workshop.selected == index)
+  }
+
   debris.draw(pen, workshop.run, ground, time)
   mill.draw_sacks(pen, ground)
 }

@@ -1,16 +1,26 @@
 // The canvas, and the loop that paints it.
 import browser
 import ./art/pen { Pen }
+import ./hand
 import ./playback
 import ./rules/camera { Camera }
 import ./rules/vector { Vector }
 import ./scene
+import ./viewport
+import ./workshop
 
 pub view Stage() {
   <canvas
     id="hillside"
     role="img"
     aria-label="The hillside"
+    class.can-grab={playback.phase == :planning and hand.is_over_piece}
+    class.grabbing={workshop.is_dragging}
+    on.pointerdown={hand.press(event)}
+    on.pointermove={hand.move(event)}
+    on.pointerup={hand.lift(event)}
+    on.pointercancel={hand.cancel(event)}
+    on.pointerleave={hand.leave()}
     on.mount={await animate(element)}
   ></canvas>
 }
@@ -25,9 +35,8 @@ fn animate(canvas: HTMLCanvasElement) {
     seconds = min(now - last_frame, 250.0) / 1000.0
     last_frame = now
     playback.advance(seconds)
-    camera =
-      Camera.home(Vector(F64(max(canvas.client_width, 1)), F64(max(canvas.client_height, 1))))
-    aim(pen, camera)
+    viewport.advance(Vector(F64(max(canvas.client_width, 1)), F64(max(canvas.client_height, 1))))
+    aim(pen, viewport.shown)
     scene.draw(pen, now / 1000.0)
   }
 }

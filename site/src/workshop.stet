@@ -1,9 +1,90 @@
 // The hill that's being worked on, and what's set out on it.
+import extra/undo
+import ./rules/grip { Grip, Part, moved, suggested }
 import ./rules/hills { Hill }
-import ./rules/layout { Layout }
+import ./rules/layout { Kind, Layout, Piece }
+import ./rules/vector { Vector }
 
-pub var layout = Layout(:bank)
-pub live hill = @layout.hill
+data Drag { grip: Grip, from: Vector, to: Vector }
+
+// A drag changes nothing until it's dropped, so forgetting one is all that it takes to cancel it.
+var settled = Layout(:bank)
+var drag: Drag? = none
+var history = undo.History<Layout>.new()
+pub var selected: Int? = none
+
+pub live layout = if @drag is some(held) { after_drag(@settled, held) } else { @settled }
+pub live hill = @settled.hill
 pub live run = @layout.roll()
+pub live is_dragging = @drag is not none
+pub live can_undo = @history.can_undo()
+pub live can_redo = @history.can_redo()
 
-pub fn choose_hill(chosen: Hill) { @layout = Layout(chosen) }
+fn after_drag(take changed: Layout, held: Drag) -> Layout {
+  index = held.grip.index
+  changed.move(index, moved(changed.pieces[index], held.grip.part, held.to - held.from))
+  changed
+}
+
+pub fn choose_hill(chosen: Hill) {
+  if chosen == @hill { return }
+  let_go()
+  @history.clear()
+  @settled = Layout(chosen)
+}
+
+pub fn let_go() {
+  @drag = none
+  @selected = none
+}
+
+// Returns false if there's none of that kind left.
+pub fn place(piece: Piece) -> Bool {
+  var changed = copy @settled
+  if not changed.add(piece) { return false }
+  settle(changed)
+  @selected = @settled.pieces.size - 1
+  true
+}
+
+pub fn add(kind: Kind) { _ = place(suggested(@settled, @run, kind)) }
+
+pub fn remove_selected() {
+  var changed = copy @settled
+  changed.remove(@selected else return)
+  let_go()
+  settle(changed)
+}
+
+pub fn set_out(pieces: [Piece]) {
+  let_go()
+  settle(Layout(@hill, pieces))
+}
+
+pub fn pick_up(held: Grip, point: Vector) {
+  @selected = held.index
+  @drag = Drag { grip: held, from: point, to: point }
+}
+
+pub fn drag_to(point: Vector) {
+  if edit @drag is some(held) { held.to = point }
+}
+
+pub fn drop() { settle(@layout) }
+
+pub fn undo_change() {
+  let_go()
+  @history.undo(edit @settled)
+}
+
+pub fn redo_change() {
+  let_go()
+  @history.redo(edit @settled)
+}
+
+fn settle(take changed: Layout) {
+  @drag = none
+  if changed == @settled { return }
+  @history.record(@settled)
+  @settled = changed
+}

@@ -7,8 +7,8 @@ import ./tumble { Course }
 import ./vector { Vector }
 
 // Pieces stay clear of the waiting block and of the mill's door.
-const first_x = hills.brink + 40
-const last_x = hills.mill - 20
+pub const first_x = hills.brink + 40
+pub const last_x = hills.mill - 20
 
 const shortest_ramp = 60
 const longest_ramp = 280
@@ -66,7 +66,7 @@ pub fn Layout.move(edit self, index: Int, piece: Piece) {
 pub fn Layout.remove(edit self, index: Int) { _ = @pieces.remove(index) }
 
 // The nearest place to this where the piece is allowed.
-fn fitted(piece: Piece, hill: Hill) -> Piece {
+pub fn fitted(piece: Piece, hill: Hill) -> Piece {
   claim result.kind() == piece.kind()
 
   match piece {
@@ -76,11 +76,15 @@ fn fitted(piece: Piece, hill: Hill) -> Piece {
       :chisel(x, y.clamp(floor - highest_chisel, floor - lowest_chisel))
     }
     :ramp(wanted_left, right) => {
-      span = Int((i128(right) - wanted_left).clamp(shortest_ramp, longest_ramp))
+      span = ramp_span(wanted_left, right)
       left = wanted_left.clamp(first_x, last_x - span)
       :ramp(left, left + span)
     }
   }
+}
+
+pub fn ramp_span(left: Int, right: Int) -> Int {
+  Int((i128(right) - left).clamp(shortest_ramp, longest_ramp))
 }
 
 pub fn plank(hill: Hill, left: Int, right: Int) -> Plank {

@@ -1,24 +1,60 @@
 // The buttons under the hillside.
 import icons { Icon }
+import ../commands { Command, is_possible, perform }
 import ../playback
+import ../workshop
 
 pub view Toolbar() {
   <footer class="toolbar" tabindex="-1">
     match playback.phase {
-      :planning => <button class="primary end" on.click={playback.tip()}>
-        <Icon name={icons.footprints}/>"Tip the block"
-      </button>
+      :planning => <Tools/>
       :rolling => {
-        <BackButton/>
-        <button class="end" on.click={playback.finish()}>
-          <Icon name={icons.skip_forward}/>"Skip to the end"
-        </button>
+        <Button command={:adjust}><Icon name={icons.hammer}/></Button>
+        <Button command={:skip}><Icon name={icons.skip_forward}/></Button>
       }
-      :ended => <BackButton/>
+      :ended => <Button command={:adjust}><Icon name={icons.hammer}/></Button>
     }
   </footer>
 }
 
-view BackButton() {
-  <button on.click={playback.plan()}><Icon name={icons.hammer}/>"Adjust"</button>
+view Tools() {
+  <Supply command={:add_chisel} noun="Chisel" spare={workshop.layout.spare(:chisel)}/>
+  if workshop.hill.ramps > 0 {
+    <Supply command={:add_ramp} noun="Ramp" spare={workshop.layout.spare(:ramp)}/>
+  }
+  <div class="edits">
+    <IconButton command={:remove}><Icon name={icons.trash_2}/></IconButton>
+    <IconButton command={:undo}><Icon name={icons.undo_2}/></IconButton>
+    <IconButton command={:redo}><Icon name={icons.redo_2}/></IconButton>
+    <IconButton command={:clear}><Icon name={icons.eraser}/></IconButton>
+  </div>
+  <Button command={:tip} class="primary end"><Icon name={icons.footprints}/></Button>
+}
+
+view Supply(command: Command, noun: Str, spare: Int) {
+  <button
+    aria-label={command.label}
+    disabled={not is_possible(command)}
+    on.click={perform(command)}
+  >
+    <Icon name={icons.plus}/>{noun}<span class="spare">"{spare} left"</span>
+  </button>
+}
+
+view Button(command: Command, children: view(), ...button) {
+  <button disabled={not is_possible(command)} on.click={perform(command)} ...>
+    children(){command.label}
+  </button>
+}
+
+pub view IconButton(command: Command, children: view()) {
+  <button
+    class="ghost icon"
+    aria-label={command.label}
+    data-tip={command.label}
+    disabled={not is_possible(command)}
+    on.click={perform(command)}
+  >
+    children()
+  </button>
 }

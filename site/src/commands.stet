@@ -1,0 +1,45 @@
+// Everything that a button or a key can do. Both go through `perform`, so they can't disagree.
+import ./playback
+import ./workshop
+
+pub table Command | label: Str         | keys: Str {
+  add_chisel      | "Add a chisel"     | "c"
+  add_ramp        | "Add a ramp"       | "r"
+  remove          | "Remove the piece" | "delete"
+  clear           | "Clear the hill"   | ""
+  undo            | "Undo"             | "mod+z"
+  redo            | "Redo"             | "mod+shift+z"
+  tip             | "Tip the block"    | "t"
+  skip            | "Skip to the end"  | "t"
+  adjust          | "Adjust"           | "escape"
+}
+
+pub fn is_possible(command: Command) -> Bool {
+  is_planning = playback.phase == :planning
+  match command {
+    :add_chisel => is_planning and workshop.layout.spare(:chisel) > 0
+    :add_ramp => is_planning and workshop.layout.spare(:ramp) > 0
+    :remove => is_planning and workshop.selected is not none
+    :clear => is_planning and not workshop.layout.pieces.is_empty()
+    :undo => is_planning and workshop.can_undo
+    :redo => is_planning and workshop.can_redo
+    :tip => is_planning
+    :skip => playback.phase == :rolling
+    :adjust => true
+  }
+}
+
+pub fn perform(command: Command) {
+  if not is_possible(command) { return }
+  match command {
+    :add_chisel => workshop.add(:chisel)
+    :add_ramp => workshop.add(:ramp)
+    :remove => workshop.remove_selected()
+    :clear => workshop.set_out([])
+    :undo => workshop.undo_change()
+    :redo => workshop.redo_change()
+    :tip => playback.tip()
+    :skip => playback.finish()
+    :adjust => playback.plan()
+  }
+}
