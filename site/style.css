@@ -51,10 +51,11 @@ h1 { margin: 0 auto 0 0; font-size: 1.45rem; white-space: nowrap; }
 .picture { position: relative; }
 #hillside { position: absolute; width: 100%; height: 100%; touch-action: none; }
 
-.report {
+#hillside.can-grab { cursor: grab; }
+#hillside.grabbing { cursor: grabbing; }
+
+.report, .stone-card {
   position: absolute;
-  inset: auto auto 1rem 1rem;
-  width: min(25rem, 33%);
   padding: 0.9rem 1.1rem;
   border: 2px solid var(--ink);
   border-radius: 14px;
@@ -62,9 +63,38 @@ h1 { margin: 0 auto 0 0; font-size: 1.45rem; white-space: nowrap; }
   pointer-events: none;
 }
 
-.report:not(:has(*)) { opacity: 0; }
-.report h2 { display: flex; flex-wrap: wrap; align-items: center; gap: 0 0.6rem; margin: 0; font-size: 1.4rem; }
+.report { inset: auto auto 1rem 1rem; width: min(27rem, 34%); }
+.report h2 { display: flex; flex-wrap: wrap; align-items: center; gap: 0 0.6rem; margin: 0; font: 700 1.55rem/1.2 var(--font-heading); }
 .report p { margin: 0.35rem 0 0; }
+
+.outlook { color: #9a3a22; font-weight: 600; }
+
+.stone-card {
+  inset: 1rem 1rem auto auto;
+  display: grid;
+  grid-template-columns: 6rem 9.5rem;
+  align-items: center;
+  gap: 0.4rem 0.7rem;
+  padding: 0.6rem 0.8rem;
+}
+
+.stone-card p { margin: 0; }
+.rest { fill: #ddd6c6; stroke: var(--ink); stroke-width: 2; stroke-linejoin: round; }
+.weight { font: 700 2rem/1.1 var(--font-heading); font-variant-numeric: lining-nums tabular-nums; }
+
+.goals {
+  grid-column: 1 / -1;
+  display: flex;
+  justify-content: space-around;
+  gap: 0.6rem;
+  margin: 0;
+  padding: 0.5rem 0 0;
+  border-top: 1px solid var(--rule);
+  font-size: 0.85rem;
+  white-space: nowrap;
+}
+
+.goals li { display: grid; justify-items: center; margin: 0; }
 
 /* The buttons. */
 .toolbar {

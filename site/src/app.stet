@@ -5,6 +5,7 @@ import ./playback
 import ./rules/hills { Hill }
 import ./stage { Stage }
 import ./views/report { Report }
+import ./views/stone_card { StoneCard }
 import ./views/toolbar { Toolbar }
 import ./workshop
 
@@ -24,6 +25,7 @@ view Page() {
     </header>
     <tabs.Panel id="hills" class="stage">
       <div class="picture"><Stage/></div>
+      <StoneCard/>
       <Report/>
     </tabs.Panel>
     <Toolbar/>

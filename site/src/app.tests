@@ -1,5 +1,5 @@
-import test_tabs { wait }
-import ./helpers { choose_hill, color, has_stone_at, headline, open_game }
+import test_tabs { css, wait }
+import ./helpers { choose_hill, click_at, color, has_stone_at, headline, open_game }
 
 with test_tabs
 
@@ -14,7 +14,7 @@ test "an uncut block gets stuck, and Adjust brings it back to the top" {
   tab = open_game()
   tab.click("Tip the block")
   wait(2s)
-  expect headline(tab) == "" and not has_stone_at(tab, 186.0, -44.0)
+  expect headline(tab) == "There it goes…" and not has_stone_at(tab, 186.0, -44.0)
   wait(5s)
 
   // It's drawn 741 units from the mill, and 88 of those make a meter.
@@ -30,4 +30,20 @@ test "choosing another hill stops the roll" {
   choose_hill(tab, "The Ditch")
   wait(8s)
   expect tab.is_visible("Tip the block") and has_stone_at(tab, 186.0, -44.0)
+}
+
+test "the card and the sketch show the cut that a chisel will make" {
+  tab = open_game()
+  expect tab.texts(css(".stone-card p")) == ["1000 kg", "4 sides, as planned"]
+  expect tab.is_visible("As things stand, it stops 8.4 m short.")
+
+  // The block turns about the brink at (200, 0), and its front side is 30.3 beyond that. This tip
+  // is 73 from the brink, so it meets that side 66.4 up, which is a quarter of a side from the top.
+  // A quarter off each of two sides is a 32nd of the block.
+  click_at(tab, 255.0, -48.0)
+  expect tab.texts(css(".stone-card p")) == ["969 kg", "5 sides, as planned"]
+  expect tab.attribute(css(".rest"), "points")
+    == "-44.0,-44.0 22.0,-44.0 44.0,-22.0 44.0,44.0 -44.0,44.0"
+  chip = color(tab, 255.0, -64.0)
+  expect (chip.r, chip.g, chip.b) == (0x1f, 0x6f, 0xb2)
 }

@@ -6,9 +6,35 @@ import ./art/mason
 import ./art/mill
 import ./art/pen { Pen }
 import ./art/pieces
+import ./art/sketch
 import ./art/sky
+import ./hand
 import ./playback
+import ./rules/forecast { foreseen, stops_in_sight }
+import ./rules/layout { Piece }
+import ./rules/run { Cut }
+import ./rules/vector { Vector }
+import ./viewport
+import ./words
 import ./workshop
+
+live trails = forecast.trails(workshop.forecast)
+
+// The cut that's under consideration: the one that a click would add, or else the selected
+// chisel's.
+live ghost_cut = if hand.ghost is some(chisel) { cut_if_added(chisel) } else { none }
+
+live selected_cut = if workshop.selected is some(index) {
+  workshop.layout.cut_by(index, workshop.forecast)
+} else {
+  none
+}
+
+fn cut_if_added(chisel: Piece) -> Cut? {
+  var trial = copy workshop.layout
+  if not trial.add(chisel) { return none }
+  trial.cut_by(trial.pieces.size - 1, foreseen(trial.roll()))
+}
 
 // `clock` drives only what moves for show, such as the clouds.
 pub fn draw(pen: Pen, clock: F64) {
@@ -17,24 +43,54 @@ pub fn draw(pen: Pen, clock: F64) {
   land.draw_tree(pen, clock)
   mill.draw(pen, ground, sail_angle())
   for piece in workshop.layout.pieces { pieces.draw_support(pen, workshop.layout, piece) }
+
   land.draw(pen, ground)
   mason.draw(pen, min(time * 5.0, 3.0 - time * 2.0).clamp(0.0, 1.0), clock)
   block.draw(pen, workshop.run.stone_at(time), workshop.run.frame_at(time).pose)
+  if playback.phase == :planning { draw_forecast(pen) }
   for index, piece in workshop.layout.pieces {
     pieces.draw(pen, workshop.layout, piece, workshop.selected == index)
   }
 
   debris.draw(pen, workshop.run, ground, time)
   mill.draw_sacks(pen, ground)
+  if playback.phase == :planning { draw_notes(pen) }
 }
+
+fn draw_forecast(pen: Pen) {
+  for trail in @trails { sketch.draw_trail(pen, trail) }
+
+  sketch.draw_last_sight(pen, workshop.forecast)
+  for cut in workshop.forecast.cuts { sketch.draw_cut(pen, cut, false) }
+
+  if (@ghost_cut else @selected_cut) is some(cut) { sketch.draw_cut(pen, cut, true) }
+}
+
+fn draw_notes(pen: Pen) {
+  if stops_in_sight(workshop.forecast) {
+    tag(pen, "Stops here", workshop.forecast.last().pose.origin - Vector(0.0, 64.0))
+  }
+
+  for index, piece in workshop.layout.pieces {
+    if piece is :chisel(x, y) and workshop.layout.cut_by(index, workshop.run) is none {
+      tag(pen, "Misses", Vector(F64(x) + 16.0, F64(y) - 10.0))
+    }
+  }
+
+  if hand.ghost is some(chisel) and workshop.layout.spare(:chisel) > 0 {
+    pen.faded(0.7, () => pieces.draw(pen, workshop.layout, chisel, false))
+  }
+
+  if (@ghost_cut else @selected_cut) is some(cut) {
+    tag(pen, words.loss(cut), cut.frame.pose.origin - Vector(0.0, 68.0))
+  }
+}
+
+fn tag(pen: Pen, text: Str, foot: Vector) { sketch.draw_tag(pen, text, foot, viewport.shown.scale) }
 
 // The mill stands idle until it has its stone.
 fn sail_angle() -> F64 {
-  working = if workshop.run.has_arrived {
-    max(playback.time - workshop.run.duration(), 0.0)
-  } else {
-    0.0
-  }
-
+  working = playback.time - workshop.run.duration()
+  if not workshop.run.has_arrived or working <= 0.0 { return 0.6 }
   0.6 + working * working / (working + 1.0)
 }

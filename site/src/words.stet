@@ -1,6 +1,7 @@
 // What the page says about a run.
+import ./rules/forecast { stops_in_sight }
 import ./rules/hills { Hill }
-import ./rules/run { Run }
+import ./rules/run { Cut, Run }
 import ./rules/stone { block_side }
 
 // The block is a meter across.
@@ -9,10 +10,28 @@ pub fn shortfall(run: Run) -> Text {
   "{max(meters, 0.1).to_fixed(1)} m short"
 }
 
+pub fn loss(cut: Cut) -> Text {
+  if cut.kilograms == 0 { "a nick" } else { "−{cut.kilograms} kg" }
+}
+
 pub fn next_star(hill: Hill, kilograms: Int) -> Text {
   match hill.stars(kilograms) {
     1 => "Keep {hill.silver - kilograms} kg more for a second star."
     2 => "Keep {hill.gold - kilograms} kg more for a third star."
     else => "The miller has never seen a finer one."
   }
+}
+
+pub fn outlook(forecast: Run) -> Text {
+  if stops_in_sight(forecast) { return "As things stand, it stops {shortfall(forecast)}." }
+  "It rolls as far as you can see. Tip it and find out!"
+}
+
+pub table advice(hill: Hill) -> Str {
+  :bank     => "The miller wants a millstone, and you’d rather not get up. The colored arcs show where each corner will swing. Click just under one to set a chisel, and knock off all four."
+  :ditch    => "No stone climbs out of that ditch. Add a ramp, and drag it by its middle or its ends to make a bridge."
+  :meadow   => "The meadow is nearly level, so the stone has to be rounder. Work from the top down, since each cut changes all that follows."
+  :terraces => "There’s one chisel for each corner, and no more. Ramps spread a short drop over a long flat."
+  :barrow   => "A mound, and a ditch behind it. Ease the stone up the one and over the other."
+  :rise     => "The last stretch is uphill. Only a stone that’s very nearly round will keep enough speed."
 }

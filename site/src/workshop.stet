@@ -1,5 +1,6 @@
 // The hill that's being worked on, and what's set out on it.
 import extra/undo
+import ./rules/forecast { foreseen }
 import ./rules/grip { Grip, Part, moved, suggested }
 import ./rules/hills { Hill }
 import ./rules/layout { Kind, Layout, Piece }
@@ -16,6 +17,7 @@ pub var selected: Int? = none
 pub live layout = if @drag is some(held) { after_drag(@settled, held) } else { @settled }
 pub live hill = @settled.hill
 pub live run = @layout.roll()
+pub live forecast = foreseen(@run)
 pub live is_dragging = @drag is not none
 pub live can_undo = @history.can_undo()
 pub live can_redo = @history.can_redo()

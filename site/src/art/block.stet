@@ -3,7 +3,7 @@ import ../rules/stone { Stone, block_side }
 import ../rules/vector { Pose, Vector }
 import ./pen { Pen, ink, points, scatter }
 
-pub fn daub(corner: Vector) -> Str {
+pub fn daub(corner: Vector) -> Literal {
   match (corner.x > 0.0, corner.y > 0.0) {
     (false, false) => "#c8402c"
     (true, false) => "#1f6fb2"

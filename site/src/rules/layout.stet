@@ -2,7 +2,7 @@
 import json { Json }
 import ./ground { Plank }
 import ./hills { Hill }
-import ./run { Run }
+import ./run { Cut, Run }
 import ./tumble { Course }
 import ./vector { Vector }
 
@@ -105,3 +105,10 @@ pub fn Layout.course(self) -> Course {
 }
 
 pub fn Layout.roll(self) -> Run { tumble.roll(@course()) }
+
+// The cut that one of the pieces makes in this layout's run.
+pub fn Layout.cut_by(self, index: Int, run: Run) -> Cut? {
+  if @pieces[index].kind() != :chisel { return none }
+  chisel = @pieces[..index].count(piece => piece.kind() == :chisel)
+  run.cuts.first_where(cut => cut.chisel == chisel)
+}

@@ -6,7 +6,15 @@ import ./stars { Stars }
 
 pub view Report() {
   <section class="report" role="status">
-    if playback.phase == :ended { <Outcome/> }
+    match playback.phase {
+      :planning => {
+        <h2>{workshop.hill.title}</h2>
+        <p>{words.advice(workshop.hill)}</p>
+        <p class="outlook">{words.outlook(workshop.forecast)}</p>
+      }
+      :rolling => <h2>"There it goes…"</h2>
+      :ended => <Outcome/>
+    }
   </section>
 }
 

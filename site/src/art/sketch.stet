@@ -1,0 +1,46 @@
+// The forecast, as it's sketched on the hillside while the player plans.
+import browser
+import ../rules/forecast { Trail }
+import ../rules/run { Cut, Run }
+import ../rules/stone { block_side }
+import ../rules/vector { Vector }
+import ./block { daub }
+import ./pen { Pen, ink, paper }
+
+// The further a corner sticks out, the more it matters, and the bolder its trail is.
+pub fn draw_trail(pen: Pen, trail: Trail) {
+  prominence = ((trail.corner.length() / block_side - 0.5) / 0.207).clamp(0.0, 1.0)
+  pen.faded(
+    0.1 + 0.7 * prominence,
+    () => pen.line(trail.path, daub(trail.corner), 0.8 + prominence),
+  )
+}
+
+pub fn draw_cut(pen: Pen, cut: Cut, is_bold: Bool) {
+  pen.posed(cut.frame.pose, () => {
+    if is_bold {
+      pen.faded(0.8, () => block.draw_piece(pen, cut.rest.corners))
+    }
+
+    pen.fill(cut.chip, daub(cut.chip[1]))
+    pen.outline(cut.chip, paper, 1.2)
+  })
+}
+
+pub fn draw_last_sight(pen: Pen, run: Run) {
+  pen.faded(0.45, () => block.draw(pen, run.stone_at(run.duration()), run.last().pose))
+}
+
+// A tag stays the same size on the screen, however far the camera has zoomed.
+pub fn draw_tag(pen: Pen, text: Str, foot: Vector, camera_scale: F64) {
+  pen.at(foot, scale: 1.0 / camera_scale, () => {
+    pen.context.font = "600 13px system-ui, sans-serif"
+    pen.context.text_align = :center
+    half = Vector(pen.context.measure_text(text).width / 2.0 - 2.0, 0.0)
+    middle = Vector(0.0, -16.0)
+    pen.line([middle - half, middle + half], ink, 22.0)
+    pen.fill([Vector(-5.0, -6.0), Vector(5.0, -6.0), Vector {}], ink)
+    pen.context.fill_style = paper
+    pen.context.fill_text(text, 0, -11.5)
+  })
+}
