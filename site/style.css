@@ -113,3 +113,46 @@ h1 { margin: 0 auto 0 0; font-size: 1.45rem; white-space: nowrap; }
 .toolbar .edits { display: flex; }
 .spare { padding: 0 0.5em; border-radius: 1em; background: #f0e2c2; font-size: 0.85em; }
 .toasts { --toasts-inset: auto 1rem 5rem auto; }
+
+/* On a narrow screen, the cards move off the picture. */
+@media (max-width: 960px) {
+  .game > header { flex-wrap: wrap; padding: 0.3rem 0.75rem 0; }
+  h1 { font-size: 1.2rem; }
+  [role="tablist"] { order: 1; flex-basis: 100%; }
+  [role="tab"] { padding: 0.3rem 0.6rem; }
+  .stage { grid-template: auto minmax(8rem, 1fr) 9.5rem / minmax(0, 1fr); }
+
+  .report, .stone-card {
+    position: static;
+    width: auto;
+    border-radius: 0;
+    pointer-events: auto;
+  }
+
+  .report { padding: 0.5rem 0.75rem; border-width: 2px 0 0; overflow-y: auto; font-size: 0.85rem; }
+  .report h2 { font-size: 1.2rem; }
+
+  .stone-card {
+    order: -1;
+    grid-template-columns: 3.2rem 1fr auto;
+    padding: 0.2rem 0.75rem;
+    border-width: 0 0 2px;
+    font-size: 0.8rem;
+  }
+
+  .weight { font-size: 1.4rem; }
+  .goals { grid-column: auto; padding: 0; border: 0; font-size: 0.75rem; }
+  .toolbar { gap: 0.35rem; padding: 0.5rem 0.75rem; border-top: 1px solid var(--rule); }
+  .toolbar > button:not(.icon) { flex: 1 1 auto; }
+}
+
+/* A phone on its side has room for them beside it. */
+@media (max-width: 960px) and (max-height: 500px) {
+  .game { grid-template-rows: auto minmax(10rem, 1fr) auto; }
+  .game > header { flex-wrap: nowrap; padding-top: 0; }
+  [role="tablist"] { order: 0; flex-basis: auto; }
+  .stage { grid-template: auto minmax(0, 1fr) / minmax(0, 1fr) 14rem; }
+  .picture { grid-area: 1 / 1 / 3; border-right: 2px solid var(--ink); }
+  .report { border: 0; }
+  .goals { grid-column: 1 / -1; }
+}

@@ -1,5 +1,6 @@
 // Everything that a button or a key can do. Both go through `perform`, so they can't disagree.
 import ./playback
+import ./viewport
 import ./workshop
 
 pub table Command | label: Str         | keys: Str {
@@ -42,4 +43,6 @@ pub fn perform(command: Command) {
     :skip => playback.finish()
     :adjust => playback.plan()
   }
+
+  viewport.reveal_selected()
 }

@@ -51,9 +51,19 @@ pub fn press(event: PointerEvent) {
 }
 
 pub fn move(event: PointerEvent) {
-  _ = @pointers.move(event)
+  motion = @pointers.move(event)
   if @pointers.count() == 0 and not event.touch { @hover = pixel_of(event) }
-  workshop.drag_to(viewport.shown.to_world(pixel_of(event)))
+  if not workshop.is_dragging {
+    if motion is some(pan) { viewport.follow(pan) }
+  } else if motion is not none or not event.touch {
+    // A finger wobbles as it taps, but a mouse's smallest move is meant.
+    workshop.drag_to(viewport.shown.to_world(pixel_of(event)))
+  }
+}
+
+pub fn turn_wheel(event: PointerEvent) {
+  event.prevent_default()
+  viewport.follow(gestures.wheel(event, always_zooms: true))
 }
 
 pub fn lift(event: PointerEvent) {

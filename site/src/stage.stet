@@ -1,5 +1,6 @@
 // The canvas, and the loop that paints it.
 import browser
+import extra/zoomable/buttons
 import ./art/pen { Pen }
 import ./hand
 import ./playback
@@ -21,8 +22,16 @@ pub view Stage() {
     on.pointerup={hand.lift(event)}
     on.pointercancel={hand.cancel(event)}
     on.pointerleave={hand.leave()}
+    on.wheel={hand.turn_wheel(event)}
     on.mount={await animate(element)}
   ></canvas>
+  if playback.phase == :planning {
+    <buttons.Buttons
+      can_zoom_in={viewport.can_zoom_in}
+      can_zoom_out={viewport.can_zoom_out}
+      on.zoom={viewport.zoom(value)}
+    />
+  }
 }
 
 fn animate(canvas: HTMLCanvasElement) {
@@ -35,7 +44,8 @@ fn animate(canvas: HTMLCanvasElement) {
     seconds = min(now - last_frame, 250.0) / 1000.0
     last_frame = now
     playback.advance(seconds)
-    viewport.advance(Vector(F64(max(canvas.client_width, 1)), F64(max(canvas.client_height, 1))))
+    size = Vector(F64(max(canvas.client_width, 1)), F64(max(canvas.client_height, 1)))
+    viewport.advance(size, seconds)
     aim(pen, viewport.shown)
     scene.draw(pen, now / 1000.0)
   }

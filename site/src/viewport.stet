@@ -1,9 +1,66 @@
 // The camera that the canvas is painted through.
+import extra/gestures { Motion }
+import ./playback
 import ./rules/camera { Camera }
+import ./rules/grip { ends }
 import ./rules/vector { Vector }
+import ./workshop
 
+// The player's own choice of view, which comes back after each roll.
+var chosen = Camera.home(Vector(1.0, 1.0))
 pub var shown = Camera.home(Vector(1.0, 1.0))
 
-pub fn advance(size: Vector) {
-  if size != @shown.size { @shown = Camera.home(size) }
+pub live can_zoom_in = zoomed(2.0).scale > @chosen.scale
+pub live can_zoom_out = zoomed(0.5).scale < @chosen.scale
+
+pub fn advance(size: Vector, seconds: F64) {
+  if size != @chosen.size { resize(size) }
+  @shown = @shown.toward(target(), 1.0 - (-6.0 * seconds).exp())
+}
+
+// The height alone changes when the toolbar wraps, and that shouldn't lose the player's place.
+fn resize(size: Vector) {
+  is_same_width = size.x == @chosen.size.x
+  home = Camera.home(size)
+  @chosen = if is_same_width and @can_zoom_out {
+    home.aimed(@chosen.center, @chosen.scale)
+  } else {
+    home
+  }
+
+  if not is_same_width { @shown = target() }
+}
+
+fn target() -> Camera {
+  stone = workshop.run.frame_at(playback.time).pose.origin
+  match playback.phase {
+    :planning => @chosen
+    :rolling | :ended => @chosen.aimed(stone, @chosen.scale)
+  }
+}
+
+pub fn follow(motion: Motion) {
+  if playback.phase != :planning { return }
+  to = Vector(motion.x, motion.y)
+  @chosen = @shown.dragged(to - Vector(motion.dx, motion.dy), to, motion.scale)
+  @shown = @chosen
+}
+
+pub fn zoom(factor: F64) { @chosen = zoomed(factor) }
+
+// Zooming closes in on the selected piece, or else on the track, and never on bare sky or earth.
+fn zoomed(factor: F64) -> Camera {
+  x = if @chosen.shows(Vector(200.0, 0.0)) { 400.0 } else { @chosen.center.x }
+  track = workshop.hill.ground().point_at(x) - Vector(0.0, 50.0)
+  @chosen.aimed(selected_place() else track, @chosen.scale * factor)
+}
+
+pub fn reveal_selected() {
+  place = selected_place() else return
+  if not @chosen.shows(place) { @chosen = @chosen.aimed(place, @chosen.scale) }
+}
+
+fn selected_place() -> Vector? {
+  (start, end) = ends(workshop.layout, workshop.layout.pieces[try workshop.selected])
+  start.toward(end, 0.5)
 }
