@@ -69,6 +69,16 @@ h1 { margin: 0 auto 0 0; font-size: 1.45rem; white-space: nowrap; }
 
 .outlook { color: #9a3a22; font-weight: 600; }
 
+.cuts { display: flex; flex-wrap: wrap; gap: 0.3rem; margin-block: 0.5rem; pointer-events: auto; }
+.cuts [aria-pressed="true"] { color: var(--paper); background: var(--ink); }
+
+.gauge { display: grid; grid-template-columns: 1fr auto; gap: 0.3rem; color: #b3261e; }
+.gauge.onward { color: #22703a; }
+.gauge span { color: var(--ink); font-variant-numeric: tabular-nums; }
+.track { position: relative; grid-column: 1 / -1; height: 8px; border-radius: 4px; background: var(--rule); }
+.spin { height: 100%; border-radius: inherit; background: currentColor; }
+.needed { position: absolute; inset-block: -3px; width: 3px; background: var(--ink); }
+
 .stone-card {
   inset: 1rem 1rem auto auto;
   display: grid;
@@ -110,8 +120,11 @@ h1 { margin: 0 auto 0 0; font-size: 1.45rem; white-space: nowrap; }
 .toolbar button { min-height: 2.6rem; }
 .toolbar .end { margin-left: auto; }
 .toolbar .primary { padding-inline: 1.4rem; font-weight: 600; }
+.toolbar input { flex: 8 1 4rem; width: 4rem; }
+.toolbar button:not(.primary, .ghost), .cuts [aria-pressed="false"] { background: #f3e6c8; }
+.toolbar button:not(.primary):enabled:hover { background: #ead8ae; }
 .toolbar .edits { display: flex; }
-.spare { padding: 0 0.5em; border-radius: 1em; background: #f0e2c2; font-size: 0.85em; }
+.spare { padding: 0 0.5em; border-radius: 1em; background: var(--paper); font-size: 0.85em; }
 .toasts { --toasts-inset: auto 1rem 5rem auto; }
 
 /* On a narrow screen, the cards move off the picture. */

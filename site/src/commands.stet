@@ -12,6 +12,10 @@ pub table Command | label: Str         | keys: Str {
   redo            | "Redo"             | "mod+shift+z"
   tip             | "Tip the block"    | "t"
   skip            | "Skip to the end"  | "t"
+  replay          | "Slow replay"      | "s"
+  pause           | "Pause"            | "s"
+  play            | "Play"             | "s"
+  next_hill       | "Next hill"        | "n"
   adjust          | "Adjust"           | "escape"
 }
 
@@ -25,7 +29,12 @@ pub fn is_possible(command: Command) -> Bool {
     :undo => is_planning and workshop.can_undo
     :redo => is_planning and workshop.can_redo
     :tip => is_planning
-    :skip => playback.phase == :rolling
+    :skip => playback.phase == :rolling or playback.is_in_replay
+    :replay => playback.phase == :ended
+    :pause => playback.phase == :replaying
+    :play => playback.phase == :paused
+    :next_hill =>
+      playback.phase == :ended and workshop.run.has_arrived and workshop.hill.next() is not none
     :adjust => true
   }
 }
@@ -41,6 +50,9 @@ pub fn perform(command: Command) {
     :redo => workshop.redo_change()
     :tip => playback.tip()
     :skip => playback.finish()
+    :replay | :play => playback.play_slowly()
+    :pause => playback.pause_at(playback.time)
+    :next_hill => playback.go_to(workshop.hill.next() else return)
     :adjust => playback.plan()
   }
 

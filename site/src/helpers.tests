@@ -59,3 +59,19 @@ pub fn choose_hill(tab: BrowserTab, title: Str) {
   tab.click(css("[role=tab]", text: title))
   settle()
 }
+
+// These cut 25%, 16%, 38% and 22.7% along the sides of the four corners. Half the square of each is
+// its share of the block, which leaves 859 kg, and that stone gets down the first hill.
+pub fn set_four_chisels(tab: BrowserTab) {
+  click_at(tab, 255.0, -48.0)
+  click_at(tab, 320.0, -50.0)
+  click_at(tab, 410.0, 25.0)
+  click_at(tab, 450.0, 45.0)
+}
+
+pub fn roll_to_the_end(tab: BrowserTab) {
+  tab.click("Tip the block")
+  tab.click("Skip to the end")
+}
+
+pub fn stone_card(tab: BrowserTab) -> List<Text> { tab.texts(css(".stone-card p")) }

@@ -1,13 +1,16 @@
 // Plays the run back. The whole trip is worked out beforehand, so all that moves here is the time.
 import ./rules/hills { Hill }
+import ./rules/replay
 import ./workshop
 
-pub type Phase = planning | rolling | ended
+pub type Phase = planning | rolling | ended | replaying | paused
 
 pub var phase = Phase.planning
 
 // Seconds since the kick. It runs on after the end, so that the chips settle and the sails turn.
 pub var time = 0.0
+
+pub live is_in_replay = @phase == :replaying or @phase == :paused
 
 pub fn plan() {
   workshop.let_go()
@@ -31,8 +34,22 @@ pub fn finish() {
   @time = workshop.run.duration()
 }
 
+pub fn play_slowly() {
+  if @time >= workshop.run.duration() { @time = 0.0 }
+  @phase = :replaying
+}
+
+pub fn pause_at(moment: F64) {
+  @phase = :paused
+  @time = moment
+}
+
 pub fn advance(seconds: F64) {
-  if @phase == :planning { return }
-  @time += seconds
-  if @phase == :rolling and @time >= workshop.run.duration() { finish() }
+  match @phase {
+    :planning | :paused => return
+    :rolling | :ended => @time += seconds
+    :replaying => @time = replay.advanced(workshop.run, @time, seconds)
+  }
+
+  if @phase != :ended and @time >= workshop.run.duration() { finish() }
 }

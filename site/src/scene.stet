@@ -55,6 +55,7 @@ pub fn draw(pen: Pen, clock: F64) {
   debris.draw(pen, workshop.run, ground, time)
   mill.draw_sacks(pen, ground)
   if playback.phase == :planning { draw_notes(pen) }
+  if playback.is_in_replay { draw_replay_notes(pen) }
 }
 
 fn draw_forecast(pen: Pen) {
@@ -81,9 +82,17 @@ fn draw_notes(pen: Pen) {
     pen.faded(0.7, () => pieces.draw(pen, workshop.layout, chisel, false))
   }
 
-  if (@ghost_cut else @selected_cut) is some(cut) {
-    tag(pen, words.loss(cut), cut.frame.pose.origin - Vector(0.0, 68.0))
-  }
+  if (@ghost_cut else @selected_cut) is some(cut) { tag_cut(pen, cut) }
+}
+
+fn draw_replay_notes(pen: Pen) {
+  sketch.draw_balance(pen, workshop.run, playback.time)
+  cut = workshop.run.cuts_by(playback.time).last() else return
+  if playback.time - cut.frame.time < 0.5 { tag_cut(pen, cut) }
+}
+
+fn tag_cut(pen: Pen, cut: Cut) {
+  tag(pen, words.loss(cut), Vector(cut.place().x, cut.frame.pose.origin.y - 68.0))
 }
 
 fn tag(pen: Pen, text: Str, foot: Vector) { sketch.draw_tag(pen, text, foot, viewport.shown.scale) }

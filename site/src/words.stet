@@ -14,6 +14,13 @@ pub fn loss(cut: Cut) -> Text {
   if cut.kilograms == 0 { "a nick" } else { "−{cut.kilograms} kg" }
 }
 
+pub fn commentary(run: Run, cuts_so_far: Int) -> Text {
+  if run.cuts.is_empty() { return "No chisel touches it." }
+  cut = run.cuts[..cuts_so_far].last() else return "Here comes the first chisel."
+  sides = cut.rest.sides()
+  "Cut {cuts_so_far} of {run.cuts.size} turns {sides - 1} sides into {sides}."
+}
+
 pub fn next_star(hill: Hill, kilograms: Int) -> Text {
   match hill.stars(kilograms) {
     1 => "Keep {hill.silver - kilograms} kg more for a second star."

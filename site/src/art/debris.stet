@@ -25,7 +25,9 @@ pub fn draw(pen: Pen, run: Run, ground: Ground, time: F64) {
 
 fn chip(pen: Pen, cut: Cut, ground: Ground, age: F64) {
   start = cut.place()
-  velocity = (start - cut.frame.pose.origin) * 2.2 + Vector(-90.0, -150.0)
+  arm = cut.frame.pose.origin - cut.frame.pivot
+  carried = Vector(-arm.y, arm.x) * cut.frame.spin
+  velocity = carried + (start - cut.frame.pose.origin) * 4.0 + Vector(0.0, -170.0)
 
   // It flies until it meets the ground, and lies there.
   var flight = 0.0

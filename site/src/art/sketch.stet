@@ -1,11 +1,12 @@
 // The forecast, as it's sketched on the hillside while the player plans.
 import browser
 import ../rules/forecast { Trail }
+import ../rules/replay
 import ../rules/run { Cut, Run }
 import ../rules/stone { block_side }
 import ../rules/vector { Vector }
 import ./block { daub }
-import ./pen { Pen, ink, paper }
+import ./pen { Pen, ink, paper, points }
 
 // The further a corner sticks out, the more it matters, and the bolder its trail is.
 pub fn draw_trail(pen: Pen, trail: Trail) {
@@ -29,6 +30,23 @@ pub fn draw_cut(pen: Pen, cut: Cut, is_bold: Bool) {
 
 pub fn draw_last_sight(pen: Pen, run: Run) {
   pen.faded(0.45, () => block.draw(pen, run.stone_at(run.duration()), run.last().pose))
+}
+
+// A plumb line hangs from the stone's center, to show which side of the pivot its weight is on.
+pub fn draw_balance(pen: Pen, run: Run, time: F64) {
+  frame = run.frame_at(time)
+  center = frame.pose.place(run.stone_at(time).center)
+  color = if replay.reading(run, time).tips_onward { "#22703a" } else { "#b3261e" }
+  pen.line([center, frame.pivot], "#3a2c2699", 1.0)
+  pen.at(center, () => {
+    pen.line(points([0, 0, 0, 30]), color, 2.2)
+    pen.fill(points([-4.5, 28, 4.5, 28, 0, 37]), color)
+  })
+
+  for dot in [center, frame.pivot] {
+    pen.disc(dot, 3.8, paper)
+    pen.disc(dot, 2.6, color)
+  }
 }
 
 // A tag stays the same size on the screen, however far the camera has zoomed.

@@ -2,6 +2,7 @@
 import ../playback
 import ../words
 import ../workshop
+import ./replay { Commentary }
 import ./stars { Stars }
 
 pub view Report() {
@@ -14,6 +15,7 @@ pub view Report() {
       }
       :rolling => <h2>"There it goes…"</h2>
       :ended => <Outcome/>
+      :replaying | :paused => <Commentary/>
     }
   </section>
 }

@@ -3,16 +3,18 @@ import icons { Icon }
 import ../commands { Command, is_possible, perform }
 import ../playback
 import ../workshop
+import ./replay { Timeline }
 
 pub view Toolbar() {
   <footer class="toolbar" tabindex="-1">
     match playback.phase {
       :planning => <Tools/>
       :rolling => {
-        <Button command={:adjust}><Icon name={icons.hammer}/></Button>
         <Button command={:skip}><Icon name={icons.skip_forward}/></Button>
+        <Button command={:adjust}><Icon name={icons.hammer}/></Button>
       }
-      :ended => <Button command={:adjust}><Icon name={icons.hammer}/></Button>
+      :ended => <AfterRoll/>
+      :replaying | :paused => <ReplayControls/>
     }
   </footer>
 }
@@ -29,6 +31,27 @@ view Tools() {
     <IconButton command={:clear}><Icon name={icons.eraser}/></IconButton>
   </div>
   <Button command={:tip} class="primary end"><Icon name={icons.footprints}/></Button>
+}
+
+view AfterRoll() {
+  <Button command={:replay}><Icon name={icons.snail}/></Button>
+  if is_possible(:next_hill) {
+    <Button command={:adjust} class="end"><Icon name={icons.hammer}/></Button>
+    <Button command={:next_hill} class="primary"><Icon name={icons.mountain}/></Button>
+  } else {
+    <Button command={:adjust} class="primary end"><Icon name={icons.hammer}/></Button>
+  }
+}
+
+view ReplayControls() {
+  live is_paused = playback.phase == :paused
+
+  <IconButton command={if @is_paused { :play } else { :pause }}>
+    <Icon name={if @is_paused { icons.play } else { icons.pause }}/>
+  </IconButton>
+  <Timeline/>
+  <IconButton command={:skip}><Icon name={icons.skip_forward}/></IconButton>
+  <Button command={:adjust}><Icon name={icons.hammer}/></Button>
 }
 
 view Supply(command: Command, noun: Str, spare: Int) {

@@ -1,0 +1,63 @@
+import test_tabs { becomes_true, css, wait }
+import ./helpers {
+  click_at, headline, open_game, roll_to_the_end, set_four_chisels, spares, stone_card,
+}
+
+with test_tabs
+
+test "a stone that arrives scores what it weighs, and leads on to the next hill" {
+  tab = open_game()
+  set_four_chisels(tab)
+  tab.click("Tip the block")
+  expect stone_card(tab) == ["1000 kg", "4 sides"]
+  expect becomes_true(20s, () => headline(tab) == "859 kg delivered")
+  expect stone_card(tab) == ["859 kg", "8 sides"]
+  expect tab.attribute(css(".report .stars"), "aria-label") == "1 of 3 stars"
+  expect tab.is_visible("A millstone with 8 sides. Keep 21 kg more for a second star.")
+  tab.click("Next hill")
+  expect headline(tab) == "The Ditch" and tab.is_disabled("Undo")
+}
+
+test "a click sets nothing while the stone rolls, and afterward only goes back to planning" {
+  tab = open_game()
+  tab.click("Tip the block")
+  click_at(tab, 400.0, 0.0)
+  tab.click("Skip to the end")
+  expect not tab.is_visible("Next hill")
+  click_at(tab, 400.0, 0.0)
+  expect spares(tab) == ["5 left"]
+}
+
+test "the replay shows each cut in turn, and can be paused on any of them" {
+  tab = open_game()
+  set_four_chisels(tab)
+  roll_to_the_end(tab)
+  tab.click("Slow replay")
+  expect tab.texts(css(".cuts button")) == ["−31 kg", "−13 kg", "−72 kg", "−25 kg"]
+  for cut in 1..=4 {
+    expect becomes_true(
+      10s,
+      () => tab.is_visible("Cut {cut} of 4 turns {cut + 3} sides into {cut + 4}."),
+    )
+  }
+
+  tab.click("Show cut 1")
+  wait(2s)
+  expect stone_card(tab) == ["969 kg", "5 sides"]
+  tab.type("Moment in the replay", "990")
+  tab.click("Play")
+  wait(1s)
+  expect headline(tab) == "859 kg delivered"
+}
+
+test "the gauge compares the stone's spin with what it needs" {
+  tab = open_game()
+  roll_to_the_end(tab)
+  tab.click("Slow replay")
+
+  // At the kick, the center has to rise by 2.08, with an inertia of 3414: √(3000 × 2.08 / 3414).
+  tab.type("Moment in the replay", "0")
+  expect tab.is_visible("Tips onward") and tab.is_visible("Spin 2.0, needs 1.4")
+  tab.type("Moment in the replay", "1000")
+  expect tab.is_visible("Rocks back")
+}

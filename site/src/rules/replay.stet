@@ -1,0 +1,29 @@
+// The pace of the slow replay, and the reading that it gives of the stone's balance.
+import ./balance { Balance }
+import ./run { Run }
+
+const slowest_pace = 0.03
+const usual_pace = 0.5
+
+// The time in the run after `seconds` more of the replay, which slows to a crawl at each cut. It
+// goes in small steps, so that no cut is skipped on a slow screen.
+pub fn advanced(run: Run, from: F64, seconds: F64) -> F64 {
+  var time = from
+  steps = (seconds / 0.02).ceil().to_int_clamped()
+  for _ in 0..steps {
+    gap = run.cuts.map(cut => (cut.frame.time - time).abs()).min() else F64.infinity()
+    time += min(slowest_pace + 1.8 * gap, usual_pace) * seconds / F64(steps)
+  }
+
+  time
+}
+
+pub data Reading { spin: F64, needed: F64, tips_onward: Bool }
+
+pub fn reading(run: Run, time: F64) -> Reading {
+  frame = run.frames.last_where(frame => frame.time <= time) else run.frames[0]
+  stance = Balance.of(run.stone_at(time), frame.pose, frame.pivot, :onward)
+  spin = max(frame.spin, 0.0)
+  tips_onward = frame.spin >= 0.0 and stance.verdict(spin) == :tips
+  Reading { spin, needed: stance.spin_needed(), tips_onward }
+}
