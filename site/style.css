@@ -106,6 +106,9 @@ h1 { margin: 0 auto 0 0; font-size: 1.45rem; white-space: nowrap; }
 
 .goals li { display: grid; justify-items: center; margin: 0; }
 
+.best { font-weight: 600; }
+.best small { font-size: 0.8em; line-height: 1; }
+
 /* The buttons. */
 .toolbar {
   display: flex;

@@ -3,8 +3,10 @@ import widgets/toasts
 import widgets/tooltips
 import ./playback
 import ./rules/hills { Hill }
+import ./saved
 import ./stage { Stage }
 import ./views/report { Report }
+import ./views/stars { Stars }
 import ./views/stone_card { StoneCard }
 import ./views/toolbar { Toolbar }
 import ./workshop
@@ -20,7 +22,10 @@ view Page() {
         selected={workshop.hill}
         on.select={playback.go_to(value)}
       >
-        view label(hill) { {hill.title} }
+        view label(hill) {
+          {hill.title}
+          <Stars count={saved.progress.best(hill).map(best => hill.stars(best.kilograms)) else 0}/>
+        }
       </tabs.Tabs>
     </header>
     <tabs.Panel id="hills" class="stage">

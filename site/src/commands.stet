@@ -3,20 +3,21 @@ import ./playback
 import ./viewport
 import ./workshop
 
-pub table Command | label: Str         | keys: Str {
-  add_chisel      | "Add a chisel"     | "c"
-  add_ramp        | "Add a ramp"       | "r"
-  remove          | "Remove the piece" | "delete"
-  clear           | "Clear the hill"   | ""
-  undo            | "Undo"             | "mod+z"
-  redo            | "Redo"             | "mod+shift+z"
-  tip             | "Tip the block"    | "t"
-  skip            | "Skip to the end"  | "t"
-  replay          | "Slow replay"      | "s"
-  pause           | "Pause"            | "s"
-  play            | "Play"             | "s"
-  next_hill       | "Next hill"        | "n"
-  adjust          | "Adjust"           | "escape"
+pub table Command | label: Str                    | keys: Str {
+  add_chisel      | "Add a chisel"                | "c"
+  add_ramp        | "Add a ramp"                  | "r"
+  remove          | "Remove the piece"            | "delete"
+  clear           | "Clear the hill"              | ""
+  restore         | "Bring back your best layout" | ""
+  undo            | "Undo"                        | "mod+z"
+  redo            | "Redo"                        | "mod+shift+z"
+  tip             | "Tip the block"               | "t"
+  skip            | "Skip to the end"             | "t"
+  replay          | "Slow replay"                 | "s"
+  pause           | "Pause"                       | "s"
+  play            | "Play"                        | "s"
+  next_hill       | "Next hill"                   | "n"
+  adjust          | "Adjust"                      | "escape"
 }
 
 pub fn is_possible(command: Command) -> Bool {
@@ -26,6 +27,8 @@ pub fn is_possible(command: Command) -> Bool {
     :add_ramp => is_planning and workshop.layout.spare(:ramp) > 0
     :remove => is_planning and workshop.selected is not none
     :clear => is_planning and not workshop.layout.pieces.is_empty()
+    :restore =>
+      is_planning and workshop.best is some(best) and best.pieces != workshop.layout.pieces
     :undo => is_planning and workshop.can_undo
     :redo => is_planning and workshop.can_redo
     :tip => is_planning
@@ -46,6 +49,7 @@ pub fn perform(command: Command) {
     :add_ramp => workshop.add(:ramp)
     :remove => workshop.remove_selected()
     :clear => workshop.set_out([])
+    :restore => workshop.set_out(workshop.best?.pieces else return)
     :undo => workshop.undo_change()
     :redo => workshop.redo_change()
     :tip => playback.tip()

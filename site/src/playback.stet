@@ -1,6 +1,7 @@
 // Plays the run back. The whole trip is worked out beforehand, so all that moves here is the time.
 import ./rules/hills { Hill }
 import ./rules/replay
+import ./saved
 import ./workshop
 
 pub type Phase = planning | rolling | ended | replaying | paused
@@ -32,6 +33,7 @@ pub fn tip() {
 pub fn finish() {
   @phase = :ended
   @time = workshop.run.duration()
+  if workshop.run.score() is some(kilograms) { saved.keep_score(workshop.layout, kilograms) }
 }
 
 pub fn play_slowly() {

@@ -5,11 +5,12 @@ import ./rules/grip { Grip, Part, moved, suggested }
 import ./rules/hills { Hill }
 import ./rules/layout { Kind, Layout, Piece }
 import ./rules/vector { Vector }
+import ./saved
 
 data Drag { grip: Grip, from: Vector, to: Vector }
 
 // A drag changes nothing until it's dropped, so forgetting one is all that it takes to cancel it.
-var settled = Layout(:bank)
+var settled = saved.progress.draft(saved.progress.last_hill())
 var drag: Drag? = none
 var history = undo.History<Layout>.new()
 pub var selected: Int? = none
@@ -18,6 +19,7 @@ pub live layout = if @drag is some(held) { after_drag(@settled, held) } else { @
 pub live hill = @settled.hill
 pub live run = @layout.roll()
 pub live forecast = foreseen(@run)
+pub live best = saved.progress.best(@hill)
 pub live is_dragging = @drag is not none
 pub live can_undo = @history.can_undo()
 pub live can_redo = @history.can_redo()
@@ -32,7 +34,8 @@ pub fn choose_hill(chosen: Hill) {
   if chosen == @hill { return }
   let_go()
   @history.clear()
-  @settled = Layout(chosen)
+  @settled = saved.progress.draft(chosen)
+  saved.keep_draft(@settled)
 }
 
 pub fn let_go() {
@@ -77,11 +80,13 @@ pub fn drop() { settle(@layout) }
 pub fn undo_change() {
   let_go()
   @history.undo(edit @settled)
+  saved.keep_draft(@settled)
 }
 
 pub fn redo_change() {
   let_go()
   @history.redo(edit @settled)
+  saved.keep_draft(@settled)
 }
 
 fn settle(take changed: Layout) {
@@ -89,4 +94,5 @@ fn settle(take changed: Layout) {
   if changed == @settled { return }
   @history.record(@settled)
   @settled = changed
+  saved.keep_draft(@settled)
 }

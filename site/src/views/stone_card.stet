@@ -40,6 +40,9 @@ pub view StoneCard() {
       <li><Stars count={1}/>"Arrive"</li>
       <li><Stars count={2}/>"{workshop.hill.silver} kg"</li>
       <li><Stars count={3}/>"{workshop.hill.gold} kg"</li>
+      if workshop.best is some(best) {
+        <li class="best"><small>"Your best"</small>"{best.kilograms} kg"</li>
+      }
     </ul>
   </aside>
 }

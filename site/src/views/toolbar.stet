@@ -29,6 +29,9 @@ view Tools() {
     <IconButton command={:undo}><Icon name={icons.undo_2}/></IconButton>
     <IconButton command={:redo}><Icon name={icons.redo_2}/></IconButton>
     <IconButton command={:clear}><Icon name={icons.eraser}/></IconButton>
+    if workshop.best is not none {
+      <IconButton command={:restore}><Icon name={icons.trophy}/></IconButton>
+    }
   </div>
   <Button command={:tip} class="primary end"><Icon name={icons.footprints}/></Button>
 }

@@ -1,0 +1,35 @@
+// What's kept between visits: how each hill was left, and the best stone that it has made.
+import json { Json }
+import ./hills { Hill }
+import ./layout { Layout, Piece }
+
+pub data Best { kilograms: Int, pieces: List<Piece> }
+pub Best is Json
+
+// Both maps go by the hill's name.
+pub data Progress {
+  hill: Text = "bank",
+  drafts: Map<Text, List<Piece>> = Map(),
+  bests: Map<Text, Best> = Map(),
+}
+
+pub Progress is Json
+
+pub fn Progress.last_hill(self) -> Hill { Hill.from_name(@hill) else :bank }
+pub fn Progress.best(self, hill: Hill) -> Best? { @bests.get(hill.name) }
+
+pub fn Progress.draft(self, hill: Hill) -> Layout {
+  Layout(hill, @drafts.get(hill.name) else List<Piece>())
+}
+
+pub fn Progress.deliver(edit self, hill: Str, stone: Best) {
+  // The record is the heavier of the two, and no hill's record is ever lost or lowered.
+  claim @bests.get(hill)?.kilograms
+    == max(stone.kilograms, (old @bests).get(hill)?.kilograms else stone.kilograms)
+  claim every name, best in old @bests {
+    @bests.get(name) is some(now) and now.kilograms >= best.kilograms
+  }
+
+  if @bests.get(hill) is some(best) and best.kilograms >= stone.kilograms { return }
+  @bests[hill] = stone
+}

@@ -1,0 +1,53 @@
+import test_tabs { css }
+import ./helpers {
+  choose_hill, click_at, has_chisel_at, headline, open_game, roll_to_the_end, set_four_chisels,
+  spares, stone_card,
+}
+
+with test_tabs
+
+test "each hill keeps its own pieces, even after a reload" {
+  tab = open_game()
+  click_at(tab, 400.0, 0.0)
+  choose_hill(tab, "Long Meadow")
+  click_at(tab, 500.0, 0.0)
+  click_at(tab, 600.0, 100.0)
+  tab.click("Undo")
+  tab.reload()
+  expect headline(tab) == "Long Meadow" and spares(tab) == ["7 left"]
+  choose_hill(tab, "Easy Bank")
+  expect has_chisel_at(tab, 400.0, 0.0) and not has_chisel_at(tab, 500.0, 0.0)
+}
+
+test "only a finished roll sets a record, which outlasts a worse one and can be brought back" {
+  tab = open_game()
+  set_four_chisels(tab)
+  tab.click("Tip the block")
+  tab.click("Adjust")
+  expect tab.count(css(".best")) == 0
+  roll_to_the_end(tab)
+  tab.click("Adjust")
+  tab.click("Clear the hill")
+  roll_to_the_end(tab)
+  tab.reload()
+  expect tab.has_text(css(".best"), "859 kg") and tab.count(css("[role=tab] .earned")) == 1
+  tab.click("Bring back your best layout")
+  expect stone_card(tab) == ["859 kg", "8 sides, as planned"]
+}
+
+test "work in a second tab doesn't erase the first one's record" {
+  (first, second) = (open_game(), open_game())
+  set_four_chisels(first)
+  roll_to_the_end(first)
+  second.click("Add a chisel")
+  expect headline(first) == "859 kg delivered"
+  second.reload()
+  expect second.has_text(css(".best"), "859 kg")
+}
+
+test "a save that can't be read gives a fresh start" {
+  tab = open_game()
+  tab.store(:local, "knocking-off-the-corners", `{"drafts": 7}`)
+  tab.reload()
+  expect headline(tab) == "Easy Bank" and spares(tab) == ["5 left"]
+}
