@@ -49,8 +49,7 @@ h1 { margin: 0 auto 0 0; font-size: 1.45rem; white-space: nowrap; }
 /* The hillside, and the cards that lie on it. */
 .stage { position: relative; display: grid; margin: 0; padding: 0; overflow: hidden; }
 .picture { position: relative; }
-#hillside { position: absolute; width: 100%; height: 100%; touch-action: none; }
-
+#hillside { position: absolute; width: 100%; height: 100%; outline: none; touch-action: none; }
 #hillside.can-grab { cursor: grab; }
 #hillside.grabbing { cursor: grabbing; }
 
@@ -129,6 +128,9 @@ h1 { margin: 0 auto 0 0; font-size: 1.45rem; white-space: nowrap; }
 .toolbar .edits { display: flex; }
 .spare { padding: 0 0.5em; border-radius: 1em; background: var(--paper); font-size: 0.85em; }
 .toasts { --toasts-inset: auto 1rem 5rem auto; }
+
+.help { width: min(52rem, 100% - 2rem); max-width: none; }
+.help h2 { margin-bottom: 1rem; outline: none; font: 700 1.55rem var(--font-heading); }
 
 /* On a narrow screen, the cards move off the picture. */
 @media (max-width: 960px) {

@@ -1,10 +1,12 @@
 import widgets/tabs
 import widgets/toasts
 import widgets/tooltips
+import ./keyboard
 import ./playback
 import ./rules/hills { Hill }
 import ./saved
 import ./stage { Stage }
+import ./views/help { Help }
 import ./views/report { Report }
 import ./views/stars { Stars }
 import ./views/stone_card { StoneCard }
@@ -12,7 +14,7 @@ import ./views/toolbar { Toolbar }
 import ./workshop
 
 view Page() {
-  <main class="game light">
+  <main class="game light" on.keydown={keyboard.press(event)}>
     <header>
       <h1>"Knocking Off the Corners"</h1>
       <tabs.Tabs
@@ -27,6 +29,7 @@ view Page() {
           <Stars count={saved.progress.best(hill).map(best => hill.stars(best.kilograms)) else 0}/>
         }
       </tabs.Tabs>
+      <Help/>
     </header>
     <tabs.Panel id="hills" class="stage">
       <div class="picture"><Stage/></div>

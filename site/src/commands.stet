@@ -6,6 +6,7 @@ import ./workshop
 pub table Command | label: Str                    | keys: Str {
   add_chisel      | "Add a chisel"                | "c"
   add_ramp        | "Add a ramp"                  | "r"
+  select          | "Select the next piece"       | "p"
   remove          | "Remove the piece"            | "delete"
   clear           | "Clear the hill"              | ""
   restore         | "Bring back your best layout" | ""
@@ -26,7 +27,7 @@ pub fn is_possible(command: Command) -> Bool {
     :add_chisel => is_planning and workshop.layout.spare(:chisel) > 0
     :add_ramp => is_planning and workshop.layout.spare(:ramp) > 0
     :remove => is_planning and workshop.selected is not none
-    :clear => is_planning and not workshop.layout.pieces.is_empty()
+    :select | :clear => is_planning and not workshop.layout.pieces.is_empty()
     :restore =>
       is_planning and workshop.best is some(best) and best.pieces != workshop.layout.pieces
     :undo => is_planning and workshop.can_undo
@@ -47,6 +48,7 @@ pub fn perform(command: Command) {
   match command {
     :add_chisel => workshop.add(:chisel)
     :add_ramp => workshop.add(:ramp)
+    :select => workshop.select_next()
     :remove => workshop.remove_selected()
     :clear => workshop.set_out([])
     :restore => workshop.set_out(workshop.best?.pieces else return)

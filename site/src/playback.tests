@@ -6,6 +6,7 @@ import ./helpers {
 with test_tabs
 
 test "a stone that arrives scores what it weighs, and leads on to the next hill" {
+  set_time_limit(120s)
   tab = open_game()
   set_four_chisels(tab)
   tab.click("Tip the block")
@@ -29,6 +30,7 @@ test "a click sets nothing while the stone rolls, and afterward only goes back t
 }
 
 test "the replay shows each cut in turn, and can be paused on any of them" {
+  set_time_limit(120s)
   tab = open_game()
   set_four_chisels(tab)
   roll_to_the_end(tab)

@@ -13,6 +13,7 @@ import ./workshop
 pub view Stage() {
   <canvas
     id="hillside"
+    tabindex="-1"
     role="img"
     aria-label="The hillside"
     class.can-grab={playback.phase == :planning and hand.is_over_piece}

@@ -75,6 +75,20 @@ pub fn drag_to(point: Vector) {
   if edit @drag is some(held) { held.to = point }
 }
 
+// A ramp rests on the ground, so up and down change its length.
+pub fn nudge(offset: Vector) {
+  index = @selected else return
+  stretches = @settled.pieces[index].kind() == :ramp and offset.y != 0.0
+  held = Grip { index, part: if stretches { :right_end } else { :whole } }
+  to = if stretches { Vector(-offset.y, 0.0) } else { offset }
+  settle(after_drag(@settled, Drag { grip: held, from: Vector {}, to }))
+}
+
+pub fn select_next() {
+  if @settled.pieces.is_empty() { return }
+  @selected = ((@selected else -1) + 1) % @settled.pieces.size
+}
+
 pub fn drop() { settle(@layout) }
 
 pub fn undo_change() {

@@ -1,0 +1,39 @@
+// The whole game can be played by keys.
+import widgets/shortcuts
+import ./commands { Command, is_possible, perform }
+import ./rules/vector { Vector }
+import ./viewport
+import ./workshop
+
+var listener = shortcuts.Listener()
+
+pub fn shortcuts_for(commands: [Command]) -> List<shortcuts.Command<Command>> {
+  commands.map(command => shortcuts.Command {
+    id: command,
+    label: command.label,
+    keys: command.keys,
+  })
+}
+
+pub fn press(event: KeyEvent) {
+  if workshop.selected is not none and arrow(event.key) is some(direction) {
+    event.prevent_default()
+    workshop.nudge(direction * (if event.shift { 10.0 } else { 1.0 }))
+    viewport.reveal_selected()
+  } else if event.key == "Backspace" {
+    perform(:remove)
+  } else if not event.repeat {
+    perform(@listener.press(event, shortcuts_for(Command.all.filter(is_possible))) else return)
+
+    // If the focus stayed on the hills' tabs, the arrows would change hills and not move the piece.
+    if workshop.selected is not none { Window.focus("hillside") }
+  }
+}
+
+table arrow(key: Str) -> Vector? {
+  "ArrowLeft"  => Vector(-1.0, 0.0)
+  "ArrowRight" => Vector(1.0, 0.0)
+  "ArrowUp"    => Vector(0.0, -1.0)
+  "ArrowDown"  => Vector(0.0, 1.0)
+  else         => none
+}

@@ -1,0 +1,40 @@
+import test_tabs
+import ./helpers { click_at, has_chisel_at, headline, open_game, point_at, spares }
+
+with test_tabs
+
+test "a chisel can be added, moved, rolled past and removed by keys alone" {
+  tab = open_game()
+  tab.press("c")
+  expect has_chisel_at(tab, 300.0, -48.0)
+  for key in ["shift+right", "shift+right", "shift+up"] { tab.press(key) }
+
+  expect has_chisel_at(tab, 320.0, -58.0)
+  for key in ["t", "t", "s"] { tab.press(key) }
+
+  expect headline(tab) == "Slow replay"
+  for key in ["escape", "p", "delete"] { tab.press(key) }
+
+  expect spares(tab) == ["5 left"]
+}
+
+test "a key that's pressed in the middle of a drag ends it cleanly" {
+  (key, is_kept) = each(("escape", true), ("t", true), ("delete", false), ("ctrl+z", false))
+  tab = open_game()
+  click_at(tab, 800.0, 150.0)
+  tab.pointer_down()
+  point_at(tab, 900.0, 200.0)
+  tab.press(key)
+  point_at(tab, 901.0, 200.0)
+  tab.pointer_up()
+  expect has_chisel_at(tab, 800.0, 150.0) == is_kept and not has_chisel_at(tab, 900.0, 200.0)
+}
+
+test "keys don't reach the game while the help is open" {
+  tab = open_game()
+  tab.click("How to play")
+  expect tab.is_visible("Let the hill do the work")
+  tab.press("c")
+  tab.click("Back to the hill")
+  expect spares(tab) == ["5 left"]
+}

@@ -1,0 +1,54 @@
+import icons { Icon }
+import widgets/dialog
+import widgets/shortcuts
+import ../commands { Command }
+import ../keyboard
+
+pub view Help() {
+  var is_open = false
+
+  <button
+    class="ghost icon"
+    aria-label="How to play"
+    data-tip="How to play"
+    on.click={@is_open = true}
+  >
+    <Icon name={icons.circle_question_mark}/>
+  </button>
+  if @is_open {
+    <dialog.Dialog class="help" aria-label="How to play" on.close={@is_open = false}>
+      <h2 tabindex="-1" autofocus>"Let the hill do the work"</h2>
+      <div class="columns">
+        <Instructions/><shortcuts.Sheet commands={keyboard.shortcuts_for(Command.all)}/>
+      </div>
+      <footer>
+        <button class="primary" on.click={@is_open = false}>"Back to the hill"</button>
+      </footer>
+    </dialog.Dialog>
+  }
+}
+
+view Instructions() {
+  <div class="stack">
+    <p>
+      <strong>"Get the block to the mill. "</strong>
+      "Your score is what it weighs when it arrives. Deep cuts roll better, and shallow ones leave more stone."
+    </p>
+    <p>
+      <strong>"Set chisels "</strong>
+      "by clicking above the slope, and drag them about. Each takes one corner and is then blunt. The deeper it sits under a corner’s arc, the more it takes."
+    </p>
+    <p>
+      <strong>"Lay ramps "</strong>
+      "over ditches and hollows. Drag one by its middle or by either end."
+    </p>
+    <p>
+      <strong>"Work from the top down. "</strong>
+      "Each cut shifts the stone’s balance, and so every tumble after it."
+    </p>
+    <p>
+      <strong>"For fine work, "</strong>
+      "scroll or pinch to zoom. The arrow keys nudge the selected piece, ten times as far with Shift. Up and Down lengthen and shorten a ramp."
+    </p>
+  </div>
+}
