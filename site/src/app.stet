@@ -1,3 +1,4 @@
+import icons { Icon }
 import widgets/tabs
 import widgets/toasts
 import widgets/tooltips
@@ -5,6 +6,7 @@ import ./keyboard
 import ./playback
 import ./rules/hills { Hill }
 import ./saved
+import ./sound
 import ./stage { Stage }
 import ./views/help { Help }
 import ./views/report { Report }
@@ -29,6 +31,13 @@ view Page() {
           <Stars count={saved.progress.best(hill).map(best => hill.stars(best.kilograms)) else 0}/>
         }
       </tabs.Tabs>
+      <button
+        class="ghost icon"
+        aria-label={if sound.is_on { "Mute" } else { "Unmute" }}
+        on.click={sound.toggle()}
+      >
+        <Icon name={if sound.is_on { icons.volume_2 } else { icons.volume_x }}/>
+      </button>
       <Help/>
     </header>
     <tabs.Panel id="hills" class="stage">

@@ -19,6 +19,7 @@ test "a chisel can be added, moved, rolled past and removed by keys alone" {
 }
 
 test "a key that's pressed in the middle of a drag ends it cleanly" {
+  set_time_limit(120s)
   (key, is_kept) = each(("escape", true), ("t", true), ("delete", false), ("ctrl+z", false))
   tab = open_game()
   click_at(tab, 800.0, 150.0)

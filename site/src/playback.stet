@@ -2,6 +2,7 @@
 import ./rules/hills { Hill }
 import ./rules/replay
 import ./saved
+import ./sound
 import ./workshop
 
 pub type Phase = planning | rolling | ended | replaying | paused
@@ -25,6 +26,7 @@ pub fn go_to(hill: Hill) {
 }
 
 pub fn tip() {
+  sound.wake()
   workshop.let_go()
   @phase = :rolling
   @time = 0.0
@@ -33,7 +35,9 @@ pub fn tip() {
 pub fn finish() {
   @phase = :ended
   @time = workshop.run.duration()
-  if workshop.run.score() is some(kilograms) { saved.keep_score(workshop.layout, kilograms) }
+  kilograms = workshop.run.score() else return
+  saved.keep_score(workshop.layout, kilograms)
+  sound.ring_bell(workshop.hill.stars(kilograms))
 }
 
 pub fn play_slowly() {
@@ -47,11 +51,13 @@ pub fn pause_at(moment: F64) {
 }
 
 pub fn advance(seconds: F64) {
+  before = @time
   match @phase {
     :planning | :paused => return
     :rolling | :ended => @time += seconds
     :replaying => @time = replay.advanced(workshop.run, @time, seconds)
   }
 
+  sound.play_between(workshop.run, before, @time)
   if @phase != :ended and @time >= workshop.run.duration() { finish() }
 }

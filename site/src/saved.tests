@@ -51,3 +51,10 @@ test "a save that can't be read gives a fresh start" {
   tab.reload()
   expect headline(tab) == "Easy Bank" and spares(tab) == ["5 left"]
 }
+
+test "the sound stays off after a reload" {
+  tab = open_game()
+  tab.click("Mute")
+  tab.reload()
+  expect tab.is_visible("Unmute")
+}
