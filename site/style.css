@@ -59,7 +59,6 @@ h1 { margin: 0 auto 0 0; font-size: 1.45rem; white-space: nowrap; }
   border: 2px solid var(--ink);
   border-radius: 14px;
   background: var(--paper);
-  pointer-events: none;
 }
 
 .report { inset: auto auto 1rem 1rem; width: min(27rem, 34%); }
@@ -68,7 +67,7 @@ h1 { margin: 0 auto 0 0; font-size: 1.45rem; white-space: nowrap; }
 
 .outlook { color: #9a3a22; font-weight: 600; }
 
-.cuts { display: flex; flex-wrap: wrap; gap: 0.3rem; margin-block: 0.5rem; pointer-events: auto; }
+.cuts { display: flex; flex-wrap: wrap; gap: 0.3rem; margin-block: 0.5rem; }
 .cuts [aria-pressed="true"] { color: var(--paper); background: var(--ink); }
 
 .gauge { display: grid; grid-template-columns: 1fr auto; gap: 0.3rem; color: #b3261e; }
@@ -129,7 +128,7 @@ h1 { margin: 0 auto 0 0; font-size: 1.45rem; white-space: nowrap; }
 .spare { padding: 0 0.5em; border-radius: 1em; background: var(--paper); font-size: 0.85em; }
 .toasts { --toasts-inset: auto 1rem 5rem auto; }
 
-.help { width: min(52rem, 100% - 2rem); max-width: none; }
+.help { width: min(52rem, 100% - 2rem); max-width: none; background: var(--paper); }
 .help h2 { margin-bottom: 1rem; outline: none; font: 700 1.55rem var(--font-heading); }
 
 /* On a narrow screen, the cards move off the picture. */
@@ -137,14 +136,24 @@ h1 { margin: 0 auto 0 0; font-size: 1.45rem; white-space: nowrap; }
   .game > header { flex-wrap: wrap; padding: 0.3rem 0.75rem 0; }
   h1 { font-size: 1.2rem; }
   [role="tablist"] { order: 1; flex-basis: 100%; }
-  [role="tab"] { padding: 0.3rem 0.6rem; }
+
+  [role="tab"] {
+    flex: 1 1 0;
+    grid-template-rows: 1fr auto;
+    padding: 0.3rem 0.2rem;
+    font-size: 0.72rem;
+    line-height: 1.15;
+    white-space: normal;
+  }
+
+  .cuts { flex-wrap: nowrap; overflow-x: auto; }
+  .cuts button { flex: none; }
   .stage { grid-template: auto minmax(8rem, 1fr) 9.5rem / minmax(0, 1fr); }
 
   .report, .stone-card {
     position: static;
     width: auto;
     border-radius: 0;
-    pointer-events: auto;
   }
 
   .report { padding: 0.5rem 0.75rem; border-width: 2px 0 0; overflow-y: auto; font-size: 0.85rem; }
@@ -168,7 +177,7 @@ h1 { margin: 0 auto 0 0; font-size: 1.45rem; white-space: nowrap; }
 @media (max-width: 960px) and (max-height: 500px) {
   .game { grid-template-rows: auto minmax(10rem, 1fr) auto; }
   .game > header { flex-wrap: nowrap; padding-top: 0; }
-  [role="tablist"] { order: 0; flex-basis: auto; }
+  [role="tablist"] { order: 0; flex: 1; }
   .stage { grid-template: auto minmax(0, 1fr) / minmax(0, 1fr) 14rem; }
   .picture { grid-area: 1 / 1 / 3; border-right: 2px solid var(--ink); }
   .report { border: 0; }

@@ -38,7 +38,8 @@ fn chisel_under(pixel: Vector) -> Piece? {
 }
 
 pub fn press(event: PointerEvent) {
-  if event.button != 0 { return }
+  // On a Mac, a click with Ctrl opens a menu, and its release is never heard.
+  if event.button != 0 or event.ctrl { return }
   @pointers.press(event)
   @hover = none
   if @pointers.count() > 1 {

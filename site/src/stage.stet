@@ -48,7 +48,8 @@ fn animate(canvas: HTMLCanvasElement) {
     size = Vector(F64(max(canvas.client_width, 1)), F64(max(canvas.client_height, 1)))
     viewport.advance(size, seconds)
     aim(pen, viewport.shown)
-    scene.draw(pen, now / 1000.0)
+    is_still = Window.matches_media("(prefers-reduced-motion: reduce)")
+    scene.draw(pen, if is_still { 0.0 } else { now / 1000.0 })
   }
 }
 

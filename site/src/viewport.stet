@@ -3,6 +3,7 @@ import extra/gestures { Motion }
 import ./playback
 import ./rules/camera { Camera }
 import ./rules/grip { ends }
+import ./rules/hills
 import ./rules/vector { Vector }
 import ./workshop
 
@@ -12,6 +13,12 @@ pub var shown = Camera.home(Vector(1.0, 1.0))
 
 pub live can_zoom_in = zoomed(2.0).scale > @chosen.scale
 pub live can_zoom_out = zoomed(0.5).scale < @chosen.scale
+
+task start_each_hill_at_home {
+  restart on workshop.hill
+
+  @chosen = Camera.home(@chosen.size)
+}
 
 pub fn advance(size: Vector, seconds: F64) {
   if size != @chosen.size { resize(size) }
@@ -51,7 +58,8 @@ pub fn zoom(factor: F64) { @chosen = zoomed(factor) }
 
 // Zooming closes in on the selected piece, or else on the track, and never on bare sky or earth.
 fn zoomed(factor: F64) -> Camera {
-  x = if @chosen.shows(Vector(200.0, 0.0)) { 400.0 } else { @chosen.center.x }
+  brink = F64(hills.brink)
+  x = if @chosen.shows(Vector(brink, 0.0)) { brink + 200.0 } else { @chosen.center.x }
   track = workshop.hill.ground().point_at(x) - Vector(0.0, 50.0)
   @chosen.aimed(selected_place() else track, @chosen.scale * factor)
 }

@@ -1,5 +1,7 @@
 import test_tabs { css, wait }
-import ./helpers { has_chisel_at, has_stone_at, hillside, open_game, pixel, settle, spares }
+import ./helpers {
+  choose_hill, has_chisel_at, has_stone_at, hillside, open_game, pixel, settle, spares,
+}
 
 with test_tabs
 
@@ -24,6 +26,14 @@ test "zooming in and out again brings back the whole hill" {
   wait(2s)
   expect not has_stone_at(tab, 186.0, -44.0)
   tab.click("Zoom out")
+  wait(2s)
+  expect has_stone_at(tab, 186.0, -44.0)
+}
+
+test "a new hill is shown whole, however the last was zoomed" {
+  tab = open_game()
+  tab.click("Zoom in")
+  choose_hill(tab, "The Ditch")
   wait(2s)
   expect has_stone_at(tab, 186.0, -44.0)
 }

@@ -36,7 +36,7 @@ pub fn outlook(forecast: Run) -> Text {
 
 pub table advice(hill: Hill) -> Str {
   :bank     => "The miller wants a millstone, and you’d rather not get up. The colored arcs show where each corner will swing. Click just under one to set a chisel, and knock off all four."
-  :ditch    => "No stone climbs out of that ditch. Add a ramp, and drag it by its middle or its ends to make a bridge."
+  :ditch    => "That ditch swallows millstones. Add a ramp, and drag it by its middle or its ends to make a bridge."
   :meadow   => "The meadow is nearly level, so the stone has to be rounder. Work from the top down, since each cut changes all that follows."
   :terraces => "There’s one chisel for each corner, and no more. Ramps spread a short drop over a long flat."
   :barrow   => "A mound, and a ditch behind it. Ease the stone up the one and over the other."
