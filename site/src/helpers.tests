@@ -1,5 +1,8 @@
+import json
 import test_tabs { BrowserTab, TestColor, css, open_tab, wait }
 import ./rules/camera { Camera }
+import ./rules/layout { Piece }
+import ./rules/progress { Progress }
 import ./rules/vector { Vector }
 
 pub fn hillside() -> Text { css("#hillside") }
@@ -75,3 +78,20 @@ pub fn roll_to_the_end(tab: BrowserTab) {
 }
 
 pub fn stone_card(tab: BrowserTab) -> List<Text> { tab.texts(css(".stone-card p")) }
+
+// The last hill, with every one of its pieces in use.
+pub fn open_busiest_hill() -> BrowserTab {
+  tips = [
+    (288, -69), (304, -48), (317, 17), (323, 0), (338, -24), (338, -9), (406, 34), (456, 77),
+    (469, 119), (517, 122), (682, 291), (702, 221),
+  ]
+  var pieces: List<Piece> = [:ramp(1034, 1297)]
+  for (x, y) in tips { pieces.push(:chisel(x, y)) }
+
+  var kept = Progress { hill: "rise" }
+  kept.drafts["rise"] = pieces
+  tab = open_game()
+  tab.store(:local, "knocking-off-the-corners", json.encode(kept))
+  tab.reload()
+  tab
+}

@@ -63,3 +63,12 @@ test "the gauge compares the stone's spin with what it needs" {
   tab.type("Moment in the replay", "1000")
   expect tab.is_visible("Rocks back")
 }
+
+test "the last hill ends in a cloud of flour, with no hill to follow" {
+  tab = helpers.open_busiest_hill()
+  clear_air = helpers.color(tab, 1440.0, 410.0)
+  roll_to_the_end(tab)
+  expect helpers.color(tab, 1440.0, 410.0).b > clear_air.b
+  expect headline(tab) == "855 kg delivered" and not tab.is_visible("Next hill")
+  expect tab.is_visible("A millstone with 16 sides. The miller has never seen a finer one.")
+}

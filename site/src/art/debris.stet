@@ -8,6 +8,7 @@ import ./pen { Pen, scatter }
 
 const spark_seconds = 0.25
 const dust_seconds = 0.6
+const flour_seconds = 2.2
 
 pub fn draw(pen: Pen, run: Run, ground: Ground, time: F64) {
   for thud in run.thuds {
@@ -20,6 +21,11 @@ pub fn draw(pen: Pen, run: Run, ground: Ground, time: F64) {
     age = time - cut.frame.time
     chip(pen, cut, ground, age)
     if age < spark_seconds { sparks(pen, cut, age / spark_seconds) }
+  }
+
+  since_end = time - run.duration()
+  if run.has_arrived and 0.0 < since_end < flour_seconds {
+    flour(pen, run.last().pose.origin + Vector(50.0, 15.0), since_end / flour_seconds)
   }
 }
 
@@ -63,6 +69,17 @@ fn dust(pen: Pen, thud: Thud, progress: F64) {
     for i in 0..5 {
       drift = Vector(10.0 * size * progress.sqrt(), 0.0).turned(-pi * F64(i) / 4.0)
       pen.disc(thud.point + Vector(drift.x, drift.y * 0.4), 2.0 + 3.0 * size * progress, "#f3e6c8")
+    }
+  })
+}
+
+// The sacks go up in a cloud as the stone hits them.
+fn flour(pen: Pen, source: Vector, progress: F64) {
+  pen.faded(0.8 * (1.0 - progress), () => {
+    for i in 0..26 {
+      drift = Vector(30.0 + 130.0 * scatter(i, 30), 0.0).turned(-pi * scatter(i, 31))
+      radius = (8.0 + 20.0 * scatter(i, 32)) * (0.3 + progress)
+      pen.disc(source + drift * progress.cbrt(), radius, "#fffdf6")
     }
   })
 }

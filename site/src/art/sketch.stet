@@ -12,7 +12,7 @@ import ./pen { Pen, ink, paper, points }
 pub fn draw_trail(pen: Pen, trail: Trail) {
   prominence = ((trail.corner.length() / block_side - 0.5) / 0.207).clamp(0.0, 1.0)
   pen.faded(
-    0.1 + 0.7 * prominence,
+    0.12 + 0.7 * prominence.sqrt(),
     () => pen.line(trail.path, daub(trail.corner), 0.8 + prominence),
   )
 }
