@@ -47,3 +47,17 @@ test "the card and the sketch show the cut that a chisel will make" {
   chip = color(tab, 255.0, -64.0)
   expect (chip.r, chip.g, chip.b) == (0x1f, 0x6f, 0xb2)
 }
+
+test "hovering shows the chip that a click would take, and changes nothing" {
+  tab = open_game()
+  helpers.point_at(tab, 255.0, -48.0)
+  chip = color(tab, 255.0, -64.0)
+  expect (chip.r, chip.g, chip.b) == (0x1f, 0x6f, 0xb2)
+  expect helpers.stone_card(tab) == ["1000 kg", "4 sides, as planned"]
+}
+
+test "pressing things at random never breaks the page" {
+  set_time_limit(120s)
+  tab = open_game()
+  tab.run_random_steps(60)
+}

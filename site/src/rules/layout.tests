@@ -15,3 +15,10 @@ test "any pieces at all can be rolled past" (hill: Hill, pieces: List<Piece>) {
   expect Layout(hill, layout.pieces) == layout
   expect layout.roll().cuts.size <= hill.chisels
 }
+
+test "each cut is traced to its own piece, with ramps and idle chisels in between" {
+  layout = Layout(:ditch, [:ramp(780, 960), :chisel(400, -90), :chisel(255, -48)])
+  trip = layout.roll()
+  expect layout.cut_by(0, trip) is none and layout.cut_by(1, trip) is none
+  expect layout.cut_by(2, trip)?.kilograms == 31
+}

@@ -1,5 +1,7 @@
 import ./balance { Balance }
 import ./ground { Ground }
+import ./hills { Hill }
+import ./layout { Layout }
 import ./run { Frame, Run }
 import ./stone { Stone }
 import ./vector { Vector }
@@ -93,4 +95,22 @@ test "a trip ends when the stone is wedged against a wall" {
 
 test "a stone that's left rocking on a short side soon settles" {
   expect_sound_physics(rough([], [(95, 0), (8, 92), (156, 2), (0, 0), (138, 85)]))
+}
+
+test "the same holds on the real hills, under ramps that may cross" (
+  hill: Hill,
+  ramps: List<(u8, u8)>,
+  tips: List<(u8, u8)>,
+) {
+  set_time_limit(120s)
+  var set_out = Layout(hill)
+  for (x, span) in ramps {
+    _ = set_out.add(:ramp(240 + 4 * Int(x), 300 + 4 * Int(x) + span))
+  }
+
+  for (x, depth) in tips {
+    _ = set_out.add(:chisel(240 + 2 * Int(x), Int(x) + Int(depth) / 2 - 110))
+  }
+
+  expect_sound_physics(set_out.course())
 }
