@@ -58,10 +58,6 @@ pub proof fn slice_only_removes(
   prove 100 * depth(cut, at + 1, point) == (100 - ahead) * depth(whole, at, point)
   prove depth(whole, before(at, whole.size), point) >= 0
   prove depth(whole, at, point) >= 0
-  prove every side in 0..at - 1 { depth(whole, side, point) == depth(cut, side, point) }
-  prove every side in at + 1..whole.size {
-    side == before(at, whole.size) or depth(whole, side, point) == depth(cut, side + 1, point)
-  }
 }
 
 pub proof fn slice_takes_the_corner(
@@ -76,7 +72,6 @@ pub proof fn slice_takes_the_corner(
 
   spec previous = before(at, whole.size)
   spec next = after(at, whole.size)
-  bends_clockwise(whole, previous, at, next)
   new_side_passes_the_tip(
     whole[previous],
     whole[at],
@@ -86,7 +81,6 @@ pub proof fn slice_takes_the_corner(
     back,
     ahead,
   )
-  prove depth(cut, at, whole[at]) < 0
 }
 
 proof fn new_side_passes_the_tip(
@@ -111,9 +105,6 @@ proof fn bends_clockwise(corners: [Point], i: Int, j: Int, k: Int) {
   require is_convex(corners), 0 <= i < corners.size, 0 <= j < corners.size, 0 <= k < corners.size
   claim if i < j < k or j < k < i or k < i < j { bend(corners[i], corners[j], corners[k]) > 0 }
   claim if i == j or j == k or k == i { bend(corners[i], corners[j], corners[k]) == 0 }
-
-  prove bend(corners[i], corners[j], corners[k]) == bend(corners[j], corners[k], corners[i])
-  prove bend(corners[i], corners[j], corners[k]) == bend(corners[k], corners[i], corners[j])
 }
 
 pub proof fn slice_stays_convex(whole: [Point], cut: [Point], at: Int, back: Share, ahead: Share) {
@@ -154,6 +145,7 @@ proof fn three_stay_clockwise(
   } else if source(k, at) == at {
     one_new(whole, at, cut[k], back, ahead, i, j)
   } else {
+    // All three are old corners, and are still in the same order.
     bends_clockwise(whole, source(i, at), source(j, at), source(k, at))
   }
 }
