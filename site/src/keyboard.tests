@@ -39,3 +39,13 @@ test "keys don't reach the game while the help is open" {
   tab.click("Back to the hill")
   expect spares(tab) == ["5 left"]
 }
+
+test "Right slides a ramp along, and Up lengthens it" {
+  tab = open_game()
+  helpers.choose_hill(tab, "The Ditch")
+
+  // It's laid from 629 to 829.
+  for key in ["r", "shift+right", "up"] { tab.press(key) }
+
+  expect (tab.stored(:local, "knocking-off-the-corners") else "").contains(`{"ramp":[639,840]}`)
+}
