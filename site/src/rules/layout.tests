@@ -22,3 +22,9 @@ test "each cut is traced to its own piece, with ramps and idle chisels in betwee
   expect layout.cut_by(0, trip) is none and layout.cut_by(1, trip) is none
   expect layout.cut_by(2, trip)?.kilograms == 31
 }
+
+test "twelve chisels in one place each leave the stone no larger" {
+  trip = Layout(:rise, List.filled(12, Piece.chisel(240, -9))).roll()
+  expect trip.cuts.size == 12
+  for i in 1..12 { expect trip.cuts[i].rest.area <= trip.cuts[i - 1].rest.area }
+}

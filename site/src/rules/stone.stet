@@ -24,8 +24,14 @@ pub data Bite { corner: Int, back: Share, ahead: Share }
 pub fn Stone.block() -> Stone { measure(Outline.square()) }
 pub fn Stone.sides(self) -> Int { @corners.size }
 
-pub fn Stone.kilograms(self) -> Int {
-  (F64(block_kilograms) * @area / (block_side * block_side)).round().to_int_clamped()
+pub fn Stone.kilograms(self) -> Int { nearest_kilogram(@area) }
+
+fn nearest_kilogram(area: F64) -> Int {
+  (F64(block_kilograms) * area / (block_side * block_side) + 0.5).to_int_clamped()
+}
+
+proof fn less_is_no_heavier(area: F64, limit: F64) {
+  claim nearest_kilogram(min(area, limit)) <= nearest_kilogram(limit)
 }
 
 pub fn Stone.corner_before(self, corner: Int) -> Vector { @corners[before(corner, @sides())] }
@@ -33,10 +39,15 @@ pub fn Stone.corner_after(self, corner: Int) -> Vector { @corners[after(corner, 
 
 pub fn Stone.bitten(self, bite: Bite) -> Stone {
   claim result.sides() == @sides() + 1
+  claim result.kilograms() <= @kilograms()
 
   var exact = @outline
   exact.slice(bite.corner, bite.back, bite.ahead)
-  measure(exact)
+  rest = measure(exact)
+
+  // A nick can be smaller than the rounding in the area, which mustn't make the stone heavier.
+  proof less_is_no_heavier(rest.area, @area)
+  Stone { ..rest, area: min(rest.area, @area) }
 }
 
 // The triangle that a bite would take off.

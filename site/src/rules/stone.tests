@@ -30,3 +30,14 @@ test "the stone loses just the chip that's shown" (bites: List<(u8, Share, Share
     stone = rest
   }
 }
+
+test "a nick that's too small to measure never adds weight" {
+  share: Share = each(1, 37, 50, 99)
+  corner = each(0..4)
+  var stone = Stone.block()
+  for _ in 0..12 {
+    rest = stone.bitten(Bite { corner, back: share, ahead: share })
+    expect rest.area <= stone.area
+    stone = rest
+  }
+}
