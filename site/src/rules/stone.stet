@@ -1,6 +1,6 @@
 // The stone as a body with weight. Everything here is measured afresh from its exact outline.
-import ./convex { after, before }
-import ./grid { Share }
+import ./convex { after, before, encloses, is_slice }
+import ./grid { Point, Share }
 import ./outline { Outline }
 import ./vector { Vector }
 
@@ -16,7 +16,9 @@ pub type Stone {
   // The moment of inertia about the center, for each unit of mass.
   pub readonly inertia: F64,
 }
+  // What rolls and is drawn is the exact outline with each corner rounded, so no error builds up.
   claim @corners.size == @outline.corners.size
+  claim every i in 0..@corners.size { identical(@corners[i], rounded(@outline.corners[i])) }
 
 // Which corner a chisel takes, and how far the cut reaches along the sides before and after it.
 pub data Bite { corner: Int, back: Share, ahead: Share }
@@ -37,9 +39,23 @@ proof fn less_is_no_heavier(area: F64, limit: F64) {
 pub fn Stone.corner_before(self, corner: Int) -> Vector { @corners[before(corner, @sides())] }
 pub fn Stone.corner_after(self, corner: Int) -> Vector { @corners[after(corner, @sides())] }
 
+// It has one side more than `whole`, weighs no more, and has no stone that `whole` didn't have.
+pub spec fn Stone.is_cut_from(self, whole: Stone) -> Bool {
+  @sides() == whole.sides() + 1 and @kilograms() <= whole.kilograms() and every point: Point {
+    if encloses(@outline.corners, point) { encloses(whole.outline.corners, point) }
+  }
+}
+
 pub fn Stone.bitten(self, bite: Bite) -> Stone {
-  claim result.sides() == @sides() + 1
-  claim result.kilograms() <= @kilograms()
+  claim result.is_cut_from(self)
+  claim is_slice(@outline.corners, result.outline.corners, bite.corner, bite.back, bite.ahead)
+
+  // No other corner moves on the screen, even by a rounding error.
+  claim every i in 0..@sides() {
+    if i != bite.corner {
+      identical(result.corners[if i < bite.corner { i } else { i + 1 }], @corners[i])
+    }
+  }
 
   var exact = @outline
   exact.slice(bite.corner, bite.back, bite.ahead)
@@ -58,10 +74,13 @@ pub fn Stone.chip(self, bite: Bite) -> List<Vector> {
   [start, tip, end]
 }
 
+fn rounded(corner: Point) -> Vector {
+  Vector(F64(corner.x), F64(corner.y)) * (block_side / 2.0 / F64(outline.half_side))
+}
+
 // This adds up the triangles that each side makes with the middle of the uncut block.
 fn measure(take exact: Outline) -> Stone {
-  scale = block_side / 2.0 / F64(outline.half_side)
-  corners = exact.corners.map(corner => Vector(F64(corner.x), F64(corner.y)) * scale)
+  corners = exact.corners.map(rounded)
   var area = 0.0, first_moment = Vector {}, second_moment = 0.0
   for i, a in corners {
     b = corners[after(i, corners.size)]

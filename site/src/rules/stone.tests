@@ -41,3 +41,41 @@ test "a nick that's too small to measure never adds weight" {
     stone = rest
   }
 }
+
+// The proofs are about the exact outline, and this holds its rounded copy to the same rules.
+fn expect_true_copy(whole: Stone, bite: Bite) {
+  (chip, corners) = (whole.chip(bite), whole.bitten(bite).corners)
+  expect corners[bite.corner].distance_to(chip[0]) < 1e-12
+  expect corners[bite.corner + 1].distance_to(chip[2]) < 1e-12
+  for side, start in whole.corners {
+    face = whole.corner_after(side) - start
+    expect corners.all(corner => face.cross(corner - start) > -1e-11)
+  }
+
+  for j, middle in corners {
+    for first in corners[..j] {
+      expect corners[j + 1..].all(last => (middle - first).cross(last - first) > -1e-11)
+    }
+  }
+}
+
+test "the rounded corners stay convex, and inside the stone that they're cut from" (
+  bites: List<(u8, Share, Share)>,
+) {
+  var stone = Stone.block()
+  for (corner, back, ahead) in bites[..min(bites.size, 12)] {
+    bite = Bite { corner: Int(corner) % stone.sides(), back, ahead }
+    expect_true_copy(stone, bite)
+    stone = stone.bitten(bite)
+  }
+}
+
+// With 99 and 99 at corner 1, two corners end up closer than a float can tell apart.
+test "the same holds after twelve of the finest cuts" {
+  bite = Bite { corner: each(0..4), back: each(1, 99), ahead: each(1, 99) }
+  var stone = Stone.block()
+  for _ in 0..12 {
+    expect_true_copy(stone, bite)
+    stone = stone.bitten(bite)
+  }
+}
