@@ -38,7 +38,23 @@ pub fn Balance.verdict(self, spin: F64) -> Verdict {
   claim if @lead > 0.0 { result == :tips }
   claim if @lead <= 0.0 and spin == 0.0 { result == :rocks_back }
 
+  // Otherwise it tips if its spin has the energy to lift its center to right above the pivot, and
+  // rocks back if not. The margin is for rounding, and a standing square's climb is some 27,000.
+  spec energy = @inertia * spin * spin / 2.0
+  spec climb = gravity * ((@lead * @lead + @height * @height).sqrt() - @height)
+  spec is_climbing = @lead <= 0.0 and @is_in_range(spin)
+  claim if is_climbing and energy > climb + 0.001 { result == :tips }
+  claim if is_climbing and energy < climb - 0.001 { result == :rocks_back }
+
   if @lead > 0.0 or spin > @spin_needed() { :tips } else { :rocks_back }
+}
+
+// Rounding can be bounded only for numbers of a known size. Tests check that rolls stay in these.
+pub spec fn Balance.is_in_range(self, spin: F64) -> Bool {
+  -200.0 <= @lead <= 200.0
+    and -200.0 <= @height <= 200.0
+    and 1.0 <= @inertia <= 1e5
+    and 0.0 <= spin <= 1000.0
 }
 
 pub proof fn more_speed_never_hurts(balance: Balance, slow: F64, fast: F64) {
