@@ -50,7 +50,7 @@ pub fn Balance.verdict(self, spin: F64) -> Verdict {
 }
 
 // Rounding can be bounded only for numbers of a known size. Tests check that rolls stay in these.
-pub spec fn Balance.is_in_range(self, spin: F64) -> Bool {
+pub fn Balance.is_in_range(self, spin: F64) -> Bool {
   -200.0 <= @lead <= 200.0
     and -200.0 <= @height <= 200.0
     and 1.0 <= @inertia <= 1e5

@@ -1,8 +1,8 @@
 import ./balance { Balance }
 import ./ground { Ground }
 import ./hills { Hill }
-import ./layout { Layout }
-import ./run { Frame, Run }
+import ./layout { Layout, Piece }
+import ./run { Frame, Run, stone_after }
 import ./stone { Stone }
 import ./vector { Vector }
 
@@ -30,6 +30,20 @@ test "a chisel cuts once, and one that's out of reach never does" {
   expect trip.stone_at(0.0).sides() == 4 and trip.stone_at(trip.duration()).sides() == 5
 }
 
+test "a chisel that a corner barely reaches takes it, and one that's a hair further doesn't" {
+  // The block turns about the brink, and its top rear corner starts 57.7 behind that and 88 above.
+  corner = Vector(-57.7, -88.0).turned(each(0.11, 0.3, 0.456))
+  grazed = roll(slope(32.0, chisels: [corner * 0.99999]))
+  expect grazed.cuts.map(cut => cut.chip[1]) == [Stone.block().corners[0]]
+  expect roll(slope(32.0, chisels: [corner * 1.00001])).cuts.is_empty()
+}
+
+test "a cut that takes a 32nd of the stone takes a 32nd of its spin" {
+  steps = steps_of(Layout(:bank, [:chisel(255, -48)]).roll())
+  cut = steps.first_where(step => step.cuts_made == 1) else panic("it was missed")
+  expect cut.from.spin > 1.0 and cut.to.spin.is_near(cut.from.spin * 31.0 / 32.0, 1e-9)
+}
+
 // Rough ground, with anything from a cliff to a wall, and chisels at any height above it.
 fn rough(steps: [(u8, u8)], tips: [(u8, u8)]) -> Course {
   var points: List<Vector> = [Vector(-500.0, 0.0), Vector {}, Vector(300.0, 200.0)]
@@ -52,18 +66,87 @@ fn energy(shape: Stone, frame: Frame) -> F64 {
   inertia * frame.spin * frame.spin / 2.0 - 1500.0 * frame.pose.place(shape.center).y
 }
 
+// From one frame to the next that differs, with the number of cuts at each end.
+data Step { from: Frame, to: Frame, cuts_before: Int, cuts_made: Int }
+
+fn steps_of(trip: Run) -> List<Step> {
+  var steps = List<Step>(), cuts_made = 0
+  for i in 1..trip.frames.size {
+    (from, to, cuts_before) = (trip.frames[i - 1], trip.frames[i], cuts_made)
+    if from == to { continue }
+    while trip.cuts.get(cuts_made)?.frame == from { cuts_made += 1 }
+
+    steps.push(Step { from, to, cuts_before, cuts_made })
+  }
+
+  expect cuts_made == trip.cuts.size
+  steps
+}
+
+fn expect_fair_energy(trip: Run, step: Step) {
+  (from, to, shape) = (step.from, step.to, stone_after(trip.cuts[..step.cuts_made]))
+  expect energy(shape, to) <= energy(shape, from) + 0.01
+
+  // A swing loses nothing either, as it would if it went by the shape before the last cut.
+  if to.pose != from.pose { expect energy(shape, to) >= energy(shape, from) - 0.01 }
+
+  // A cut doesn't move the stone, and takes as large a share of its spin as of its weight. One
+  // that has no spin to take leaves the frame as it was, so then this step is what came next.
+  whole = stone_after(trip.cuts[..step.cuts_before])
+  if shape.area != whole.area and from.spin != 0.0 {
+    expect to.pose == from.pose and to.pivot == from.pivot and to.spin.abs() <= from.spin.abs()
+    expect (to.spin * whole.area).is_near(from.spin * shape.area, 1e-6)
+  }
+
+  // The verdict is proved only in this range.
+  expect Balance.of(shape, to.pose, to.pivot, :onward).is_in_range(to.spin.abs())
+}
+
+// This is negative for a point that's outside. A side that's too short to have a direction is left
+// out, which can only make the stone larger.
+fn depth_inside(corners: [Vector], point: Vector) -> F64 {
+  var depth = F64.infinity()
+  for i, start in corners {
+    face = corners[(i + 1) % corners.size] - start
+    if face.length() > 1e-6 {
+      depth = min(depth, face.cross(point - start) / face.length())
+    }
+  }
+
+  depth
+}
+
+// Either the tip ends up inside the stone, or a corner swings right over it between the two frames.
+fn runs_into(trip: Run, step: Step, tip: Vector) -> Bool {
+  corners = stone_after(trip.cuts[..step.cuts_made]).corners
+  arm = tip - step.to.pivot
+  depth_inside(corners.map(corner => step.to.pose.place(corner)), tip) > 1e-4
+    or corners.any(corner => {
+      was = step.from.pose.place(corner) - step.to.pivot
+      now = step.to.pose.place(corner) - step.to.pivot
+      passes = arm.dot(now) > 0.0 and arm.cross(was) * arm.cross(now) < -1e-6
+      passes and now.length() > arm.length() + 1e-4
+    })
+}
+
 fn expect_sound_physics(course: Course) {
   trip = roll(course)
   furthest = trip.frames.max_by(frame => frame.pose.origin.x) else panic("there are no frames")
   expect trip.duration() - furthest.time < 20.0
-  for i in 1..trip.frames.size {
-    (earlier, frame) = (trip.frames[i - 1], trip.frames[i])
+  for frame in trip.frames {
     shape = trip.stone_at(frame.time)
     corners = shape.corners.map(corner => frame.pose.place(corner))
     expect corners.all(corner => corner.y < course.ground.y_at(corner.x) + 0.01)
     expect frame.pivot.y.is_near(course.ground.y_at(frame.pivot.x), 0.01)
-    if trip.cuts.any(cut => cut.frame.time == frame.time) { continue }
-    expect energy(shape, frame) <= energy(shape, earlier) + 0.01
+    expect course.ground.points.all(crest => depth_inside(corners, crest) < 0.01)
+  }
+
+  for step in steps_of(trip) {
+    expect_fair_energy(trip, step)
+    for chisel, tip in course.chisels {
+      is_sharp = not trip.cuts[..step.cuts_made].any(cut => cut.chisel == chisel)
+      if is_sharp { expect not runs_into(trip, step, tip) }
+    }
   }
 
   // Each cut starts at its chisel's tip, to a hundredth of a side. None is longer than the block's
@@ -112,5 +195,27 @@ test "the same holds on the real hills, under ramps that may cross" (
     _ = set_out.add(:chisel(240 + 2 * Int(x), Int(x) + Int(depth) / 2 - 110))
   }
 
+  expect_sound_physics(set_out.course())
+}
+
+// Each chisel of a heap meets the corner that the last one left, so the sides get very short.
+test "the same holds when the chisels are in a heap" (across: u8, up: u8, offsets: List<u8>) {
+  set_time_limit(120s)
+  x = 240 + 2 * Int(across)
+  y = Hill.rise.ground().y_at(F64(x)).to_int_clamped() - 30 - Int(up) % 100
+  heap = List.filled_by(12, i => {
+    offset = Int(offsets.get(i) else 0)
+    Piece.chisel(x + offset % 3, y - offset / 3 % 3)
+  })
+
+  expect_sound_physics(Layout(:rise, heap).course())
+}
+
+// Of some 95,000 places for a heap of twelve, this one leaves the shortest side.
+test "the same holds for a stone with a side of a ten-billionth" {
+  set_out = Layout(:rise, List.filled(12, Piece.chisel(385, 56)))
+  shape = stone_after(set_out.roll().cuts)
+  sides = List.filled_by(16, i => shape.corners[i].distance_to(shape.corner_after(i)))
+  expect 1e-10 < (sides.min() else 0.0) < 2e-10
   expect_sound_physics(set_out.course())
 }
