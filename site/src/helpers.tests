@@ -88,6 +88,10 @@ pub fn open_busiest_hill() -> BrowserTab {
   var pieces: List<Piece> = [:ramp(1034, 1297)]
   for (x, y) in tips { pieces.push(:chisel(x, y)) }
 
+  open_last_hill(pieces)
+}
+
+pub fn open_last_hill(pieces: List<Piece>) -> BrowserTab {
   var kept = Progress { hill: "rise" }
   kept.drafts["rise"] = pieces
   tab = open_game()

@@ -2,6 +2,7 @@ import test_tabs { becomes_true, css, wait }
 import ./helpers {
   click_at, headline, open_game, roll_to_the_end, set_four_chisels, spares, stone_card,
 }
+import ./rules/layout { Piece }
 
 with test_tabs
 
@@ -50,6 +51,22 @@ test "the replay shows each cut in turn, and can be paused on any of them" {
   tab.click("Play")
   wait(1s)
   expect headline(tab) == "859 kg delivered"
+}
+
+test "twelve chisels in one place each have their own moment in the replay" {
+  set_time_limit(120s)
+  tab = helpers.open_last_hill(List.filled(12, Piece.chisel(255, -48)))
+  roll_to_the_end(tab)
+  tab.click("Slow replay")
+  for cut in 1..=12 {
+    expect becomes_true(5s, () => tab.has_text(css(".report"), "Cut {cut} of 12 "))
+  }
+
+  for cut in 1..=12 {
+    tab.click("Show cut {cut}")
+    expect tab.is_visible("Cut {cut} of 12 turns {cut + 3} sides into {cut + 4}.")
+    expect stone_card(tab) == ["969 kg", "{cut + 4} sides"]
+  }
 }
 
 test "the gauge compares the stone's spin with what it needs" {

@@ -6,13 +6,20 @@ const slowest_pace = 0.03
 const usual_pace = 0.5
 
 // The time in the run after `seconds` more of the replay, which slows to a crawl at each cut. It
-// goes in small steps, so that no cut is skipped on a slow screen.
+// goes in small steps, so that it keeps its pace on a slow screen.
 pub fn advanced(run: Run, from: F64, seconds: F64) -> F64 {
+  // However slow the screen, it never steps over a cut.
+  claim every cut in run.cuts { not (from < cut.frame.time < result) }
+
   var time = from
   steps = (seconds / 0.02).ceil().to_int_clamped()
   for _ in 0..steps {
     gap = run.cuts.map(cut => (cut.frame.time - time).abs()).min() else F64.infinity()
     time += min(slowest_pace + 1.8 * gap, usual_pace) * seconds / F64(steps)
+  }
+
+  for cut in run.cuts {
+    if from < cut.frame.time < time { time = cut.frame.time }
   }
 
   time

@@ -1,5 +1,7 @@
 import ./hills { Hill }
-import ./layout { Layout }
+import ./layout { Layout, Piece }
+import ./run { Run }
+import ./tumble { Course }
 
 test "the replay lingers on every cut for over half a second, even at ten frames a second" {
   trip = Layout(:bank, [:chisel(254, -60), :chisel(301, -71), :chisel(424, 44)]).roll()
@@ -10,6 +12,45 @@ test "the replay lingers on every cut for over half a second, even at ten frames
   for cut in trip.cuts {
     expect times.count(time => time.is_near(cut.frame.time, 0.02)) > 5
   }
+}
+
+// A cut is on show while it's the latest one. The replay ends when it reaches the run's duration.
+fn expect_every_cut_shown(trip: Run, frames_a_second: Int) {
+  var shown = List<Int>(), time = 0.0
+  while time < trip.duration() {
+    shown.push(trip.cuts_by(time).size)
+    time = advanced(trip, time, 1.0 / F64(frames_a_second))
+  }
+
+  for cut in 1..=trip.cuts.size {
+    expect shown.count(latest => latest == cut) >= frames_a_second / 2
+  }
+}
+
+test "each of twelve chisels in one place has its cut shown for half a second" {
+  trip = Layout(:rise, List.filled(12, Piece.chisel(255, -48))).roll()
+  expect trip.cuts.size == 12
+  expect_every_cut_shown(trip, each(4, 10, 60, 144))
+}
+
+test "so does a cut that's made at speed, at the mill's door" {
+  course = Layout(:bank, [:chisel(450, 120)]).course()
+  door = tumble.roll(course).cuts[0].frame.pose.origin.x + 0.001
+  trip = tumble.roll(Course { ..course, mill: door })
+  expect trip.has_arrived and trip.cuts[0].frame.spin > 3.5
+  expect_every_cut_shown(trip, each(4, 10, 60, 144))
+}
+
+test "so does every cut of any layout" (hill: Hill, tips: List<(u8, u8, Bool)>) {
+  set_time_limit(120s)
+  var set_out = Layout(hill)
+  for (across, down, is_pair) in tips {
+    chisel = Piece.chisel(240 + 2 * Int(across), Int(across) + Int(down) / 2 - 110)
+    _ = set_out.add(chisel)
+    if is_pair { _ = set_out.add(chisel) }
+  }
+
+  expect_every_cut_shown(set_out.roll(), 60)
 }
 
 test "the stone does what its reading says, until it next lands or is cut" (

@@ -3,6 +3,10 @@
 import ./stone { Stone }
 import ./vector { Pose, Vector }
 
+// No cut comes sooner than this after another, and nor does the end of the run. So each has a time
+// of its own, at which the replay can show it.
+pub const cut_seconds = 0.025
+
 // The stone came here from the frame before by turning about `pivot`. `spin` is negative while it's
 // rocking back.
 pub data Frame { time: F64, pose: Pose, pivot: Vector, spin: F64 }

@@ -4,7 +4,7 @@ import ./balance { Balance, Heading, spin_kept }
 import ./chisel
 import ./contact { Sweep, Touch }
 import ./ground { Ground }
-import ./run { Cut, Frame, Run, Thud }
+import ./run { Cut, Frame, Run, Thud, cut_seconds }
 import ./stone { Stone, block_side }
 import ./vector { Pose, Vector }
 
@@ -45,6 +45,7 @@ pub fn roll(course: Course) -> Run {
     if tumble.is_at_rest or tumble.run.has_arrived { break }
   }
 
+  tumble.finish_last_cut()
   tumble.run
 }
 
@@ -107,6 +108,7 @@ fn Tumble.turn(edit self, stance: Balance, angle: F64, mill: F64) {
 }
 
 fn Tumble.cut(edit self, strike: Strike) {
+  @finish_last_cut()
   pivot = (@now.pivot - @now.pose.origin).turned(-@now.pose.angle)
   bite = chisel.bite(@stone, strike.touch, pivot)
   rest = @stone.bitten(bite)
@@ -122,6 +124,15 @@ fn Tumble.cut(edit self, strike: Strike) {
   // Cutting takes work, so a deeper cut slows the stone more.
   @now.spin *= rest.area / @stone.area
   @stone = rest
+}
+
+// The stone waits where it is, and keeps its spin, so this changes neither its path nor its score.
+fn Tumble.finish_last_cut(edit self) {
+  last = @run.cuts.last() else return
+  if @now.time < last.frame.time + cut_seconds {
+    @now.time = last.frame.time + cut_seconds
+    @run.frames.push(@now)
+  }
 }
 
 fn Tumble.rock_back(edit self) {
