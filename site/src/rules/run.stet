@@ -42,6 +42,27 @@ pub fn stone_after(cuts: [Cut]) -> Stone {
   if cuts.last() is some(cut) { cut.rest } else { Stone.block() }
 }
 
+// Each cut slices the stone that the one before it left, and reports just the weight that it took.
+pub spec fn are_in_sequence(cuts: [Cut]) -> Bool {
+  every i in 0..cuts.size {
+    whole = if i == 0 { Stone.block() } else { cuts[i - 1].rest }
+    cuts[i].rest.is_cut_from(whole)
+      and cuts[i].kilograms == whole.kilograms() - cuts[i].rest.kilograms()
+  }
+}
+
+pub spec fn are_by_different_chisels(cuts: [Cut]) -> Bool {
+  every later in 0..cuts.size {
+    every earlier in 0..later { cuts[earlier].chisel != cuts[later].chisel }
+  }
+}
+
+pub spec fn are_spaced_out(cuts: [Cut]) -> Bool {
+  every i in 1..cuts.size {
+    not (cuts[i].frame.time < cuts[i - 1].frame.time + cut_seconds)
+  }
+}
+
 // The score is the weight of the stone that's left, and there's none unless it reached the mill.
 pub fn Run.score(self) -> Int? {
   if @has_arrived { stone_after(@cuts).kilograms() } else { none }

@@ -4,7 +4,10 @@ import ./balance { Balance, Heading, spin_kept }
 import ./chisel
 import ./contact { Sweep, Touch }
 import ./ground { Ground }
-import ./run { Cut, Frame, Run, Thud, cut_seconds }
+import ./run {
+  Cut, Frame, Run, Thud, are_by_different_chisels, are_in_sequence, are_spaced_out, cut_seconds,
+  stone_after,
+}
 import ./stone { Stone, block_side }
 import ./vector { Pose, Vector }
 
@@ -34,8 +37,17 @@ type Tumble {
   stalls: List<F64> = [],
   is_at_rest: Bool = false,
 }
+  // The stone that's judged and swung is always the one that the latest cut left.
+  claim identical(@stone, stone_after(@run.cuts))
+  claim are_in_sequence(@run.cuts)
+  claim are_by_different_chisels(@run.cuts)
+  claim are_spaced_out(@run.cuts)
 
 pub fn roll(course: Course) -> Run {
+  claim are_in_sequence(result.cuts)
+  claim are_by_different_chisels(result.cuts)
+  claim are_spaced_out(result.cuts)
+
   pivot = course.ground.point_at(course.brink)
   origin = pivot + Vector(overhang - block_side / 2.0, -block_side / 2.0)
   start = Frame { time: 0.0, pose: Pose { origin, angle: 0.0 }, pivot, spin: kick }
@@ -79,10 +91,14 @@ fn Tumble.swing(edit self, course: Course) {
 type Strike { chisel: Int, touch: Touch }
 
 // A chisel is blunt once it has made a cut.
+fn Tumble.is_sharp(self, chisel: Int) -> Bool { @run.cuts.all(cut => cut.chisel != chisel) }
+
 fn Tumble.next_strike(self, sweep: Sweep, chisels: [Vector], within: F64) -> Strike? {
+  claim if result is some(strike) { @is_sharp(strike.chisel) }
+
   var strikes = List<Strike>()
   for index, tip in chisels {
-    if @run.cuts.any(cut => cut.chisel == index) { continue }
+    if not @is_sharp(index) { continue }
     touch = sweep.touch(tip) else continue
     if touch.angle <= within { strikes.push(Strike { chisel: index, touch }) }
   }
@@ -108,6 +124,8 @@ fn Tumble.turn(edit self, stance: Balance, angle: F64, mill: F64) {
 }
 
 fn Tumble.cut(edit self, strike: Strike) {
+  proved require @is_sharp(strike.chisel)
+
   @finish_last_cut()
   pivot = (@now.pivot - @now.pose.origin).turned(-@now.pose.angle)
   bite = chisel.bite(@stone, strike.touch, pivot)

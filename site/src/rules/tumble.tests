@@ -156,6 +156,9 @@ fn expect_sound_physics(course: Course) {
     expect cut.chip.any(point => cut.frame.pose.place(point).distance_to(tip) < 1.25)
     expect cut.rest.sides() == 5 + number
   }
+
+  left = 1000 - trip.cuts.sum(cut => cut.kilograms)
+  expect trip.score() == if furthest.pose.origin.x >= course.mill { some(left) } else { none }
 }
 
 test "the stone stays on top of any ground, and never gains energy" (
