@@ -1,7 +1,11 @@
-import test_tabs { css, wait }
+import json
+import test_tabs { BrowserTab, css, wait }
 import ./helpers {
   choose_hill, has_chisel_at, has_stone_at, hillside, open_game, pixel, settle, spares,
 }
+import ./rules/layout { Piece }
+import ./rules/progress { Progress }
+import ./rules/vector { Vector }
 
 with test_tabs
 
@@ -36,4 +40,69 @@ test "a new hill is shown whole, however the last was zoomed" {
   choose_hill(tab, "The Ditch")
   wait(2s)
   expect has_stone_at(tab, 186.0, -44.0)
+}
+
+fn saved_pieces(tab: BrowserTab) -> List<Piece> {
+  text = tab.stored(:local, "knocking-off-the-corners") else return []
+  json.decode<Progress>(text).draft(:bank).pieces
+}
+
+// The wheel turns over the middle of the canvas, and far enough to reach a limit.
+fn spin_wheel(tab: BrowserTab, down: F64) {
+  for _ in 0..10 { tab.scroll_by(hillside(), 0.0, down) }
+}
+
+test "the wheel zooms in to four pixels a unit, and out again to the whole hill" {
+  set_time_limit(120s)
+  tab = open_game()
+  spin_wheel(tab, -200.0)
+
+  // The middle of the canvas is still at (815, 195). Its height isn't a whole number of pixels, and
+  // the wheel's position is, so y may be one out.
+  middle = pixel(tab, 815.0, 195.0)
+  tab.point_at(hillside(), middle.x - 200.0, middle.y + 80.0)
+  tab.pointer_down()
+  tab.pointer_up()
+  expect saved_pieces(tab) is [:chisel(765, 214..=216)] and not has_stone_at(tab, 186.0, -44.0)
+  spin_wheel(tab, 200.0)
+  expect has_stone_at(tab, 186.0, -44.0) and has_chisel_at(tab, 765.0, 215.0)
+}
+
+test "the wheel does nothing while the stone rolls" {
+  set_time_limit(120s)
+  tab = open_game()
+  tab.click("Tip the block")
+  spin_wheel(tab, -200.0)
+  tab.click("Adjust")
+  expect tab.is_disabled("Zoom out") and has_stone_at(tab, 186.0, -44.0)
+}
+
+// One finger stays at `anchor`, and the other starts `from` pixels to its right and moves to `to`.
+// The hill stays centered until it fills the canvas's height, so these pinch level with its middle.
+fn pinch(tab: BrowserTab, anchor: Vector, from: F64, to: F64) {
+  tab.finger_down(hillside(), anchor.x, anchor.y)
+  tab.finger_down(hillside(), anchor.x + from, anchor.y, finger: 2)
+  tab.finger_move(hillside(), anchor.x + to, anchor.y, finger: 2)
+  tab.finger_up(finger: 2)
+  tab.finger_up()
+}
+
+test "a pinch zooms by as much as the fingers spread, and sets nothing" {
+  tab = open_game()
+  anchor = pixel(tab, 256.0, 195.0)
+  pinch(tab, anchor, 300.0, 450.0)
+
+  // The block was 70 to the left of the still finger and 239 above, and looks half as far again.
+  expect has_stone_at(tab, 151.0, -163.5) and not has_stone_at(tab, 186.0, -44.0)
+  pinch(tab, anchor, 450.0, 300.0)
+  expect has_stone_at(tab, 186.0, -44.0) and spares(tab) == ["5 left"]
+}
+
+test "a pinch that starts on a chisel zooms, and leaves the chisel where it is" {
+  tab = open_game()
+  helpers.click_at(tab, 600.0, 195.0)
+  pinch(tab, pixel(tab, 600.0, 195.0), 100.0, 200.0)
+
+  // Its handle was 32 from its tip, and looks twice as far.
+  expect has_chisel_at(tab, 632.0, 195.0) and saved_pieces(tab) == [:chisel(600, 195)]
 }
