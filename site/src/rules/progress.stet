@@ -30,6 +30,13 @@ pub fn Progress.deliver(edit self, hill: Str, stone: Best) {
     @bests.get(name) is some(now) and now.kilograms >= best.kilograms
   }
 
+  // A record keeps the layout that made it, and a tie keeps the older one.
+  spec is_better = (old @bests).get(hill).map(best => stone.kilograms > best.kilograms) else true
+  claim every name: Text {
+    @bests.get(name)
+      == if name == hill and is_better { some(stone) } else { (old @bests).get(name) }
+  }
+
   if @bests.get(hill) is some(best) and best.kilograms >= stone.kilograms { return }
   @bests[hill] = stone
 }
