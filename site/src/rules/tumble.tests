@@ -38,6 +38,13 @@ test "a chisel that a corner barely reaches takes it, and one that's a hair furt
   expect roll(slope(32.0, chisels: [corner * 1.00001])).cuts.is_empty()
 }
 
+test "a chisel behind the block takes a corner as it rocks back" {
+  course = slope(10.0, chisels: [Vector(-58.0, -80.0)])
+  cuts = roll(course).cuts
+  expect cuts.map(cut => cut.chip[1]) == [Stone.block().corners[0]] and cuts[0].frame.spin < 0.0
+  expect_sound_physics(course)
+}
+
 test "a cut that takes a 32nd of the stone takes a 32nd of its spin" {
   steps = steps_of(Layout(:bank, [:chisel(255, -48)]).roll())
   cut = steps.first_where(step => step.cuts_made == 1) else panic("it was missed")
@@ -87,12 +94,15 @@ fn expect_fair_energy(trip: Run, step: Step) {
   (from, to, shape) = (step.from, step.to, stone_after(trip.cuts[..step.cuts_made]))
   expect energy(shape, to) <= energy(shape, from) + 0.01
 
-  // A swing loses nothing either, as it would if it went by the shape before the last cut.
-  if to.pose != from.pose { expect energy(shape, to) >= energy(shape, from) - 0.01 }
+  // Only a landing or a cut loses any. So a swing goes by the present shape, and the stone never
+  // turns back while it has spin left.
+  whole = stone_after(trip.cuts[..step.cuts_before])
+  if to.pose != from.pose or (to.pivot == from.pivot and shape.area == whole.area) {
+    expect energy(shape, to) >= energy(shape, from) - 0.01
+  }
 
   // A cut doesn't move the stone, and takes as large a share of its spin as of its weight. One
   // that has no spin to take leaves the frame as it was, so then this step is what came next.
-  whole = stone_after(trip.cuts[..step.cuts_before])
   if shape.area != whole.area and from.spin != 0.0 {
     expect to.pose == from.pose and to.pivot == from.pivot and to.spin.abs() <= from.spin.abs()
     expect (to.spin * whole.area).is_near(from.spin * shape.area, 1e-6)
@@ -221,4 +231,19 @@ test "the same holds for a stone with a side of a ten-billionth" {
   sides = List.filled_by(16, i => shape.corners[i].distance_to(shape.corner_after(i)))
   expect 1e-10 < (sides.min() else 0.0) < 2e-10
   expect_sound_physics(set_out.course())
+}
+
+test "the same holds for a round stone that climbs out of a bowl and tumbles back in" {
+  tips = [
+    (288, -69), (304, -48), (317, 17), (323, 0), (338, -24), (338, -9), (406, 34), (456, 77),
+    (469, 119), (517, 122), (682, 291), (702, 221),
+  ]
+  hillside = Layout(:rise, tips.map(((x, y)) => Piece.chisel(x, y))).course()
+  bowl = [Vector(1000.0, 440.0), Vector(1100.0, 440.0), Vector(1200.0, 415.0), Vector(2000.0, 50.0)]
+  course = Course { ..hillside, ground: Ground { points: hillside.ground.points[..4] + bowl } }
+
+  // It turns back through more than a right angle, so it gets over corners that way too.
+  trip = roll(course)
+  expect trip.frames.any(frame => frame.pose.angle > trip.last().pose.angle + 1.6)
+  expect_sound_physics(course)
 }
