@@ -17,30 +17,40 @@ Scroll or pinch to zoom. The **?** button lists the keys, which are enough to pl
 
 ## The rules, and how they're kept
 
+The outline is kept in whole numbers, on a grid so fine that twelve cuts need no rounding. What rolls, is drawn and is weighed is a floating-point copy of it.
+
 These are proved:
 
-- **A cut only removes stone.** Any point that's in the outline after a cut was in it before, and the corner that was cut is gone.
-- **The outline is always convex.**
-- **Slicing off a corner adds exactly one side,** and leaves every other corner where it was.
-- A stone whose weight is past its pivot is judged to tip, and any other that's standing still is judged to rock back. More spin never turns a tip into a rock back.
+- **A cut only removes stone.** Any point that's in the exact outline after a cut was in it before, and the corner that was cut is gone. The stone's kilograms never go up.
+- **The exact outline is always convex.**
+- **Slicing off a corner adds exactly one side,** and leaves every other corner where it was, in the copy too.
+- Each corner of the copy is converted straight from its exact corner. How close it comes is only tested.
+- In any roll, each cut slices the stone that the last one left, and reports the difference in their kilograms. No chisel cuts twice. That a chisel does cut when it's met is only tested.
+- **The stone is judged to tip if its weight is past its pivot, or if its spin has the energy to lift its center over. Otherwise it's judged to rock back.** The part about energy leaves out near ties, within 0.001 where a standing square needs some 27,000, and numbers outside `Balance.is_in_range`. More spin never turns a tip into a rock back. Measuring the center and the inertia, and acting on the verdict, are only tested.
+- **The replay's clock never steps over a cut,** however slow the screen, and no cut comes less than a fortieth of a second after the last. That the clock moves on, and what the page then shows, are only tested.
 - A hill never holds more chisels or ramps than it allows.
-- Recording a score keeps the heavier stone, and never lowers any hill's record.
+- Recording a score keeps the heavier stone along with its layout, and changes no other hill's record.
 
-The outline is kept in whole numbers, on a grid so fine that twelve cuts need no rounding, so the first three hold exactly. The physics and the picture use a floating-point copy of it. The proofs say nothing of a call that panics, so tests check that the twelve cuts fit.
+The proofs say nothing of a call that panics. It's checked at run time that a cut names a real corner, that there's no thirteenth cut, that no number overflows, and that every swing finds some ground to land on. Tests check that twelve cuts fit, and that no hill allows more.
 
 These are only tested:
 
-- **Whether the block tips onward or rocks back is decided from its present shape and speed.** One function decides it, from the spin and from a center and an inertia that are measured again after each cut. Tests compare its threshold with the formula for a square, and check on generated layouts that the stone then does what was decided.
-- The stone's corners stay out of the ground, it gains no energy as it swings and lands, and each cut starts at its chisel's tip.
+- The copy stays convex and inside the stone that it was cut from, to within rounding, and its new corners are within 1e-12 of the chip's ends. The block is 88 across.
+- Two corners of the copy can be equal, after twelve of the finest cuts at one corner. That stone lands and meets chisels just as it would with one of them. A search of some 200,000 layouts found none that gets there.
+- **Whether the block tips onward or rocks back is decided from its present shape and speed.** The verdict is compared with worked figures for a square and a cut block, and with a separate, stepped model for generated shapes and tilts. On generated layouts, the stone does what was decided, never turns back while it has spin left, and stays in the range that the proof covers.
+- **Each chisel slices off the corner that meets it.** The stone never passes through a tip that's still sharp, even between two frames or as it rocks back, and each cut starts at its chisel's tip.
+- The stone stays out of the ground. It keeps its energy as it swings, and gains none as it lands or is cut. A cut takes as large a share of its spin as of its weight.
 - The stone loses just the chip that's shown, and the score is what it weighs on arrival.
+- **The slow replay shows every cut** for at least half a second, even with twelve chisels in one place.
 - Every hill can be won with three stars, and none with nothing set on it.
-- What the page shows and saves, and what a click, a drag, a finger or a key does. Nothing tests how it sounds, or zooming by the wheel or a pinch.
+- What the page shows and saves, and what a click, a drag, a finger, a pinch, the wheel or a key does. Nothing tests how it sounds.
 
 `stet prove --thorough` and `stet test --thorough --scripts` check all of this. The page tests need Chromium.
 
 ## Where the brief is silent
 
 - A chisel takes exactly one corner, and is then blunt for the rest of that roll. It takes the nearer corner of the side that meets it, unless the stone is standing on that part.
+- Chisels may share a place. If a cut would come within a fortieth of a second of the last, the stone waits out that time and keeps its spin, so that the replay can show both.
 - The stone never slides, bounces or flies. It loses spin at each landing, as a rigid body would, and a little at each cut. Once it has rocked back, the turf slows it more.
 - The block weighs 1000 kg. A stone that doesn't arrive scores nothing, and nor does a roll that you abandon. Skipping to the end counts.
 - Every hill is open from the start. If two tabs work on one hill, the last layout to be changed is kept, and so is the better score.
