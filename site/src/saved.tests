@@ -45,6 +45,16 @@ test "work in a second tab doesn't erase the first one's record" {
   expect second.has_text(css(".best"), "859 kg")
 }
 
+test "a tab that was left open adds to the other one's layout, and doesn't replace it" {
+  set_time_limit(120s)
+  (first, second) = (open_game(), open_game())
+  set_four_chisels(first)
+  first.close()
+  second.click("Add a chisel")
+  second.reload()
+  expect spares(second) == ["0 left"]
+}
+
 test "a save that can't be read gives a fresh start" {
   tab = open_game()
   tab.store(:local, "knocking-off-the-corners", `{"drafts": 7}`)
