@@ -1,8 +1,10 @@
+import json
 import test_tabs { css }
 import ./helpers {
   choose_hill, click_at, has_chisel_at, headline, open_game, roll_to_the_end, set_four_chisels,
   spares, stone_card,
 }
+import ./rules/progress { Progress }
 
 with test_tabs
 
@@ -53,6 +55,33 @@ test "a tab that was left open adds to the other one's layout, and doesn't repla
   second.click("Add a chisel")
   second.reload()
   expect spares(second) == ["0 left"]
+}
+
+// A tab that's frozen in the background doesn't hear another one save.
+test "whatever is pressed after another tab saves, Undo leads back to that tab's work" {
+  set_time_limit(120s)
+  is_heard = each(true, false)
+  control = each(
+    "Add a chisel",
+    "Remove the piece",
+    "Clear the hill",
+    "Undo",
+    "Redo",
+    helpers.hillside(),
+    css("[role=tab]", text: "The Ditch"),
+  )
+  tab = open_game()
+  for key in ["c", "c", "ctrl+z", "p"] { tab.press(key) }
+
+  var theirs = Progress {}
+  theirs.drafts["bank"] = [:chisel(255, -48), :chisel(320, -50)]
+  theirs.drafts["ditch"] = [:chisel(255, -48), :chisel(410, 25)]
+  tab.store(:local, "knocking-off-the-corners", json.encode(theirs), is_heard: is_heard)
+  if tab.is_enabled(control) { tab.click(control) }
+  while tab.is_enabled("Undo") { tab.click("Undo") }
+
+  kept = json.decode<Progress>(tab.stored(:local, "knocking-off-the-corners") else "")
+  expect kept.drafts == theirs.drafts and spares(tab)[0] == "3 left"
 }
 
 test "a save that can't be read gives a fresh start" {
