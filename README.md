@@ -53,7 +53,8 @@ These are only tested:
 - Chisels may share a place. If a cut would come within a fortieth of a second of the last, the stone waits out that time and keeps its spin, so that the replay can show both.
 - The stone never slides, bounces or flies. It loses spin at each landing, as a rigid body would, and a little at each cut. Once it has rocked back, the turf slows it more.
 - The block weighs 1000 kg. A stone that doesn't arrive scores nothing, and nor does a roll that you abandon. Skipping to the end counts.
-- Every hill is open from the start. If two tabs work on one hill, the last layout to be changed is kept, and so is the better score.
+- Every hill is open from the start.
+- Tabs share each hill's layout and its best score. A tab takes up another's change once it's back to planning, and forgets its own Undo. If it slept through that change, its first edit is dropped and it shows the newer layout.
 
 ## The code
 

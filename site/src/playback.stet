@@ -14,6 +14,14 @@ pub var time = 0.0
 
 pub live is_in_replay = @phase == :replaying or @phase == :paused
 
+// A roll and its replay keep the layout that they began with.
+task follow_other_tabs {
+  run while @phase == :planning
+  restart on saved.progress
+
+  workshop.load(workshop.hill)
+}
+
 pub fn plan() {
   workshop.let_go()
   @phase = :planning

@@ -1,15 +1,18 @@
 // The player's progress, in the browser's storage.
 import storage
-import ./rules/layout { Layout }
+import ./rules/hills { Hill }
+import ./rules/layout { Layout, Piece }
 import ./rules/progress { Best, Progress }
 
 live slot = storage.slot("knocking-off-the-corners", Progress {})
 pub live progress = @slot.value
 
-pub fn keep_draft(layout: Layout) {
+pub fn keep_hill(hill: Hill) { @slot.change(it => it.hill = hill.name) }
+
+pub fn keep_draft(seen: Layout, changed: [Piece]) {
   @slot.change(it => {
-    it.hill = layout.hill.name
-    it.drafts[layout.hill.name] = copy layout.pieces
+    it.hill = seen.hill.name
+    it.redraft(seen, changed)
   })
 }
 

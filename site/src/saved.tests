@@ -43,6 +43,8 @@ test "work in a second tab doesn't erase the first one's record" {
   roll_to_the_end(first)
   second.click("Add a chisel")
   expect headline(first) == "859 kg delivered"
+  first.click("Adjust")
+  expect spares(first) == ["0 left"]
   second.reload()
   expect second.has_text(css(".best"), "859 kg")
 }
@@ -82,6 +84,22 @@ test "whatever is pressed after another tab saves, Undo leads back to that tab's
 
   kept = json.decode<Progress>(tab.stored(:local, "knocking-off-the-corners") else "")
   expect kept.drafts == theirs.drafts and spares(tab)[0] == "3 left"
+}
+
+test "with no room to save, a layout lasts as long as the tab does" {
+  tab = open_game()
+  tab.set_storage_full(true)
+  set_four_chisels(tab)
+  tab.hide()
+  tab.show()
+  choose_hill(tab, "The Ditch")
+  choose_hill(tab, "Easy Bank")
+  expect spares(tab) == ["1 left"]
+  expect tab.is_visible("Your changes couldn't be saved on this device.")
+  tab.set_storage_full(false)
+  tab.click("Add a chisel")
+  tab.reload()
+  expect spares(tab) == ["0 left"]
 }
 
 test "a save that can't be read gives a fresh start" {

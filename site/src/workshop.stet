@@ -32,10 +32,17 @@ fn after_drag(take changed: Layout, held: Drag) -> Layout {
 
 pub fn choose_hill(chosen: Hill) {
   if chosen == @hill { return }
+  saved.keep_hill(chosen)
+  load(chosen)
+}
+
+// Sets out what's saved for a hill, unless that's what is here already.
+pub fn load(chosen: Hill) {
+  draft = saved.progress.draft(chosen)
+  if draft == @settled { return }
   let_go()
   @history.clear()
-  @settled = saved.progress.draft(chosen)
-  saved.keep_draft(@settled)
+  @settled = draft
 }
 
 pub fn let_go() {
@@ -93,20 +100,22 @@ pub fn drop() { settle(@layout) }
 
 pub fn undo_change() {
   let_go()
+  seen = copy @settled
   @history.undo(edit @settled)
-  saved.keep_draft(@settled)
+  saved.keep_draft(seen, @settled.pieces)
 }
 
 pub fn redo_change() {
   let_go()
+  seen = copy @settled
   @history.redo(edit @settled)
-  saved.keep_draft(@settled)
+  saved.keep_draft(seen, @settled.pieces)
 }
 
 fn settle(take changed: Layout) {
   @drag = none
   if changed == @settled { return }
   @history.record(@settled)
+  saved.keep_draft(@settled, changed.pieces)
   @settled = changed
-  saved.keep_draft(@settled)
 }

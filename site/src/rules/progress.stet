@@ -22,6 +22,12 @@ pub fn Progress.draft(self, hill: Hill) -> Layout {
   Layout(hill, @drafts.get(hill.name) else List<Piece>())
 }
 
+// `seen` is the layout that the change was made to. If another tab has saved a different one since,
+// that one stays.
+pub fn Progress.redraft(edit self, seen: Layout, changed: [Piece]) {
+  if @draft(seen.hill) == seen { @drafts[seen.hill.name] = changed }
+}
+
 pub fn Progress.deliver(edit self, hill: Str, stone: Best) {
   // The record is the heavier of the two, and no hill's record is ever lost or lowered.
   claim @bests.get(hill)?.kilograms
