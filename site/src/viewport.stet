@@ -43,7 +43,7 @@ fn target() -> Camera {
   match playback.phase {
     :planning => @chosen
     :rolling | :ended => @chosen.aimed(stone, @chosen.scale)
-    :replaying | :paused => @chosen.aimed(stone, min(@chosen.size.x, @chosen.size.y) / 300.0)
+    :replaying | :paused => Camera.close_up(@chosen.size, stone)
   }
 }
 

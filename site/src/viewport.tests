@@ -1,10 +1,12 @@
 import json
-import test_tabs { BrowserTab, css, wait }
+import test_tabs { BoundingBox, BrowserTab, TestColor, css, wait }
 import ./helpers {
   choose_hill, has_chisel_at, has_stone_at, hillside, open_game, pixel, settle, spares,
 }
-import ./rules/layout { Piece }
+import ./rules/camera { Camera }
+import ./rules/layout { Layout, Piece }
 import ./rules/progress { Progress }
+import ./rules/run { Frame }
 import ./rules/vector { Vector }
 
 with test_tabs
@@ -105,4 +107,44 @@ test "a pinch that starts on a chisel zooms, and leaves the chisel where it is" 
 
   // Its handle was 32 from its tip, and looks twice as far.
   expect has_chisel_at(tab, 632.0, 195.0) and saved_pieces(tab) == [:chisel(600, 195)]
+}
+
+// What's on the screen during a replay.
+data Boxes { canvas: BoundingBox, cards: List<BoundingBox> }
+
+fn Boxes.pixel_of(self, point: Vector, frame: Frame) -> Vector {
+  size = Vector(@canvas.width.round(), @canvas.height.round())
+  Camera.close_up(size, frame.pose.origin).to_pixel(frame.pose.place(point))
+}
+
+fn Boxes.shows(self, point: Vector, frame: Frame) -> Bool {
+  at = @pixel_of(point, frame)
+  spot = BoundingBox { x: @canvas.x + at.x, y: @canvas.y + at.y, width: 1.0, height: 1.0 }
+  spot.overlaps(@canvas) and not @cards.any(card => card.overlaps(spot))
+}
+
+fn replay_first_cut(tab: BrowserTab, set_out: Layout, width: Int, height: Int) -> Boxes {
+  for key in ["t", "t", "s"] { tab.press(key) }
+
+  tab.click("Show cut 1")
+  tab.resize(width, height)
+  wait(2s)
+  boxes = Boxes {
+    canvas: tab.bounding_box(hillside()),
+    cards: tab.bounding_boxes(css(".report, .stone-card")),
+  }
+
+  // The green dot at the stone's center shows that the page draws it where `pixel_of` says.
+  cut = set_out.roll().cuts[0]
+  dot = boxes.pixel_of(cut.rest.center, cut.frame)
+  expect tab.color_at(hillside(), dot.x, dot.y) == TestColor { r: 0x22, g: 0x70, b: 0x3a, a: 255 }
+  boxes
+}
+
+test "in a short window, the replay's card doesn't hide a cut at the brink" {
+  set_time_limit(120s)
+  set_out = Layout(:rise, List.filled(12, Piece.chisel(240, -9)))
+  boxes = replay_first_cut(helpers.open_last_hill(set_out.pieces), set_out, 1280, 560)
+  cut = set_out.roll().cuts[0]
+  expect boxes.shows(cut.chip_center(), cut.frame)
 }

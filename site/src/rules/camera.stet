@@ -28,6 +28,11 @@ pub fn Camera.aimed(self, center: Vector, scale: F64) -> Camera {
   Camera { size: @size, center, scale }.confined()
 }
 
+// The slow replay's view of the stone.
+pub fn Camera.close_up(size: Vector, stone: Vector) -> Camera {
+  Camera { size, center: stone, scale: min(size.x, size.y) / 300.0 }.confined()
+}
+
 // Moves and zooms so that what was under the pixel `from` is under `to`.
 pub fn Camera.dragged(self, from: Vector, to: Vector, zoom: F64) -> Camera {
   scale = @aimed(@center, @scale * zoom).scale
