@@ -79,8 +79,8 @@ pub fn roll_to_the_end(tab: BrowserTab) {
 
 pub fn stone_card(tab: BrowserTab) -> List<Text> { tab.texts(css(".stone-card p")) }
 
-// The last hill, with every one of its pieces in use.
-pub fn open_busiest_hill() -> BrowserTab {
+// These win the last hill, and use every one of its pieces.
+pub fn busiest_pieces() -> List<Piece> {
   tips = [
     (288, -69), (304, -48), (317, 17), (323, 0), (338, -24), (338, -9), (406, 34), (456, 77),
     (469, 119), (517, 122), (682, 291), (702, 221),
@@ -88,7 +88,7 @@ pub fn open_busiest_hill() -> BrowserTab {
   var pieces: List<Piece> = [:ramp(1034, 1297)]
   for (x, y) in tips { pieces.push(:chisel(x, y)) }
 
-  open_last_hill(pieces)
+  pieces
 }
 
 pub fn open_last_hill(pieces: List<Piece>) -> BrowserTab {

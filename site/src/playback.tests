@@ -82,7 +82,7 @@ test "the gauge compares the stone's spin with what it needs" {
 }
 
 test "the last hill ends in a cloud of flour, with no hill to follow" {
-  tab = helpers.open_busiest_hill()
+  tab = helpers.open_last_hill(helpers.busiest_pieces())
   clear_air = helpers.color(tab, 1440.0, 410.0)
   roll_to_the_end(tab)
   expect helpers.color(tab, 1440.0, 410.0).b > clear_air.b

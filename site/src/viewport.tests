@@ -7,6 +7,7 @@ import ./rules/camera { Camera }
 import ./rules/layout { Layout, Piece }
 import ./rules/progress { Progress }
 import ./rules/run { Frame }
+import ./rules/stone { Stone }
 import ./rules/vector { Vector }
 
 with test_tabs
@@ -147,4 +148,19 @@ test "in a short window, the replay's card doesn't hide a cut at the brink" {
   boxes = replay_first_cut(helpers.open_last_hill(set_out.pieces), set_out, 1280, 560)
   cut = set_out.roll().cuts[0]
   expect boxes.shows(cut.chip_center(), cut.frame)
+}
+
+test "in any window, the replay shows the whole stone from the brink to the mill" {
+  set_time_limit(120s)
+  (width, height) =
+    each((1366, 650), (961, 450), (961, 700), (1000, 1300), (2560, 600), (390, 700), (740, 340))
+  set_out = Layout(:rise, helpers.busiest_pieces())
+  boxes = replay_first_cut(helpers.open_last_hill(set_out.pieces), set_out, width, height)
+  trip = set_out.roll()
+  expect trip.has_arrived
+
+  // Every chip was once inside the uncut block.
+  for frame in trip.frames {
+    expect Stone.block().corners.all(corner => boxes.shows(corner, frame))
+  }
 }
