@@ -41,7 +41,7 @@ These are only tested:
 - **Each chisel slices off the corner that meets it.** The stone never passes through a tip that's still sharp, even between two frames or as it rocks back, and each cut starts at its chisel's tip.
 - The stone stays out of the ground. It keeps its energy as it swings, and gains none as it lands or is cut. A cut takes as large a share of its spin as of its weight.
 - The stone loses just the chip that's shown, and the score is what it weighs on arrival.
-- **The slow replay shows every cut** for at least half a second, even with twelve chisels in one place.
+- **The slow replay shows every cut** for at least half a second, even with twelve chisels in one place. No card covers the stone, in seven shapes of window.
 - Every hill can be won with three stars, and none with nothing set on it.
 - What the page shows and saves, and what a click, a drag, a finger, a pinch, the wheel or a key does. Nothing tests how it sounds.
 

@@ -28,9 +28,9 @@ pub fn Camera.aimed(self, center: Vector, scale: F64) -> Camera {
   Camera { size: @size, center, scale }.confined()
 }
 
-// The slow replay's view of the stone.
+// The slow replay keeps the stone in the middle, clear of the cards, even at the ends of the hill.
 pub fn Camera.close_up(size: Vector, stone: Vector) -> Camera {
-  Camera { size, center: stone, scale: min(size.x, size.y) / 300.0 }.confined()
+  Camera { size, center: stone, scale: min(size.x, size.y) / 300.0 }
 }
 
 // Moves and zooms so that what was under the pixel `from` is under `to`.
