@@ -53,6 +53,14 @@ test "so does every cut of any layout" (hill: Hill, tips: List<(u8, u8, Bool)>) 
   expect_every_cut_shown(set_out.roll(), 60)
 }
 
+test "a stone that has settled with its weight ahead of its pivot isn't read as tipping onward" {
+  tips = [
+    (521, 115), (645, 192), (538, 192), (263, -41), (741, 282), (240, -50), (498, 138), (498, 138),
+  ]
+  trip = Layout(:barrow, tips.map(((x, y)) => Piece.chisel(x, y))).roll()
+  expect not trip.has_arrived and not reading(trip, trip.duration()).tips_onward
+}
+
 test "the stone does what its reading says, until it next lands or is cut" (
   hill: Hill,
   tips: List<(u8, u8)>,
