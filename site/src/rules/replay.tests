@@ -61,16 +61,20 @@ test "a stone that has settled with its weight ahead of its pivot isn't read as 
   expect not trip.has_arrived and not reading(trip, trip.duration()).tips_onward
 }
 
-test "the stone does what its reading says, until it next lands or is cut" (
-  hill: Hill,
-  tips: List<(u8, u8)>,
-) {
+fn roll_past(hill: Hill, tips: [(u8, u8)]) -> Run {
   var set_out = Layout(hill)
   for (across, down) in tips {
     _ = set_out.add(:chisel(240 + 2 * Int(across), Int(across) + Int(down) / 2 - 110))
   }
 
-  trip = set_out.roll()
+  set_out.roll()
+}
+
+test "the stone does what its reading says, until it next lands or is cut" (
+  hill: Hill,
+  tips: List<(u8, u8)>,
+) {
+  trip = roll_past(hill, tips)
   events = trip.thuds.map(thud => thud.time) + trip.cuts.map(cut => cut.frame.time)
   for i in 1..trip.frames.size {
     (frame, next) = (trip.frames[i - 1], trip.frames[i])
@@ -81,5 +85,18 @@ test "the stone does what its reading says, until it next lands or is cut" (
       center = next.pose.place(trip.stone_at(next.time).center)
       expect center.x <= next.pivot.x and not reading(trip, next.time).tips_onward
     }
+  }
+}
+
+test "at any moment when the reading is onward, the stone's next move is onward" (
+  hill: Hill,
+  tips: List<(u8, u8)>,
+) {
+  trip = roll_past(hill, tips)
+  for i, frame in trip.frames {
+    if trip.frames.get(i + 1)?.time == frame.time { continue }
+    next = trip.frames[i..].first_where(later => later.pose != frame.pose)
+    goes_on = next.map(later => later.pose.angle >= frame.pose.angle) else trip.has_arrived
+    if reading(trip, frame.time).tips_onward { expect goes_on }
   }
 }
