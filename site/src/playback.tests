@@ -77,8 +77,10 @@ test "the gauge compares the stone's spin with what it needs" {
   // At the kick, the center has to rise by 2.08, with an inertia of 3414: √(3000 × 2.08 / 3414).
   tab.type("Moment in the replay", "0")
   expect tab.is_visible("Tips onward") and tab.is_visible("Spin 2.0, needs 1.4")
-  tab.type("Moment in the replay", "1000")
+  tab.type("Moment in the replay", "900")
   expect tab.is_visible("Rocks back")
+  tab.type("Moment in the replay", "1000")
+  expect tab.texts(css(".gauge")) == ["At rest"]
 }
 
 test "the last hill ends in a cloud of flour, with no hill to follow" {

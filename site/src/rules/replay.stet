@@ -25,12 +25,15 @@ pub fn advanced(run: Run, from: F64, seconds: F64) -> F64 {
   time
 }
 
-pub data Reading { spin: F64, needed: F64, tips_onward: Bool }
+pub data Reading { spin: F64, needed: F64, tips_onward: Bool, is_at_rest: Bool }
 
 pub fn reading(run: Run, time: F64) -> Reading {
   frame = run.frames.last_where(frame => frame.time <= time) else run.frames[0]
   stance = Balance.of(run.stone_at(time), frame.pose, frame.pivot, :onward)
   spin = max(frame.spin, 0.0)
-  tips_onward = frame.spin >= 0.0 and stance.verdict(spin) == :tips
-  Reading { spin, needed: stance.spin_needed(), tips_onward }
+
+  // A stone that has settled stands on two points, and its weight is past the rear one.
+  is_at_rest = not run.has_arrived and frame.pose == run.last().pose
+  tips_onward = not is_at_rest and frame.spin >= 0.0 and stance.verdict(spin) == :tips
+  Reading { spin, needed: stance.spin_needed(), tips_onward, is_at_rest }
 }
