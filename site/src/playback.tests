@@ -83,6 +83,14 @@ test "the gauge compares the stone's spin with what it needs" {
   expect tab.texts(css(".gauge")) == ["At rest"]
 }
 
+test "a stone that jams in a ditch isn't said to have rocked back" {
+  var chisels = helpers.busiest_pieces().filter(piece => piece.kind() == :chisel)
+  chisels[6] = :chisel(611, 173)
+  tab = helpers.open_last_hill(chisels)
+  roll_to_the_end(tab)
+  expect tab.texts(css(".report p")) == ["With 16 sides, it came down hard and stopped dead."]
+}
+
 test "the last hill ends in a cloud of flour, with no hill to follow" {
   tab = helpers.open_last_hill(helpers.busiest_pieces())
   clear_air = helpers.color(tab, 1440.0, 410.0)
