@@ -10,6 +10,10 @@ pub fn shortfall(run: Run) -> Text {
   "{max(meters, 0.1).to_fixed(1)} m short"
 }
 
+pub fn how_it_stuck(_run: Run) -> Text {
+  "it was too slow to get over its next corner, and rocked back"
+}
+
 pub fn loss(cut: Cut) -> Text {
   if cut.kilograms == 0 { "a nick" } else { "−{cut.kilograms} kg" }
 }

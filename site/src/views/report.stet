@@ -28,6 +28,6 @@ view Outcome() {
     <p>"A millstone with {@sides} sides. {words.next_star(workshop.hill, kilograms)}"</p>
   } else {
     <h2>"Stuck, {words.shortfall(workshop.run)}"</h2>
-    <p>"With {@sides} sides, it was too slow to get over its next corner, and rocked back."</p>
+    <p>"With {@sides} sides, {words.how_it_stuck(workshop.run)}."</p>
   }
 }
