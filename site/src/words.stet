@@ -10,7 +10,9 @@ pub fn shortfall(run: Run) -> Text {
   "{max(meters, 0.1).to_fixed(1)} m short"
 }
 
-pub fn how_it_stuck(_run: Run) -> Text {
+// A stone that's jammed may still twitch back, by too little to see.
+pub fn how_it_stuck(run: Run) -> Text {
+  if run.frames.all(frame => frame.spin > -0.04) { return "it came down hard and stopped dead" }
   "it was too slow to get over its next corner, and rocked back"
 }
 
