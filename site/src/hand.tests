@@ -59,6 +59,17 @@ test "a drag that's interrupted puts the chisel back" {
   expect has_chisel_at(tab, 400.0, -60.0)
 }
 
+test "a chisel that's dragged up from the brink stays in the picture" {
+  tab = open_game()
+  tab.resize(1366, 650)
+  helpers.settle()
+  click_at(tab, 240.0, -60.0)
+  tab.pointer_down()
+  point_at(tab, 240.0, -250.0)
+  tab.pointer_up()
+  expect has_chisel_at(tab, 240.0, -140.0)
+}
+
 test "a ramp's end can be dragged across the ditch" {
   tab = open_game()
   choose_hill(tab, "The Ditch")
