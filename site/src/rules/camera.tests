@@ -1,3 +1,6 @@
+import ./grip { ends }
+import ./hills { Hill }
+import ./layout { Layout, Piece }
 import ./vector { Vector }
 
 const desktop = Camera.home(Vector(1280.0, 660.0))
@@ -19,4 +22,22 @@ test "zooming keeps the point under the pointer" {
 
 test "the hill can't be dragged or zoomed out of sight" {
   expect desktop.dragged(Vector {}, Vector(9000.0, 9000.0), 0.01) == desktop
+}
+
+// Anything from a small phone to a large monitor.
+fn canvas(width: u8, height: u8) -> Vector {
+  Vector(300.0 + 10.0 * F64(width), 150.0 + 6.0 * F64(height))
+}
+
+test "the camera can show any piece, wherever it's pushed" (hill: Hill, width: u8, height: u8) {
+  home = Camera.home(canvas(width, height))
+  for x in 0..1600 by 40 {
+    for piece in [Piece.chisel(x, -9000), Piece.chisel(x, 9000), Piece.ramp(x, x + 100)] {
+      set_out = Layout(hill, [piece])
+      (start, end) = ends(set_out, set_out.pieces.first() else continue)
+      for scale in [home.scale, 4.0] {
+        expect home.aimed(start, scale).shows(start) and home.aimed(end, scale).shows(end)
+      }
+    }
+  }
 }
