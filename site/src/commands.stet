@@ -1,5 +1,6 @@
 // Everything that a button or a key can do. Both go through `perform`, so they can't disagree.
 import ./playback
+import ./rules/layout { Layout }
 import ./viewport
 import ./workshop
 
@@ -29,7 +30,7 @@ pub fn is_possible(command: Command) -> Bool {
     :remove => is_planning and workshop.selected is not none
     :select | :clear => is_planning and not workshop.layout.pieces.is_empty()
     :restore =>
-      is_planning and workshop.best is some(best) and best.pieces != workshop.layout.pieces
+      is_planning and workshop.best is some(best) and Layout(workshop.hill, best.pieces) != workshop.layout
     :undo => is_planning and workshop.can_undo
     :redo => is_planning and workshop.can_redo
     :tip => is_planning

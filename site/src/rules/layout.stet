@@ -17,6 +17,9 @@ const longest_ramp = 280
 const lowest_chisel = 30
 const highest_chisel = 230
 
+// Near the brink, that would be out of the picture. No corner ever swings as high as this.
+const first_y = -140
+
 pub type Kind = chisel | ramp
 
 // A chisel has its tip at x and y. A ramp is a plank that rests on the hill at each end.
@@ -73,7 +76,7 @@ pub fn fitted(piece: Piece, hill: Hill) -> Piece {
     :chisel(wanted_x, y) => {
       x = wanted_x.clamp(first_x, last_x)
       floor = hill.ground().y_at(F64(x)).to_int_clamped()
-      :chisel(x, y.clamp(floor - highest_chisel, floor - lowest_chisel))
+      :chisel(x, y.clamp(max(floor - highest_chisel, first_y), floor - lowest_chisel))
     }
     :ramp(wanted_left, right) => {
       span = ramp_span(wanted_left, right)
