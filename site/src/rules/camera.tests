@@ -20,6 +20,14 @@ test "zooming keeps the point under the pointer" {
   expect zoomed.to_world(pointer).distance_to(desktop.to_world(pointer)) < 1e-9
 }
 
+test "on a phone, a pinch on the block from the widest view ends on the block" {
+  var phone = Camera.home(Vector(390.0, 400.0)).aimed(block, 0.0)
+  fingers = phone.to_pixel(block)
+  for _ in 0..30 { phone = phone.dragged(fingers, fingers, 1.1) }
+
+  expect phone.scale == 4.0 and phone.shows(block)
+}
+
 test "the hill can't be dragged or zoomed out of sight" {
   expect desktop.dragged(Vector {}, Vector(9000.0, 9000.0), 0.01) == desktop
 }
