@@ -49,3 +49,24 @@ test "the camera can show any piece, wherever it's pushed" (hill: Hill, width: u
     }
   }
 }
+
+test "after any gestures, zooming in keeps the point under the pointer" (
+  width: u8,
+  height: u8,
+  gestures: List<(u8, u8, u8)>,
+) {
+  var seen = Camera.home(canvas(width, height))
+  widest = seen.aimed(block, 0.0)
+  for (across, down, spread) in gestures {
+    pointer = Vector(seen.size.x * F64(across), seen.size.y * F64(down)) / 255.0
+    zoom = 0.5 + F64(spread) / 128.0
+    closer = seen.dragged(pointer, pointer, max(zoom, 1.01))
+    expect closer.to_world(pointer).distance_to(seen.to_world(pointer)) < 1e-6
+    seen = seen.dragged(pointer, seen.size - pointer, zoom)
+
+    // Nothing leads beyond the widest view.
+    corner = widest.to_pixel(seen.to_world(Vector {}))
+    opposite = widest.size - widest.to_pixel(seen.to_world(seen.size))
+    expect [corner.x, corner.y, opposite.x, opposite.y].all(margin => margin > -1e-6)
+  }
+}
