@@ -81,7 +81,6 @@ test "the wheel does nothing while the stone rolls" {
 }
 
 // One finger stays at `anchor`, and the other starts `from` pixels to its right and moves to `to`.
-// The hill stays centered until it fills the canvas's height, so these pinch level with its middle.
 fn pinch(tab: BrowserTab, anchor: Vector, from: F64, to: F64) {
   tab.finger_down(hillside(), anchor.x, anchor.y)
   tab.finger_down(hillside(), anchor.x + from, anchor.y, finger: 2)

@@ -36,7 +36,13 @@ pub fn Camera.close_up(size: Vector, stone: Vector) -> Camera {
 // Moves and zooms so that what was under the pixel `from` is under `to`.
 pub fn Camera.dragged(self, from: Vector, to: Vector, zoom: F64) -> Camera {
   scale = @aimed(@center, @scale * zoom).scale
-  @aimed(@to_world(from) - (to - @size / 2.0) / scale, scale)
+  center = @to_world(from) - (to - @size / 2.0) / scale
+
+  // A wide view takes in more than the world, and the player may close in on any of what it shows.
+  offset = @center - world_middle
+  seen = Vector(offset.x.abs(), offset.y.abs()) * 2.0 + @size / @scale
+  extent = Vector(max(world_size.x, seen.x), max(world_size.y, seen.y))
+  Camera { size: @size, center, scale }.confined(extent: extent)
 }
 
 pub fn Camera.shows(self, point: Vector) -> Bool {
@@ -49,9 +55,9 @@ pub fn Camera.toward(self, target: Camera, share: F64) -> Camera {
   Camera { size: target.size, center: @center.toward(target.center, share), scale }
 }
 
-fn Camera.confined(self) -> Camera {
+fn Camera.confined(self, extent: Vector = world_size) -> Camera {
   scale = max(min(@scale, closest_scale), widest_scale(@size))
-  room = (world_size - @size / scale) / 2.0
+  room = (extent - @size / scale) / 2.0
   offset = @center - world_middle
   center = world_middle + Vector(within(offset.x, room.x), within(offset.y, room.y))
   Camera { size: @size, center, scale }
