@@ -49,3 +49,20 @@ test "Right slides a ramp along, and Up lengthens it" {
 
   expect (tab.stored(:local, "knocking-off-the-corners") else "").contains(`{"ramp":[639,840]}`)
 }
+
+test "with no piece selected, the arrows look along the hill" {
+  tab = open_game()
+  tab.resize(660, 800)
+  helpers.settle()
+  tab.press_in("How to play", "tab")
+  expect tab.is_focused(helpers.hillside())
+
+  // A tenth of the canvas is 100 units here.
+  tab.press("right")
+  expect helpers.has_stone_at(tab, 86.0, -44.0)
+
+  // With a piece selected, they move only that.
+  for key in ["c", "shift+right", "shift+right", "right"] { tab.press(key) }
+
+  expect helpers.has_stone_at(tab, 86.0, -44.0) and has_chisel_at(tab, 221.0, -48.0)
+}
