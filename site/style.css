@@ -49,7 +49,7 @@ h1 { margin: 0 auto 0 0; font-size: 1.45rem; white-space: nowrap; }
 /* The hillside, and the cards that lie on it. */
 .stage { position: relative; display: grid; margin: 0; padding: 0; overflow: hidden; }
 .picture { position: relative; }
-#hillside { position: absolute; width: 100%; height: 100%; outline: none; touch-action: none; }
+#hillside { position: absolute; width: 100%; height: 100%; outline-offset: -3px; touch-action: none; }
 #hillside.can-grab { cursor: grab; }
 #hillside.grabbing { cursor: grabbing; }
 

@@ -40,7 +40,7 @@ view Page() {
       </button>
       <Help/>
     </header>
-    <tabs.Panel id="hills" class="stage">
+    <tabs.Panel id="hills" class="stage" tabindex="-1">
       <div class="picture"><Stage/></div>
       <StoneCard/>
       <Report/>

@@ -1,4 +1,5 @@
 // The whole game can be played by keys.
+import extra/gestures
 import widgets/shortcuts
 import ./commands { Command, is_possible, perform }
 import ./rules/vector { Vector }
@@ -28,6 +29,14 @@ pub fn press(event: KeyEvent) {
     // If the focus stayed on the hills' tabs, the arrows would change hills and not move the piece.
     if workshop.selected is not none { Window.focus("hillside") }
   }
+}
+
+// The hillside's own keys pan and zoom it, but the arrows go to a selected piece first.
+pub fn look_around(event: KeyEvent) {
+  if workshop.selected is not none and arrow(event.key) is not none { return }
+  motion = gestures.key(event, viewport.shown.size.x, viewport.shown.size.y) else return
+  event.prevent_default()
+  viewport.follow(motion)
 }
 
 table arrow(key: Str) -> Vector? {

@@ -3,6 +3,7 @@ import browser
 import extra/zoomable/buttons
 import ./art/pen { Pen }
 import ./hand
+import ./keyboard
 import ./playback
 import ./rules/camera { Camera }
 import ./rules/vector { Vector }
@@ -13,7 +14,7 @@ import ./workshop
 pub view Stage() {
   <canvas
     id="hillside"
-    tabindex="-1"
+    tabindex="0"
     role="img"
     aria-label="The hillside"
     class.can-grab={playback.phase == :planning and hand.is_over_piece}
@@ -24,6 +25,7 @@ pub view Stage() {
     on.pointercancel={hand.cancel(event)}
     on.pointerleave={hand.leave()}
     on.wheel={hand.turn_wheel(event)}
+    on.keydown={keyboard.look_around(event)}
     on.mount={await animate(element)}
   ></canvas>
   if playback.phase == :planning {

@@ -48,7 +48,7 @@ view Instructions() {
     </p>
     <p>
       <strong>"For fine work, "</strong>
-      "scroll or pinch to zoom. The arrow keys nudge the selected piece, ten times as far with Shift. Up and Down lengthen and shorten a ramp."
+      "scroll or pinch to zoom. The arrow keys nudge the selected piece, ten times as far with Shift. Up and Down lengthen and shorten a ramp. With no piece selected, Tab to the hillside, and pan with the arrows or zoom with + and −."
     </p>
   </div>
 }
