@@ -66,3 +66,10 @@ test "with no piece selected, the arrows look along the hill" {
 
   expect helpers.has_stone_at(tab, 86.0, -44.0) and has_chisel_at(tab, 221.0, -48.0)
 }
+
+test "the browser's shortcut for Forward doesn't move the selected piece" {
+  tab = open_game()
+  for key in ["c", "alt+right"] { tab.press(key) }
+
+  expect (tab.stored(:local, "knocking-off-the-corners") else "").contains(`{"chisel":[300,-48]}`)
+}
