@@ -73,3 +73,19 @@ test "the browser's shortcut for Forward doesn't move the selected piece" {
 
   expect (tab.stored(:local, "knocking-off-the-corners") else "").contains(`{"chisel":[300,-48]}`)
 }
+
+test "no editing key changes the layout while Alt, Ctrl or Meta is held" {
+  set_time_limit(120s)
+  tab = open_game()
+  tab.press("c")
+  before = tab.stored(:local, "knocking-off-the-corners")
+  for modifier in ["alt", "ctrl", "meta"] {
+    for key in ["up", "down", "left", "right", "backspace", "delete", "c"] {
+      tab.press("{modifier}+{key}")
+      expect tab.stored(:local, "knocking-off-the-corners") == before
+    }
+  }
+
+  tab.press("backspace")
+  expect spares(tab) == ["5 left"]
+}
