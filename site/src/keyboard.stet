@@ -17,11 +17,12 @@ pub fn shortcuts_for(commands: [Command]) -> List<shortcuts.Command<Command>> {
 }
 
 pub fn press(event: KeyEvent) {
-  if workshop.selected is not none and arrow(event.key) is some(direction) {
+  is_plain = not (event.alt or event.ctrl or event.meta)
+  if is_plain and workshop.selected is not none and arrow(event.key) is some(direction) {
     event.prevent_default()
     workshop.nudge(direction * (if event.shift { 10.0 } else { 1.0 }))
     viewport.reveal_selected()
-  } else if event.key == "Backspace" {
+  } else if is_plain and event.key == "Backspace" {
     perform(:remove)
   } else if not event.repeat {
     perform(@listener.press(event, shortcuts_for(Command.all.filter(is_possible))) else return)
