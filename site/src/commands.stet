@@ -29,8 +29,9 @@ pub fn is_possible(command: Command) -> Bool {
     :add_ramp => is_planning and workshop.layout.spare(:ramp) > 0
     :remove => is_planning and workshop.selected is not none
     :select | :clear => is_planning and not workshop.layout.pieces.is_empty()
-    :restore =>
-      is_planning and workshop.best is some(best) and Layout(workshop.hill, best.pieces) != workshop.layout
+    :restore => is_planning
+      and workshop.best is some(best)
+      and Layout(workshop.hill, best.pieces) != workshop.layout
     :undo => is_planning and workshop.can_undo
     :redo => is_planning and workshop.can_redo
     :tip => is_planning

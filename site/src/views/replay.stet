@@ -30,14 +30,22 @@ view Gauge() {
 
   <div class="gauge" aria-live="off" class.onward={@now.tips_onward}>
     <strong>
-      if @now.is_at_rest { "At rest" } else if @now.tips_onward { "Tips onward" } else { "Rocks back" }
+      if @now.is_at_rest {
+        "At rest"
+      } else if @now.tips_onward {
+        "Tips onward"
+      } else {
+        "Rocks back"
+      }
     </strong>
     if not @now.is_at_rest {
       <span>"Spin {@now.spin.to_fixed(1)}, needs {@now.needed.to_fixed(1)}"</span>
     }
     <div class="track">
       <div class="spin" style.width="{percent(@now.spin)}%"></div>
-      if not @now.is_at_rest { <div class="needed" style.left="{percent(@now.needed)}%"></div> }
+      if not @now.is_at_rest {
+        <div class="needed" style.left="{percent(@now.needed)}%"></div>
+      }
     </div>
   </div>
 }
