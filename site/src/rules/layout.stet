@@ -54,6 +54,7 @@ pub fn Layout.spare(self, kind: Kind) -> Int {
 pub fn Layout.add(edit self, piece: Piece) -> Bool {
   claim result == (old @spare(piece.kind()) > 0)
   claim @pieces.size == old @pieces.size + (if result { 1 } else { 0 })
+  claim every i in 0..old @pieces.size { @pieces[i] == old @pieces[i] }
 
   if @spare(piece.kind()) <= 0 { return false }
   @pieces.push(fitted(piece, @hill))
@@ -62,11 +63,20 @@ pub fn Layout.add(edit self, piece: Piece) -> Bool {
 
 pub fn Layout.move(edit self, index: Int, piece: Piece) {
   require 0 <= index < @pieces.size, @pieces[index].kind() == piece.kind()
+  claim @pieces.size == old @pieces.size
+  claim every i in 0..@pieces.size { i == index or @pieces[i] == old @pieces[i] }
 
   @pieces[index] = fitted(piece, @hill)
 }
 
-pub fn Layout.remove(edit self, index: Int) { _ = @pieces.remove(index) }
+pub fn Layout.remove(edit self, index: Int) {
+  claim @pieces.size == old @pieces.size - 1
+  claim every i in 0..@pieces.size {
+    @pieces[i] == old @pieces[if i < index { i } else { i + 1 }]
+  }
+
+  _ = @pieces.remove(index)
+}
 
 // The nearest place to this where the piece is allowed.
 pub fn fitted(piece: Piece, hill: Hill) -> Piece {

@@ -25,6 +25,11 @@ pub fn Progress.draft(self, hill: Hill) -> Layout {
 // `seen` is the layout that the change was made to. If another tab has saved a different one since,
 // that one stays.
 pub fn Progress.redraft(edit self, seen: Layout, changed: [Piece]) {
+  claim identical(@bests, old @bests)
+  claim every name: Text {
+    name == seen.hill.name or @drafts.get(name) == (old @drafts).get(name)
+  }
+
   if @draft(seen.hill) == seen { @drafts[seen.hill.name] = changed }
 }
 

@@ -57,10 +57,9 @@ pub spec fn are_by_different_chisels(cuts: [Cut]) -> Bool {
   }
 }
 
+// This has its own figure, so that shortening `cut_seconds` can't loosen it.
 pub spec fn are_spaced_out(cuts: [Cut]) -> Bool {
-  every i in 1..cuts.size {
-    not (cuts[i].frame.time < cuts[i - 1].frame.time + cut_seconds)
-  }
+  every i in 1..cuts.size { not (cuts[i].frame.time < cuts[i - 1].frame.time + 0.025) }
 }
 
 // The score is the weight of the stone that's left, and there's none unless it reached the mill.
