@@ -15,6 +15,8 @@ import ./views/stone_card { StoneCard }
 import ./views/toolbar { Toolbar }
 import ./workshop
 
+with sound.Speaker = sound.WebAudio {}
+
 view Page() {
   <main class="game light" on.keydown={keyboard.press(event)}>
     <header>

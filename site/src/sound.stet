@@ -38,14 +38,27 @@ pub fn ring_bell(stars: Int) {
 
 fn tone(frequency: F64, loudness: F64, seconds: F64, delay: F64 = 0.0) {
   if not @is_on { return }
-  context = @audio else return
-  start = context.current_time + delay
-  source = OscillatorNode(context, frequency: frequency, type: :triangle)
-  volume = GainNode(context)
-  volume.gain.set_value_at_time(loudness, start)
-  volume.gain.exponential_ramp_to_value_at_time(0.001, start + seconds)
-  source.connect(volume)
-  volume.connect(context.destination)
-  source.start(start)
-  source.stop(start + seconds)
+  Speaker.play(frequency, loudness, seconds, delay)
+}
+
+// It's a port so that a test can hear what's played.
+pub port Speaker {
+  play(frequency: F64, loudness: F64, seconds: F64, delay: F64)
+}
+
+pub data WebAudio {}
+
+pub WebAudio is Speaker {
+  fn play(self, frequency: F64, loudness: F64, seconds: F64, delay: F64) {
+    context = sound.audio else return
+    start = context.current_time + delay
+    source = OscillatorNode(context, frequency: frequency, type: :triangle)
+    volume = GainNode(context)
+    volume.gain.set_value_at_time(loudness, start)
+    volume.gain.exponential_ramp_to_value_at_time(0.001, start + seconds)
+    source.connect(volume)
+    volume.connect(context.destination)
+    source.start(start)
+    source.stop(start + seconds)
+  }
 }
