@@ -6,6 +6,13 @@ A puzzle for a lazy mason. Set chisels and ramps along a hillside, tip a square 
 
 It's written in Stet, whose pages are experimental. It has been tried only in Chromium.
 
+## Questions for the owner
+
+1. **Should a chisel cut every corner that meets it?** Today it cuts once, and the stone then passes through it, visibly so in most rolls. Cutting again would be nearer the brief's words, but needs more than twelve cuts and new hills.
+2. **Should a chisel near the stone's foot take the far corner?** Today it does, since the near one is bearing the weight, and so the cut is a deep one. It could miss instead.
+3. **Should a side that's too small to see count?** Today twelve chisels in one place make "16 sides" on a stone that looks and rolls as if it had five. A chisel could miss if it would take less than some least depth.
+4. **May the "Misses" tag see the last stretch?** Today a chisel at the mill's door loses its tag if the stone gets there, which gives away what the sketch hides, and its cut isn't in the weight "as planned". Such chisels could have no tag at all.
+
 ## How to play
 
 - Colored arcs show where each corner will swing. **Click under one to set a chisel,** and drag it to change the cut. Deep cuts roll better, and shallow ones leave more stone.
@@ -21,29 +28,32 @@ The outline is kept in whole numbers, on a grid so fine that twelve cuts need no
 
 These are proved:
 
-- **A cut only removes stone.** Any point that's in the exact outline after a cut was in it before, and the corner that was cut is gone. The stone's kilograms never go up.
+- **A cut only removes stone.** Any point of the grid that's in the exact outline after a cut was in it before, and the corner that was cut is gone. The stone's kilograms never go up, because each cut caps them at what they were. That they're what the outline weighs is only tested.
 - **The exact outline is always convex.**
 - **Slicing off a corner adds exactly one side,** and leaves every other corner where it was, in the copy too.
 - Each corner of the copy is converted straight from its exact corner. How close it comes is only tested.
 - In any roll, each cut slices the stone that the last one left, and reports the difference in their kilograms. No chisel cuts twice. That a chisel does cut when it's met is only tested.
 - **The stone is judged to tip if its weight is past its pivot, or if its spin has the energy to lift its center over. Otherwise it's judged to rock back.** The part about energy leaves out near ties, within 0.001 where a standing square needs some 27,000, and numbers outside `Balance.is_in_range`. More spin never turns a tip into a rock back. Measuring the center and the inertia, and acting on the verdict, are only tested.
 - **The replay's clock never steps over a cut,** however slow the screen, and no cut comes less than a fortieth of a second after the last. That the clock moves on, and what the page then shows, are only tested.
-- A hill never holds more chisels or ramps than it allows.
-- Recording a score keeps the heavier stone along with its layout, and changes no other hill's record.
+- A hill never holds more chisels or ramps than it allows. Adding, moving or removing a piece leaves the others as they were. Where that piece ends up is only tested.
+- Recording a score keeps the heavier stone along with its layout, and changes no other hill's record. Saving a layout changes no record, and no other hill's layout. That the page saves the right ones is only tested.
 
 The proofs say nothing of a call that panics. It's checked at run time that a cut names a real corner, that there's no thirteenth cut, that no number overflows, and that every swing finds some ground to land on. Tests check that twelve cuts fit, and that no hill allows more.
 
 These are only tested:
 
 - The copy stays convex and inside the stone that it was cut from, to within rounding, and its new corners are within 1e-12 of the chip's ends. The block is 88 across.
-- Two corners of the copy can be equal, after twelve of the finest cuts at one corner. That stone lands and meets chisels just as it would with one of them. A search of some 200,000 layouts found none that gets there.
+- Two corners of the copy can be equal, after twelve of the finest cuts at one corner. That stone lands and meets chisels just as it would with one of them. Searches of some 500,000 layouts found none that gets there.
 - **Whether the block tips onward or rocks back is decided from its present shape and speed.** The verdict is compared with worked figures for a square and a cut block, and with a separate, stepped model for generated shapes and tilts. On generated layouts, the stone does what was decided, never turns back while it has spin left, and stays in the range that the proof covers.
 - **Each chisel slices off the corner that meets it.** The stone never passes through a tip that's still sharp, even between two frames or as it rocks back, and each cut starts at its chisel's tip.
 - The stone stays out of the ground. It keeps its energy as it swings, and gains none as it lands or is cut. A cut takes as large a share of its spin as of its weight.
 - The stone loses just the chip that's shown, and the score is what it weighs on arrival.
 - **The slow replay shows every cut** for at least half a second, even with twelve chisels in one place. No card covers the stone, in seven shapes of window.
 - Every hill can be won with three stars, and none with nothing set on it.
-- What the page shows and saves, and what a click, a drag, a finger, a pinch, the wheel or a key does. Nothing tests how it sounds.
+- The gauge says "Tips onward" only if that's the stone's next move, and a stuck stone is said to have rocked back only if it did.
+- A tab doesn't save over a layout that it hasn't shown. The browser can still lose one of two saves that are milliseconds apart.
+- The camera can reach every piece, and zooming in keeps the point under the pointer.
+- What the page shows and saves, and what a click, a drag, a finger, a pinch, the wheel or a key does. Which tones are played is tested, but not how they sound.
 
 `stet prove --thorough` and `stet test --thorough --scripts` check all of this. The page tests need Chromium.
 
