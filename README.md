@@ -6,13 +6,6 @@ A puzzle for a lazy mason. Set chisels and ramps along a hillside, tip a square 
 
 It's written in Stet, whose pages are experimental. It has been tried only in Chromium.
 
-## Questions for the owner
-
-1. **Should a chisel cut every corner that meets it?** Today it cuts once, and the stone then passes through it, visibly so in most rolls. Cutting again would be nearer the brief's words, but needs more than twelve cuts and new hills.
-2. **Should a chisel near the stone's foot take the far corner?** Today it does, since the near one is bearing the weight, and so the cut is a deep one. It could miss instead.
-3. **Should a side that's too small to see count?** Today twelve chisels in one place make "16 sides" on a stone that looks and rolls as if it had five. A chisel could miss if it would take less than some least depth.
-4. **May the "Misses" tag see the last stretch?** Today a chisel at the mill's door loses its tag if the stone gets there, which gives away what the sketch hides, and its cut isn't in the weight "as planned". Such chisels could have no tag at all.
-
 ## How to play
 
 - Colored arcs show where each corner will swing. **Click under one to set a chisel,** and drag it to change the cut. Deep cuts roll better, and shallow ones leave more stone.
@@ -59,7 +52,9 @@ These are only tested:
 
 ## Where the brief is silent
 
-- A chisel takes exactly one corner, and is then blunt for the rest of that roll. It takes the nearer corner of the side that meets it, unless the stone is standing on that part.
+- A chisel cuts once in a roll, and takes exactly one corner.
+- It takes the nearer corner of the side that meets it. But near the stone's foot it takes the far one, since the near one is bearing the weight.
+- Every cut adds a side, however small. Twelve chisels in one place make 16 sides, on a stone that looks as if it had five.
 - Chisels may share a place. If a cut would come within a fortieth of a second of the last, the stone waits out that time and keeps its spin, so that the replay can show both.
 - The stone never slides, bounces or flies. It loses spin at each landing, as a rigid body would, and a little at each cut. Once it has rocked back, the turf slows it more.
 - The block weighs 1000 kg. A stone that doesn't arrive scores nothing, and nor does a roll that you abandon. Skipping to the end counts.
