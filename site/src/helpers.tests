@@ -1,6 +1,7 @@
 import json
 import test_tabs { BrowserTab, TestColor, css, open_tab, wait }
 import ./rules/camera { Camera }
+import ./rules/hills { Hill }
 import ./rules/layout { Piece }
 import ./rules/progress { Progress }
 import ./rules/vector { Vector }
@@ -72,6 +73,11 @@ pub fn set_four_chisels(tab: BrowserTab) {
   click_at(tab, 450.0, 45.0)
 }
 
+// The same four, and a fifth.
+pub fn four_chisels_and(x: Int, y: Int) -> List<Piece> {
+  [:chisel(255, -48), :chisel(320, -50), :chisel(410, 25), :chisel(450, 45), :chisel(x, y)]
+}
+
 pub fn roll_to_the_end(tab: BrowserTab) {
   tab.click("Tip the block")
   tab.click("Skip to the end")
@@ -91,9 +97,11 @@ pub fn busiest_pieces() -> List<Piece> {
   pieces
 }
 
-pub fn open_last_hill(pieces: List<Piece>) -> BrowserTab {
-  var kept = Progress { hill: "rise" }
-  kept.drafts["rise"] = pieces
+pub fn open_last_hill(pieces: List<Piece>) -> BrowserTab { open_hill(:rise, pieces) }
+
+pub fn open_hill(hill: Hill, pieces: List<Piece>) -> BrowserTab {
+  var kept = Progress { hill: hill.name }
+  kept.drafts[hill.name] = pieces
   tab = open_game()
   tab.store(:local, "knocking-off-the-corners", json.encode(kept))
   tab.reload()
