@@ -1,6 +1,9 @@
-import test_tabs
-import ./helpers { four_chisels_and, has_chisel_at, open_hill, roll_to_the_end }
+import test_tabs { BrowserTab, TestColor, wait }
+import ./helpers { four_chisels_and, has_chisel_at, hillside, open_hill, roll_to_the_end }
+import ./rules/camera { Camera }
 import ./rules/layout { Layout }
+import ./rules/run { Run }
+import ./rules/vector { Vector }
 
 with test_tabs
 
@@ -14,4 +17,77 @@ test "after a roll, only the chisel that missed is sharp, and Adjust sharpens th
   expect tips.map(tip => has_chisel_at(tab, tip.x, tip.y)) == [false, false, false, false, true]
   tab.click("Adjust")
   expect tips.all(tip => has_chisel_at(tab, tip.x, tip.y))
+}
+
+const sharp_handle = TestColor { r: 0xa8, g: 0x3f, b: 0x28, a: 255 }
+
+fn open_replay(set_out: Layout, width: Int, height: Int) -> BrowserTab {
+  tab = open_hill(set_out.hill, set_out.pieces)
+  tab.resize(width, height)
+  roll_to_the_end(tab)
+  tab.click("Slow replay")
+  tab
+}
+
+// A paused replay, once the camera has caught up with the stone.
+data Still { tab: BrowserTab, time: F64, camera: Camera }
+
+fn Still.at(tab: BrowserTab, trip: Run, time: F64) -> Still {
+  wait(2s)
+  box = tab.bounding_box(hillside())
+  size = Vector(box.width.round(), box.height.round())
+  Still { tab, time, camera: Camera.close_up(size, trip.frame_at(time).pose.origin) }
+}
+
+fn drag_timeline(tab: BrowserTab, trip: Run, time: F64) -> Still {
+  thousandths = (time / trip.duration() * 1000.0).round().to_int_clamped()
+  tab.type("Moment in the replay", "{thousandths}")
+  Still.at(tab, trip, F64(thousandths) / 1000.0 * trip.duration())
+}
+
+fn Still.color(self, point: Vector) -> TestColor {
+  at = @camera.to_pixel(point)
+  @tab.color_at(hillside(), at.x, at.y)
+}
+
+// This looks in several places, since a spark or the plumb line may cross the handle.
+fn Still.has_level_handle(self, tip: Vector, color: TestColor) -> Bool {
+  [25.0, 30.0, 35.0].any(along => @color(tip + Vector(along, 0.0)) == color)
+}
+
+test "between cuts 2 and 3, two chisels are spent, and back at the start none is" {
+  set_time_limit(120s)
+  set_out = Layout(:bank, four_chisels_and(700, 100))
+  (tips, trip) = (set_out.course().chisels, set_out.roll())
+
+  // This window is wide enough to show all five. The cuts come at 0.26, 1.19, 1.76 and 1.93.
+  tab = open_replay(set_out, 1600, 500)
+  between = drag_timeline(tab, trip, 1.5)
+  expect tips.map(tip => between.has_level_handle(tip, sharp_handle))
+    == [false, false, true, true, true]
+  start = drag_timeline(tab, trip, 0.0)
+  expect tips.all(tip => start.has_level_handle(tip, sharp_handle))
+}
+
+test "whichever way the timeline is dragged, a chisel looks sharp just until it has cut" {
+  set_time_limit(120s)
+
+  // A ramp comes first, and the chisels are in no order, so no piece's number is its cut's.
+  set_out = Layout(:ditch, [
+    :ramp(780, 960), :chisel(450, 45), :chisel(255, -48), :chisel(380, -80), :chisel(410, 25),
+    :chisel(320, -50),
+  ])
+  (tips, trip) = (set_out.course().chisels, set_out.roll())
+  expect trip.cuts.map(cut => cut.chisel) == [1, 4, 3, 0]
+  (width, height) = each((1366, 650), (390, 700))
+  tab = open_replay(set_out, width, height)
+  moments = trip.cuts.flat_map(cut => [cut.frame.time - 0.01, cut.frame.time + 0.01])
+  for moment in moments + moments.reversed() {
+    still = drag_timeline(tab, trip, moment)
+    for chisel, tip in tips {
+      if not still.camera.shows(tip + Vector(30.0, 0.0)) { continue }
+      has_cut = trip.cuts.any(cut => cut.chisel == chisel and cut.frame.time <= still.time)
+      expect still.has_level_handle(tip, sharp_handle) == not has_cut
+    }
+  }
 }
