@@ -26,6 +26,7 @@ These are proved:
 - **Slicing off a corner adds exactly one side,** and leaves every other corner where it was, in the copy too.
 - Each corner of the copy is converted straight from its exact corner. How close it comes is only tested.
 - In any roll, each cut slices the stone that the last one left, and reports the difference in their kilograms. No chisel cuts twice. That a chisel does cut when it's met is only tested.
+- **At any moment, the chisels that count as spent are exactly those that have cut by then.** That they're drawn so is only tested.
 - **The stone is judged to tip if its weight is past its pivot, or if its spin has the energy to lift its center over. Otherwise it's judged to rock back.** The part about energy leaves out near ties, within 0.001 where a standing square needs some 27,000, and numbers outside `Balance.is_in_range`. More spin never turns a tip into a rock back. Measuring the center and the inertia, and acting on the verdict, are only tested.
 - **The replay's clock never steps over a cut,** however slow the screen, and no cut comes less than a fortieth of a second after the last. That the clock moves on, and what the page then shows, are only tested.
 - A hill never holds more chisels or ramps than it allows. Adding, moving or removing a piece leaves the others as they were. Where that piece ends up is only tested.
@@ -39,6 +40,7 @@ These are only tested:
 - Two corners of the copy can be equal, after twelve of the finest cuts at one corner. That stone lands and meets chisels just as it would with one of them. Searches of some 500,000 layouts found none that gets there.
 - **Whether the block tips onward or rocks back is decided from its present shape and speed.** The verdict is compared with worked figures for a square and a cut block, and with a separate, stepped model for generated shapes and tilts. On generated layouts, the stone does what was decided, never turns back while it has spin left, and stays in the range that the proof covers.
 - **Each chisel slices off the corner that meets it.** The stone never passes through a tip that's still sharp, even between two frames or as it rocks back, and each cut starts at its chisel's tip.
+- A spent chisel is dull at its cut, with its tip still in place, and then hangs behind the stone. That's checked on a phone too, and with the timeline dragged either way.
 - The stone stays out of the ground. It keeps its energy as it swings, and gains none as it lands or is cut. A cut takes as large a share of its spin as of its weight.
 - The stone loses just the chip that's shown, and the score is what it weighs on arrival.
 - **The slow replay shows every cut** for at least half a second, even with twelve chisels in one place. No card covers the stone, in seven shapes of window.
@@ -52,7 +54,7 @@ These are only tested:
 
 ## Where the brief is silent
 
-- A chisel cuts once in a roll, and takes exactly one corner.
+- A chisel cuts once in a roll, and takes exactly one corner. From that moment it's dull, it swings down on its post, and the stone passes in front of it. While planning, every chisel looks sharp.
 - It takes the nearer corner of the side that meets it. But near the stone's foot it takes the far one, since the near one is bearing the weight.
 - Every cut adds a side, however small. Twelve chisels in one place make 16 sides, on a stone that looks as if it had five.
 - Chisels may share a place. If a cut would come within a fortieth of a second of the last, the stone waits out that time and keeps its spin, so that the replay can show both.

@@ -46,16 +46,32 @@ pub fn draw(pen: Pen, clock: F64) {
 
   land.draw(pen, ground)
   mason.draw(pen, min(time * 5.0, 3.0 - time * 2.0).clamp(0.0, 1.0), clock)
+  draw_spent_chisels(pen)
   block.draw(pen, workshop.run.stone_at(time), workshop.run.frame_at(time).pose)
   if playback.phase == :planning { draw_forecast(pen) }
-  for index, piece in workshop.layout.pieces {
-    pieces.draw(pen, workshop.layout, piece, workshop.selected == index)
-  }
-
+  draw_other_pieces(pen)
   debris.draw(pen, workshop.run, ground, time)
   mill.draw_sacks(pen, ground)
   if playback.phase == :planning { draw_notes(pen) }
   if playback.is_in_replay { draw_replay_notes(pen) }
+}
+
+fn draw_spent_chisels(pen: Pen) {
+  for index, piece in workshop.layout.pieces {
+    if since_cut(index) is some(seconds) { pieces.draw_spent(pen, workshop.layout, piece, seconds) }
+  }
+}
+
+fn draw_other_pieces(pen: Pen) {
+  for index, piece in workshop.layout.pieces {
+    if since_cut(index) is none {
+      pieces.draw(pen, workshop.layout, piece, workshop.selected == index)
+    }
+  }
+}
+
+fn since_cut(index: Int) -> F64? {
+  workshop.layout.since_cut(index, workshop.run, playback.time)
 }
 
 fn draw_forecast(pen: Pen) {

@@ -1,4 +1,4 @@
-import test_tabs { BrowserTab, TestColor, wait }
+import test_tabs { BrowserTab, TestColor, css, wait }
 import ./helpers { four_chisels_and, has_chisel_at, hillside, open_hill, roll_to_the_end }
 import ./rules/camera { Camera }
 import ./rules/layout { Layout }
@@ -20,6 +20,8 @@ test "after a roll, only the chisel that missed is sharp, and Adjust sharpens th
 }
 
 const sharp_handle = TestColor { r: 0xa8, g: 0x3f, b: 0x28, a: 255 }
+const dull_handle = TestColor { r: 0x8a, g: 0x82, b: 0x79, a: 255 }
+const dull_blade = TestColor { r: 0x6b, g: 0x6f, b: 0x72, a: 255 }
 
 fn open_replay(set_out: Layout, width: Int, height: Int) -> BrowserTab {
   tab = open_hill(set_out.hill, set_out.pieces)
@@ -90,4 +92,38 @@ test "whichever way the timeline is dragged, a chisel looks sharp just until it 
       expect still.has_level_handle(tip, sharp_handle) == not has_cut
     }
   }
+}
+
+// The middle of a blade that has swung down. Its post is 27 from where its tip was.
+fn hanging_blade(tip: Vector) -> Vector { tip + Vector(17.7, 12.2) }
+
+test "a chisel is dull but still in place at its cut, and then swings down" {
+  set_time_limit(120s)
+  set_out = Layout(:bank, four_chisels_and(700, 100))
+  (tip, trip) = (Vector(255.0, -48.0), set_out.roll())
+  (width, height) = each((1366, 650), (390, 700))
+  tab = open_replay(set_out, width, height)
+  tab.click("Show cut 1")
+  at_cut = Still.at(tab, trip, trip.cuts[0].frame.time)
+  expect at_cut.has_level_handle(tip, dull_handle)
+  expect at_cut.color(tip + Vector(9.0, -1.0)) == dull_blade
+  later = drag_timeline(tab, trip, 1.7)
+  expect later.color(tip + Vector(9.0, -1.0)) != dull_blade
+  expect later.color(hanging_blade(tip)) == dull_blade
+}
+
+test "the stone passes in front of a spent chisel" {
+  set_time_limit(120s)
+  set_out = Layout(:bank, four_chisels_and(700, 100))
+  trip = set_out.roll()
+  tab = open_replay(set_out, 1366, 650)
+  still = drag_timeline(tab, trip, 1.25)
+  bare_stone = TestColor { r: 0xdd, g: 0xd6, b: 0xc6, a: 255 }
+  expect still.color(hanging_blade(Vector(255.0, -48.0))) == bare_stone
+}
+
+test "the help says that each chisel cuts once" {
+  tab = helpers.open_game()
+  tab.click("How to play")
+  expect tab.has_text(css(".help"), "Each chisel cuts once")
 }

@@ -8,12 +8,22 @@ import ./pen { Pen, ink, paper, points }
 const timber = "#b98a55"
 const glow = "#fff3a8"
 
+// A chisel is hinged to its post this far along, and its cut knocks it round by this angle.
+const hinge_share = 0.72
+const knocked_angle = -0.95
+const knock_seconds = 0.1
+
+table Edge | blade: Str | handle: Str | ferrule: Str {
+  sharp    | "#dfe9ef"  | "#a83f28"   | "#e9c25c"
+  dull     | "#6b6f72"  | "#8a8279"   | "#77726a"
+}
+
 // The posts and props, which are drawn before the hill so that they stand in it.
 pub fn draw_support(pen: Pen, layout: Layout, piece: Piece) {
   ground = layout.hill.ground()
   (start, end) = ends(layout, piece)
   if piece.kind() == :chisel {
-    post(pen, ground, start.toward(end, 0.72) - Vector(0.0, 7.0))
+    post(pen, ground, start.toward(end, hinge_share) - Vector(0.0, 7.0))
   } else {
     for share in [0.2, 0.4, 0.6, 0.8] {
       post(pen, ground, start.toward(end, share) + Vector(0.0, 6.0))
@@ -31,15 +41,25 @@ pub fn draw(pen: Pen, layout: Layout, piece: Piece, is_selected: Bool) {
   (start, end) = ends(layout, piece)
   length = start.distance_to(end)
   pen.at(start, angle: (end - start).angle(), () => {
-    if piece.kind() == :chisel { chisel(pen, is_selected) } else { ramp(pen, length, is_selected) }
+    if piece.kind() == :chisel { chisel(pen, :sharp, is_selected) } else { ramp(pen, length, is_selected) }
   })
 }
 
-fn chisel(pen: Pen, is_selected: Bool) {
+// It's dull from the moment of its cut, and swings down from where it stood.
+pub fn draw_spent(pen: Pen, layout: Layout, piece: Piece, since_cut: F64) {
+  (tip, end) = ends(layout, piece)
+  hinge = tip.toward(end, hinge_share)
+  swing_left = max(1.0 - since_cut / knock_seconds, 0.0).powi(3)
+  pen.at(hinge, angle: knocked_angle * (1.0 - swing_left), () => {
+    pen.at(tip - hinge, () => chisel(pen, :dull, false))
+  })
+}
+
+fn chisel(pen: Pen, edge: Edge, is_selected: Bool) {
   if is_selected { pen.line(points([6, 0, chisel_length - 2.0, 0]), glow, 18.0) }
-  pen.shape(points([0, 0, 8, -4, 19, -3, 19, 2, 6, 2]), "#dfe9ef", width: 1.3)
-  pen.shape(points([19, -4, chisel_length, -5, chisel_length, 4, 19, 3]), "#a83f28", width: 1.3)
-  pen.shape(points([18, -4.4, 22, -4.4, 22, 3.4, 18, 3.4]), "#e9c25c", width: 1.1)
+  pen.shape(points([0, 0, 8, -4, 19, -3, 19, 2, 6, 2]), edge.blade, width: 1.3)
+  pen.shape(points([19, -4, chisel_length, -5, chisel_length, 4, 19, 3]), edge.handle, width: 1.3)
+  pen.shape(points([18, -4.4, 22, -4.4, 22, 3.4, 18, 3.4]), edge.ferrule, width: 1.1)
 }
 
 fn ramp(pen: Pen, length: F64, is_selected: Bool) {

@@ -2,7 +2,7 @@
 import json { Json }
 import ./ground { Plank }
 import ./hills { Hill }
-import ./run { Cut, Run }
+import ./run { Cut, Run, are_by_different_chisels }
 import ./tumble { Course }
 import ./vector { Vector }
 
@@ -124,4 +124,17 @@ pub fn Layout.cut_by(self, index: Int, run: Run) -> Cut? {
   if @pieces[index].kind() != :chisel { return none }
   chisel = @pieces[..index].count(piece => piece.kind() == :chisel)
   run.cuts.first_where(cut => cut.chisel == chisel)
+}
+
+// How long a piece has been spent. It's none for a chisel that's still sharp, and for a ramp.
+pub fn Layout.since_cut(self, index: Int, run: Run, time: F64) -> F64? {
+  // The chisels that are spent are exactly those that have cut by then.
+  spec chisel = @pieces[..index].count(piece => piece.kind() == :chisel)
+  spec has_cut = any cut in run.cuts { cut.chisel == chisel and cut.frame.time <= time }
+  claim if are_by_different_chisels(run.cuts) {
+    (result is not none) == (@pieces[index].kind() == :chisel and has_cut)
+  }
+
+  cut = try @cut_by(index, run)
+  if cut.frame.time <= time { time - cut.frame.time } else { none }
 }

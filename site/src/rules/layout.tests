@@ -28,3 +28,23 @@ test "twelve chisels in one place each leave the stone no larger" {
   expect trip.cuts.size == 12
   for i in 1..12 { expect trip.cuts[i].rest.area <= trip.cuts[i - 1].rest.area }
 }
+
+test "the spent pieces are the chisels that have cut, and at the start there are none" (
+  hill: Hill,
+  tips: List<(u8, u8)>,
+) {
+  var layout = Layout(hill, [:ramp(780, 960)])
+  for (across, down) in tips {
+    _ = layout.add(:chisel(240 + 2 * Int(across), Int(across) + Int(down) / 2 - 110))
+  }
+
+  trip = layout.roll()
+  ramps = layout.pieces.count(piece => piece.kind() == :ramp)
+  for index in 0..layout.pieces.size {
+    expect layout.since_cut(index, trip, 0.0) is none
+    for latest, cut in trip.cuts {
+      has_cut = trip.cuts[..=latest].any(made => made.chisel + ramps == index)
+      expect (layout.since_cut(index, trip, cut.frame.time) is not none) == has_cut
+    }
+  }
+}

@@ -36,7 +36,7 @@ view Instructions() {
     </p>
     <p>
       <strong>"Set chisels "</strong>
-      "by clicking above the slope, and drag them about. Each takes one corner and is then blunt. The deeper it sits under a corner’s arc, the more it takes."
+      "by clicking above the slope, and drag them about. Each chisel cuts once in a roll, and is then knocked aside. The deeper it sits under a corner’s arc, the more it takes."
     </p>
     <p>
       <strong>"Lay ramps "</strong>
