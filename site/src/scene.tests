@@ -1,5 +1,7 @@
 import test_tabs { BrowserTab, TestColor, css, wait }
-import ./helpers { four_chisels_and, has_chisel_at, hillside, open_hill, roll_to_the_end }
+import ./helpers {
+  four_chisels_and, has_chisel_at, hillside, open_hill, roll_to_the_end, stone_card,
+}
 import ./rules/camera { Camera }
 import ./rules/layout { Layout }
 import ./rules/run { Run }
@@ -126,4 +128,32 @@ test "the help says that each chisel cuts once" {
   tab = helpers.open_game()
   tab.click("How to play")
   expect tab.has_text(css(".help"), "Each chisel cuts once")
+}
+
+// A tag is painted on the canvas, so this tells which it is by how wide its top edge is.
+fn tag_on(tab: BrowserTab, x: Int, y: Int) -> Text? {
+  helpers.settle()
+  foot = helpers.pixel(tab, F64(x) + 16.0, F64(y) - 10.0)
+  ink = TestColor { r: 0x3a, g: 0x2c, b: 0x26, a: 255 }
+  if tab.color_at(hillside(), foot.x, foot.y - 25.0) != ink { return none }
+  is_wide = tab.color_at(hillside(), foot.x - 42.0, foot.y - 25.0) == ink
+  if is_wide { "Too far to tell" } else { "Misses" }
+}
+
+test "a chisel at the mill's door is too far to tell, though it will cut" {
+  tab = open_hill(:bank, four_chisels_and(1380, 420))
+  expect tag_on(tab, 1380, 420) == "Too far to tell" and tag_on(tab, 450, 45) is none
+  expect stone_card(tab) == ["859 kg", "8 sides, so far"]
+  roll_to_the_end(tab)
+  expect helpers.headline(tab) == "841 kg delivered" and stone_card(tab) == ["841 kg", "9 sides"]
+}
+
+test "it's still too far to tell when the stone will stick short of it" {
+  var set_out = four_chisels_and(1380, 420)
+  set_out[3] = :chisel(450, 25)
+  tab = open_hill(:bank, set_out)
+  expect tag_on(tab, 1380, 420) == "Too far to tell"
+  expect stone_card(tab) == ["884 kg", "8 sides, so far"]
+  roll_to_the_end(tab)
+  expect helpers.headline(tab) == "Stuck, 0.9 m short" and has_chisel_at(tab, 1380.0, 420.0)
 }
