@@ -1,9 +1,11 @@
+import json
 import test_tabs { BrowserTab, TestColor, css, wait }
 import ./helpers {
   four_chisels_and, has_chisel_at, hillside, open_hill, roll_to_the_end, stone_card,
 }
 import ./rules/camera { Camera }
-import ./rules/layout { Layout }
+import ./rules/layout { Layout, Piece }
+import ./rules/progress { Progress }
 import ./rules/run { Run }
 import ./rules/vector { Vector }
 
@@ -156,4 +158,26 @@ test "it's still too far to tell when the stone will stick short of it" {
   expect stone_card(tab) == ["884 kg", "8 sides, so far"]
   roll_to_the_end(tab)
   expect helpers.headline(tab) == "Stuck, 0.9 m short" and has_chisel_at(tab, 1380.0, 420.0)
+}
+
+test "the plan reads the same, whatever a chisel in the last stretch will do" {
+  set_time_limit(120s)
+  var plans = Set<(Text, Text?)>(), scores = Set<Int?>()
+  for (x, y) in [(1380, 420), (1340, 300), (1340, 440), (1298, 394), (1200, 260)] {
+    tab = open_hill(:bank, four_chisels_and(x, y))
+    plans.add((tab.screen(), tag_on(tab, x, y)))
+    scores.add(Layout(:bank, four_chisels_and(x, y)).roll().score())
+    tab.close()
+  }
+
+  expect scores.size >= 3 and plans.size == 1
+}
+
+test "a new ramp goes where the stone was last seen, and not where it ends up" {
+  chisels = helpers.busiest_pieces().filter(piece => piece.kind() == :chisel)
+  expect Layout(:rise, chisels).roll().frames.any(frame => frame.pose.origin.x > 1270.0)
+  tab = open_hill(:rise, chisels)
+  tab.click("Add a ramp")
+  kept = tab.stored(:local, "knocking-off-the-corners") else panic("nothing was saved")
+  expect json.decode<Progress>(kept).draft(:rise).pieces.last() == Piece.ramp(1160, 1360)
 }
