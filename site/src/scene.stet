@@ -89,8 +89,8 @@ fn draw_notes(pen: Pen) {
   }
 
   for index, piece in workshop.layout.pieces {
-    if piece is :chisel(x, y) and workshop.layout.cut_by(index, workshop.run) is none {
-      tag(pen, "Misses", Vector(F64(x) + 16.0, F64(y) - 10.0))
+    if piece is :chisel(x, y) and workshop.tags[index] is some(note) {
+      tag(pen, note.label, Vector(F64(x) + 16.0, F64(y) - 10.0))
     }
   }
 

@@ -17,6 +17,7 @@ test "after a roll, only the chisel that missed is sharp, and Adjust sharpens th
   tips = set_out.course().chisels
   tab = open_hill(:bank, set_out.pieces)
   expect tips.all(tip => has_chisel_at(tab, tip.x, tip.y))
+  expect tag_on(tab, 700, 100) == "Misses" and stone_card(tab) == ["859 kg", "8 sides, as planned"]
   roll_to_the_end(tab)
   expect tips.map(tip => has_chisel_at(tab, tip.x, tip.y)) == [false, false, false, false, true]
   tab.click("Adjust")
@@ -158,6 +159,27 @@ test "it's still too far to tell when the stone will stick short of it" {
   expect stone_card(tab) == ["884 kg", "8 sides, so far"]
   roll_to_the_end(tab)
   expect helpers.headline(tab) == "Stuck, 0.9 m short" and has_chisel_at(tab, 1380.0, 420.0)
+}
+
+test "a chisel is too far to tell from x = 1190 on" {
+  (x, label, sides) =
+    each((1189, "Misses", "8 sides, as planned"), (1190, "Too far to tell", "8 sides, so far"))
+  tab = open_hill(:bank, four_chisels_and(x, 260))
+  expect tag_on(tab, x, 260) == label and stone_card(tab) == ["859 kg", sides]
+  roll_to_the_end(tab)
+  expect helpers.headline(tab) == "859 kg delivered"
+}
+
+test "no chisel is too far to tell if the stone is seen to stop" {
+  tab = open_hill(:bank, [:chisel(1380, 420)])
+  expect tab.is_visible("As things stand, it stops 8.4 m short.")
+  expect tag_on(tab, 1380, 420) == "Misses"
+  expect stone_card(tab) == ["1000 kg", "4 sides, as planned"]
+}
+
+test "a far chisel that's seen to cut has no tag, and its cut is in the plan" {
+  tab = open_hill(:bank, four_chisels_and(1298, 440))
+  expect tag_on(tab, 1298, 440) is none and stone_card(tab)[1] == "9 sides, as planned"
 }
 
 test "the plan reads the same, whatever a chisel in the last stretch will do" {

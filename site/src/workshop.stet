@@ -1,6 +1,6 @@
 // The hill that's being worked on, and what's set out on it.
 import extra/undo
-import ./rules/forecast { foreseen }
+import ./rules/forecast { foreseen, tag_of }
 import ./rules/grip { Grip, Part, moved, suggested }
 import ./rules/hills { Hill }
 import ./rules/layout { Kind, Layout, Piece }
@@ -19,6 +19,7 @@ pub live layout = if @drag is some(held) { after_drag(@settled, held) } else { @
 pub live hill = @settled.hill
 pub live run = @layout.roll()
 pub live forecast = foreseen(@run)
+pub live tags = List.filled_by(@layout.pieces.size, index => tag_of(@layout, index, @forecast))
 pub live best = saved.progress.best(@hill)
 pub live is_dragging = @drag is not none
 pub live can_undo = @history.can_undo()

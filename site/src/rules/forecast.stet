@@ -1,9 +1,13 @@
 // What the mason can foresee. The last stretch is too far off for him, so that takes a real roll.
 import ./hills
+import ./layout { Layout }
 import ./run { Run, stone_after }
 import ./vector { Vector }
 
 const sight = F64(hills.mill) - 140.0
+
+// A stone that's out of sight can't reach back to a chisel that's before this.
+const first_far_x = sight - 70.0
 
 // The part of a run that's before the stone goes out of sight.
 pub fn foreseen(run: Run) -> Run {
@@ -12,6 +16,18 @@ pub fn foreseen(run: Run) -> Run {
 }
 
 pub fn stops_in_sight(forecast: Run) -> Bool { forecast.last().pose.origin.x <= sight }
+
+pub table Tag | label: Str {
+  misses | "Misses"
+  too_far | "Too far to tell"
+}
+
+// A ramp has no tag, and nor has a chisel that's seen to cut.
+pub fn tag_of(layout: Layout, index: Int, forecast: Run) -> Tag? {
+  :chisel(x, _) = layout.pieces[index] else return none
+  if layout.cut_by(index, forecast) is not none { return none }
+  if stops_in_sight(forecast) or F64(x) < first_far_x { :misses } else { :too_far }
+}
 
 // The path of one corner, from the cut that makes it to the cut that takes it off.
 pub data Trail { corner: Vector, path: List<Vector> }

@@ -13,6 +13,7 @@ live cuts: List<Cut> = if playback.phase == :planning {
 }
 
 live stone = stone_after(@cuts)
+live is_unsure = workshop.tags.any(tag => tag is some(:too_far))
 
 pub view StoneCard() {
   <aside class="stone-card" aria-label="The stone">
@@ -33,7 +34,7 @@ pub view StoneCard() {
     <div>
       <p class="weight">"{@stone.kilograms()} kg"</p>
       <p class="sides">
-        "{@stone.sides()} sides" if playback.phase == :planning { ", as planned" }
+        "{@stone.sides()} sides" if playback.phase == :planning { if @is_unsure { ", so far" } else { ", as planned" } }
       </p>
     </div>
     <ul class="goals">
