@@ -59,6 +59,7 @@ These are only tested:
 - Every cut adds a side, however small. Twelve chisels in one place make 16 sides, on a stone that looks as if it had five.
 - The sketch loses sight of the stone when its middle reaches x = 1260, which is 140 before the mill. A chisel that hasn't cut by then is tagged "Too far to tell" if its tip is at x = 1190 or beyond, whether or not it will cut, and otherwise "Misses". While any is too far to tell, the stone's card says "so far" in place of "as planned". If the sketch shows the stone stopping, every chisel that doesn't cut is tagged "Misses".
 - "Misses" has a limit: a stone that rolls back out of the last stretch might still meet that chisel.
+- A new ramp is laid where the sketch last shows the stone.
 - Chisels may share a place. If a cut would come within a fortieth of a second of the last, the stone waits out that time and keeps its spin, so that the replay can show both.
 - The stone never slides, bounces or flies. It loses spin at each landing, as a rigid body would, and a little at each cut. Once it has rocked back, the turf slows it more.
 - The block weighs 1000 kg. A stone that doesn't arrive scores nothing, and nor does a roll that you abandon. Skipping to the end counts.

@@ -60,7 +60,7 @@ pub fn place(piece: Piece) -> Bool {
   true
 }
 
-pub fn add(kind: Kind) { _ = place(suggested(@settled, @run, kind)) }
+pub fn add(kind: Kind) { _ = place(suggested(@settled, @forecast, kind)) }
 
 pub fn remove_selected() {
   var changed = copy @settled

@@ -59,10 +59,10 @@ pub fn chisel_at(point: Vector) -> Piece { :chisel(whole_units(point.x), whole_u
 fn whole_units(length: F64) -> Int { length.round().to_int_clamped(-100_000, 100_000) }
 
 // Where a piece goes if it's added by a button. A chisel takes the first free place down the hill,
-// and a ramp goes where the stone ends up.
-pub fn suggested(layout: Layout, run: Run, kind: Kind) -> Piece {
+// and a ramp goes where the stone is last seen.
+pub fn suggested(layout: Layout, forecast: Run, kind: Kind) -> Piece {
   if kind == :ramp {
-    x = whole_units(run.last().pose.origin.x)
+    x = whole_units(forecast.last().pose.origin.x)
     return :ramp(x - 100, x + 100)
   }
 
