@@ -44,6 +44,7 @@ These are only tested:
 - The stone stays out of the ground. It keeps its energy as it swings, and gains none as it lands or is cut. A cut takes as large a share of its spin as of its weight.
 - The stone loses just the chip that's shown, and the score is what it weighs on arrival.
 - **The slow replay shows every cut** for at least half a second, even with twelve chisels in one place. No card covers the stone, in seven shapes of window.
+- **While planning, nothing depends on what the stone does once it's out of sight:** not the sketch, the tags, the cards, or where a new ramp goes. Unless the stone rolls back into sight, a chisel that "Misses" doesn't cut, and a stone "as planned" is the one that the roll makes.
 - Every hill can be won with three stars, and none with nothing set on it.
 - The gauge says "Tips onward" only if that's the stone's next move, and a stuck stone is said to have rocked back only if it did.
 - A tab doesn't save over a layout that it hasn't shown. The browser can still lose one of two saves that are milliseconds apart.

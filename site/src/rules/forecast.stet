@@ -1,7 +1,7 @@
 // What the mason can foresee. The last stretch is too far off for him, so that takes a real roll.
 import ./hills
 import ./layout { Layout }
-import ./run { Run, stone_after }
+import ./run { Frame, Run, stone_after }
 import ./vector { Vector }
 
 const sight = F64(hills.mill) - 140.0
@@ -9,17 +9,40 @@ const sight = F64(hills.mill) - 140.0
 // A stone that's out of sight can't reach back to a chisel that's before this.
 const first_far_x = sight - 70.0
 
+const last_swing_frames = 32
+
 // The part of a run that's before the stone goes out of sight.
 pub fn foreseen(run: Run) -> Run {
-  lost = run.frames.find_where(frame => frame.pose.origin.x > sight) else return run
-  Run { frames: run.frames[..=lost], cuts: run.cuts_by(run.frames[lost].time) }
+  lost = run.frames.find_where(frame => frame.pose.origin.x >= sight) else return run
+
+  // A swing's frames are spaced by where it ends, so the last swing's would give that away. It
+  // began where the stone last kept its pose for two frames.
+  var began = lost - 1
+  while began > 0 and run.frames[began - 1].pose != run.frames[began].pose { began -= 1 }
+
+  start = run.frames[began]
+  Run { frames: run.frames[..=began] + swing_to_sight(start), cuts: run.cuts_by(start.time) }
 }
 
-pub fn stops_in_sight(forecast: Run) -> Bool { forecast.last().pose.origin.x <= sight }
+// The sketch shows no speed, so the times of these frames only keep them in order.
+fn swing_to_sight(start: Frame) -> List<Frame> {
+  arm = start.pose.origin - start.pivot
+  angle = -((sight - start.pivot.x) / arm.length()).acos() - arm.angle()
+  var frames = List.filled_by(last_swing_frames, i => {
+    share = F64(i + 1) / F64(last_swing_frames)
+    Frame { ..start, time: start.time + share, pose: start.pose.swung(start.pivot, angle * share) }
+  })
+
+  // Rounding mustn't leave it just in sight, as if it had stopped there.
+  frames[last_swing_frames - 1].pose.origin.x = sight
+  frames
+}
+
+pub fn stops_in_sight(forecast: Run) -> Bool { forecast.last().pose.origin.x < sight }
 
 pub table Tag | label: Str {
-  misses | "Misses"
-  too_far | "Too far to tell"
+  misses      | "Misses"
+  too_far     | "Too far to tell"
 }
 
 // A ramp has no tag, and nor has a chisel that's seen to cut.

@@ -1,3 +1,4 @@
+import ./hills { Hill }
 import ./layout { Layout, Piece }
 
 test "a corner's trail ends where it's cut off, and two more begin there" {
@@ -33,4 +34,47 @@ test "a cut changes the forecast just if it's in sight" (across: u8, down: u8) {
   trip = four_and(1280 + Int(across) % 100, 370 + Int(down) % 100).roll()
   is_seen = trip.cuts[4..].any(cut => cut.frame.pose.origin.x < 1260.0)
   expect (foreseen(trip) != foreseen(Layout(:bank, four).roll())) == is_seen
+}
+
+// A stone that's round enough to go out of sight, as a rule, and one more chisel on its way there.
+fn far_layout(hill: Hill, across: u8, up: u8) -> Layout {
+  tips = [
+    (288, -69), (304, -48), (317, 17), (323, 0), (338, -24), (338, -9), (406, 34), (456, 77),
+    (469, 119), (517, 122), (682, 291),
+  ]
+  rounders = if hill == :rise { tips.map(((x, y)) => Piece.chisel(x, y)) } else { four }
+  x = 1120 + Int(across)
+  y = hill.ground().y_at(F64(x)).to_int_clamped() - 30 - Int(up) % 100
+  Layout(hill, rounders + [Piece.chisel(x, y), :ramp(780, 960)])
+}
+
+test "the sketch follows the real roll, right up to the edge of sight" (across: u8, up: u8) {
+  trip = far_layout(each(Hill.bank, :rise), across, up).roll()
+  forecast = foreseen(trip)
+  expect stops_in_sight(forecast) == trip.frames.all(frame => frame.pose.origin.x < 1260.0)
+  lost = trip.frames.first_where(frame => frame.pose.origin.x >= 1260.0) else return
+  expect forecast.cuts == trip.cuts.filter(cut => cut.frame.time < lost.time)
+  last = forecast.last().pose
+  expect last.origin.x == 1260.0 and last.angle.is_near(lost.pose.angle, 0.05)
+  expect lost.pose.swung(lost.pivot, last.angle - lost.pose.angle).origin.distance_to(last.origin)
+    < 1e-9
+  for i in 1..forecast.frames.size {
+    expect forecast.frames[i].pose.angle.is_near(forecast.frames[i - 1].pose.angle, 0.0501)
+  }
+}
+
+test "the plan keeps its word, unless the stone rolls back into sight" (across: u8, up: u8) {
+  set_out = far_layout(each(Hill.bank, :rise), across, up)
+  trip = set_out.roll()
+  lost = trip.frames.find_where(frame => frame.pose.origin.x >= 1260.0) else trip.frames.size
+  if trip.frames[lost..].any(frame => frame.pose.origin.x < 1260.0) { return }
+  forecast = foreseen(trip)
+  tags = List.filled_by(set_out.course().chisels.size, i => tag_of(set_out, i, forecast))
+  for chisel, tag in tags {
+    if tag is not some(:too_far) {
+      expect trip.cuts.any(cut => cut.chisel == chisel) == (tag is none)
+    }
+  }
+
+  if tags.all(tag => tag is not some(:too_far)) { expect forecast.cuts == trip.cuts }
 }
