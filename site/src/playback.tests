@@ -83,6 +83,20 @@ test "the gauge compares the stone's spin with what it needs" {
   expect tab.texts(css(".gauge")) == ["At rest"]
 }
 
+test "the gauge of a stone that's delivered ends at the mill" {
+  tab = helpers.open_hill(:terraces, [
+    :chisel(582, 160), :chisel(589, 146), :chisel(640, 180), :chisel(738, 179), :ramp(705, 973),
+    :ramp(1087, 1331),
+  ])
+  roll_to_the_end(tab)
+  expect headline(tab) == "937 kg delivered"
+  tab.click("Slow replay")
+  tab.type("Moment in the replay", "1000")
+  expect tab.texts(css(".gauge")) == ["At the mill"]
+  tab.type("Moment in the replay", "999")
+  expect not tab.is_visible("At the mill") and tab.has_text(css(".gauge"), "needs")
+}
+
 test "a stone that jams in a ditch isn't said to have rocked back" {
   var chisels = helpers.busiest_pieces().filter(piece => piece.kind() == :chisel)
   chisels[6] = :chisel(611, 173)
