@@ -41,7 +41,11 @@ pub fn draw(pen: Pen, layout: Layout, piece: Piece, is_selected: Bool) {
   (start, end) = ends(layout, piece)
   length = start.distance_to(end)
   pen.at(start, angle: (end - start).angle(), () => {
-    if piece.kind() == :chisel { chisel(pen, :sharp, is_selected) } else { ramp(pen, length, is_selected) }
+    if piece.kind() == :chisel {
+      chisel(pen, :sharp, is_selected)
+    } else {
+      ramp(pen, length, is_selected)
+    }
   })
 }
 

@@ -34,7 +34,10 @@ pub view StoneCard() {
     <div>
       <p class="weight">"{@stone.kilograms()} kg"</p>
       <p class="sides">
-        "{@stone.sides()} sides" if playback.phase == :planning { if @is_unsure { ", so far" } else { ", as planned" } }
+        "{@stone.sides()} sides"
+        if playback.phase == :planning {
+          if @is_unsure { ", so far" } else { ", as planned" }
+        }
       </p>
     </div>
     <ul class="goals">
