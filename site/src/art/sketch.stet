@@ -36,7 +36,7 @@ pub fn draw_last_sight(pen: Pen, run: Run) {
 pub fn draw_balance(pen: Pen, run: Run, time: F64) {
   frame = run.frame_at(time)
   center = frame.pose.place(run.stone_at(time).center)
-  color = if replay.reading(run, time).tips_onward { "#22703a" } else { "#b3261e" }
+  color = if replay.reading(run, time).status.is_going_well { "#22703a" } else { "#b3261e" }
   pen.line([center, frame.pivot], "#3a2c2699", 1.0)
   pen.at(center, () => {
     pen.line(points([0, 0, 0, 30]), color, 2.2)

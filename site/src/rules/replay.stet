@@ -25,15 +25,34 @@ pub fn advanced(run: Run, from: F64, seconds: F64) -> F64 {
   time
 }
 
-pub data Reading { spin: F64, needed: F64, tips_onward: Bool, is_at_rest: Bool }
+pub table Status | label: Str    | is_going_well: Bool | is_over: Bool {
+  tips_onward    | "Tips onward" | true                | false
+  rocks_back     | "Rocks back"  | false               | false
+  at_rest        | "At rest"     | false               | true
+  at_mill        | "At the mill" | true                | true
+}
+
+pub data Reading { spin: F64, needed: F64, status: Status }
 
 pub fn reading(run: Run, time: F64) -> Reading {
+  claim (result.status == :at_mill) == (run.has_arrived and time >= run.duration())
+
+  // A stone that will be delivered is never given up as stuck.
+  claim if run.has_arrived { result.status != :at_rest }
+
   frame = run.frames.last_where(frame => frame.time <= time) else run.frames[0]
   stance = Balance.of(run.stone_at(time), frame.pose, frame.pivot, :onward)
   spin = max(frame.spin, 0.0)
 
   // A stone that has settled stands on two points, and its weight is past the rear one.
   is_at_rest = not run.has_arrived and frame.pose == run.last().pose
-  tips_onward = not is_at_rest and frame.spin >= 0.0 and stance.verdict(spin) == :tips
-  Reading { spin, needed: stance.spin_needed(), tips_onward, is_at_rest }
+  status: Status = if is_at_rest {
+    :at_rest
+  } else if frame.spin >= 0.0 and stance.verdict(spin) == :tips {
+    :tips_onward
+  } else {
+    :rocks_back
+  }
+
+  Reading { spin, needed: stance.spin_needed(), status }
 }

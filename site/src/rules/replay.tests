@@ -58,7 +58,7 @@ test "a stone that has settled with its weight ahead of its pivot isn't read as 
     (521, 115), (645, 192), (538, 192), (263, -41), (741, 282), (240, -50), (498, 138), (498, 138),
   ]
   trip = Layout(:barrow, tips.map(((x, y)) => Piece.chisel(x, y))).roll()
-  expect not trip.has_arrived and not reading(trip, trip.duration()).tips_onward
+  expect not trip.has_arrived and reading(trip, trip.duration()).status != :tips_onward
 }
 
 fn roll_past(hill: Hill, tips: [(u8, u8)]) -> Run {
@@ -79,11 +79,11 @@ test "the stone does what its reading says, until it next lands or is cut" (
   for i in 1..trip.frames.size {
     (frame, next) = (trip.frames[i - 1], trip.frames[i])
     if frame.spin < 0.01 or events.has(next.time) { continue }
-    if reading(trip, frame.time).tips_onward {
-      expect next.spin > 0.0 and reading(trip, next.time).tips_onward
+    if reading(trip, frame.time).status == :tips_onward {
+      expect next.spin > 0.0 and reading(trip, next.time).status == :tips_onward
     } else {
       center = next.pose.place(trip.stone_at(next.time).center)
-      expect center.x <= next.pivot.x and not reading(trip, next.time).tips_onward
+      expect center.x <= next.pivot.x and reading(trip, next.time).status != :tips_onward
     }
   }
 }
@@ -97,6 +97,6 @@ test "at any moment when the reading is onward, the stone's next move is onward"
     if trip.frames.get(i + 1)?.time == frame.time { continue }
     next = trip.frames[i..].first_where(later => later.pose != frame.pose)
     goes_on = next.map(later => later.pose.angle >= frame.pose.angle) else trip.has_arrived
-    if reading(trip, frame.time).tips_onward { expect goes_on }
+    if reading(trip, frame.time).status == :tips_onward { expect goes_on }
   }
 }

@@ -28,22 +28,14 @@ pub view Commentary() {
 view Gauge() {
   live now = reading(workshop.run, playback.time)
 
-  <div class="gauge" aria-live="off" class.onward={@now.tips_onward}>
-    <strong>
-      if @now.is_at_rest {
-        "At rest"
-      } else if @now.tips_onward {
-        "Tips onward"
-      } else {
-        "Rocks back"
-      }
-    </strong>
-    if not @now.is_at_rest {
+  <div class="gauge" aria-live="off" class.onward={@now.status.is_going_well}>
+    <strong>{@now.status.label}</strong>
+    if not @now.status.is_over {
       <span>"Spin {@now.spin.to_fixed(1)}, needs {@now.needed.to_fixed(1)}"</span>
     }
     <div class="track">
       <div class="spin" style.width="{percent(@now.spin)}%"></div>
-      if not @now.is_at_rest {
+      if not @now.status.is_over {
         <div class="needed" style.left="{percent(@now.needed)}%"></div>
       }
     </div>
