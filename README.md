@@ -10,7 +10,7 @@ It's written in Stet, whose pages are experimental. It has been tried only in Ch
 
 - Colored arcs show where each corner will swing. **Click under one to set a chisel,** and drag it to change the cut. Deep cuts roll better, and shallow ones leave more stone.
 - **Add a ramp** to bridge a ditch or a hollow, and drag it by its middle or its ends.
-- **Tip the block.** The sketch foresees all but the last stretch before the mill.
+- **Tip the block.** The sketch foresees all but the last stretch before the mill. Each chisel cuts once, and is knocked aside.
 - **The slow replay** closes in on every cut, and compares the stone's spin with what it needs to get over its next corner.
 
 Scroll or pinch to zoom. The **?** button lists the keys, which are enough to play with. The browser keeps each hill's layout, and your best one.
@@ -29,6 +29,7 @@ These are proved:
 - **At any moment, the chisels that count as spent are exactly those that have cut by then.** That they're drawn so is only tested.
 - **The stone is judged to tip if its weight is past its pivot, or if its spin has the energy to lift its center over. Otherwise it's judged to rock back.** The part about energy leaves out near ties, within 0.001 where a standing square needs some 27,000, and numbers outside `Balance.is_in_range`. More spin never turns a tip into a rock back. Measuring the center and the inertia, and acting on the verdict, are only tested.
 - **The replay's clock never steps over a cut,** however slow the screen, and no cut comes less than a fortieth of a second after the last. That the clock moves on, and what the page then shows, are only tested.
+- The gauge reads "At the mill" at the last moment of a roll that arrives, and never before that or in a roll that doesn't. That the page shows this reading is only tested.
 - A hill never holds more chisels or ramps than it allows. Adding, moving or removing a piece leaves the others as they were. Where that piece ends up is only tested.
 - Recording a score keeps the heavier stone along with its layout, and changes no other hill's record. Saving a layout changes no record, and no other hill's layout. That the page saves the right ones is only tested.
 
@@ -64,6 +65,7 @@ These are only tested:
 - Chisels may share a place. If a cut would come within a fortieth of a second of the last, the stone waits out that time and keeps its spin, so that the replay can show both.
 - The stone never slides, bounces or flies. It loses spin at each landing, as a rigid body would, and a little at each cut. Once it has rocked back, the turf slows it more.
 - The block weighs 1000 kg. A stone that doesn't arrive scores nothing, and nor does a roll that you abandon. Skipping to the end counts.
+- At the last moment of a roll that arrives, the gauge says "At the mill", and asks for no spin.
 - Every hill is open from the start.
 - Tabs share each hill's layout and its best score. A tab takes up another's change once it's back to planning, and forgets its own Undo. If it slept through that change, its first edit is dropped and it shows the newer layout.
 

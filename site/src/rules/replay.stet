@@ -46,7 +46,9 @@ pub fn reading(run: Run, time: F64) -> Reading {
 
   // A stone that has settled stands on two points, and its weight is past the rear one.
   is_at_rest = not run.has_arrived and frame.pose == run.last().pose
-  status: Status = if is_at_rest {
+  status: Status = if run.has_arrived and time >= run.duration() {
+    :at_mill
+  } else if is_at_rest {
     :at_rest
   } else if frame.spin >= 0.0 and stance.verdict(spin) == :tips {
     :tips_onward

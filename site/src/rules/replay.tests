@@ -80,7 +80,9 @@ test "the stone does what its reading says, until it next lands or is cut" (
     (frame, next) = (trip.frames[i - 1], trip.frames[i])
     if frame.spin < 0.01 or events.has(next.time) { continue }
     if reading(trip, frame.time).status == :tips_onward {
-      expect next.spin > 0.0 and reading(trip, next.time).status == :tips_onward
+      is_delivered = trip.has_arrived and next == trip.last()
+      expect next.spin > 0.0
+      expect reading(trip, next.time).status == if is_delivered { :at_mill } else { :tips_onward }
     } else {
       center = next.pose.place(trip.stone_at(next.time).center)
       expect center.x <= next.pivot.x and reading(trip, next.time).status != :tips_onward
