@@ -26,7 +26,7 @@ These are proved:
 - **Slicing off a corner adds exactly one side,** and leaves every other corner where it was, in the copy too.
 - Each corner of the copy is converted straight from its exact corner. How close it comes is only tested.
 - In any roll, each cut slices the stone that the last one left, and reports the difference in their kilograms. No chisel cuts twice. That a chisel does cut when it's met is only tested.
-- **At any moment, the chisels that count as spent are exactly those that have cut by then.** That they're drawn so is only tested.
+- **At any moment, the chisels that count as spent are exactly those that have cut by then.** That the roll numbers the chisels in the same order, and how they're drawn, are only tested.
 - **The stone is judged to tip if its weight is past its pivot, or if its spin has the energy to lift its center over. Otherwise it's judged to rock back.** The part about energy leaves out near ties, within 0.001 where a standing square needs some 27,000, and numbers outside `Balance.is_in_range`. More spin never turns a tip into a rock back. Measuring the center and the inertia, and acting on the verdict, are only tested.
 - **The replay's clock never steps over a cut,** however slow the screen, and no cut comes less than a fortieth of a second after the last. That the clock moves on, and what the page then shows, are only tested.
 - The gauge reads "At the mill" at the last moment of a roll that arrives, and never before that or in a roll that doesn't. That the page shows this reading is only tested.
