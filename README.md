@@ -60,6 +60,7 @@ These are only tested:
 - It takes the nearer corner of the side that meets it. But near the stone's foot it takes the far one, since the near one is bearing the weight.
 - Every cut adds a side, however small. Twelve chisels in one place make 16 sides, on a stone that looks as if it had five.
 - The sketch loses sight of the stone when its middle reaches x = 1260, which is 140 before the mill. A chisel that hasn't cut by then is tagged "Too far to tell" if its tip is at x = 1190 or beyond, whether or not it will cut, and otherwise "Misses". While any is too far to tell, the stone's card says "so far" in place of "as planned". If the sketch shows the stone stopping, every chisel that doesn't cut is tagged "Misses".
+- While planning, each chisel that's seen to cut bears the number of its cut. "It rolls as far as you can see" is green.
 - "Misses" has a limit: a stone that rolls back out of the last stretch might still meet that chisel.
 - A new ramp is laid where the sketch last shows the stone.
 - Chisels may share a place. If a cut would come within a fortieth of a second of the last, the stone waits out that time and keeps its spin, so that the replay can show both.
@@ -68,6 +69,15 @@ These are only tested:
 - At the last moment of a roll that arrives, the gauge says "At the mill", and asks for no spin.
 - Every hill is open from the start.
 - Tabs share each hill's layout and its best score. A tab takes up another's change once it's back to planning, and forgets its own Undo. If it slept through that change, its first edit is dropped and it shows the newer layout.
+
+## When the stone sticks
+
+- A stone that was "too slow" is described by the first swing in which its spin runs out. A swing begins at a landing or a cut, and the figures are the gauge's at that moment, which is where "Show where" pauses the replay. The card names the color of the corner that it was turning on, or says "an edge" if that was the ground's or a ramp's. A stone that "stopped dead" gets neither.
+- "Ask the miller" is offered once a roll has stuck, and only then. His plan gets the stone to the mill at exactly the weight that he promises. Each step adds, moves or removes one piece, there are no more steps than the hill allows pieces, and the plan ends at the first layout that arrives. The same layout always gets the same new plan.
+- If moving one chisel straight up, down, left or right by 1 to 20 units delivers the stone, the shortest such move is his plan. Ties go to the smaller x, the smaller y, and then up, down, left and right. Otherwise he looks for a short plan, and failing that he replaces what he must. From an empty hill, he earns one star.
+- Asking changes no layout and no score, and a step is only applied to the layout that it was meant for. "Do it" is saved and undone like any other change, and the stone scores as any other.
+- A plan lasts through rolls and replays, and asking again goes on with it. It ends with "No thanks", a change of hill, a reload, or any other change to the layout, including Undo and another tab's.
+- The miller can see the last stretch. The sketch, the tags and the stone's card can't.
 
 ## The code
 
