@@ -2,7 +2,7 @@ import json
 import test_tabs { BrowserTab, TestColor, css, open_tab, wait }
 import ./rules/camera { Camera }
 import ./rules/hills { Hill }
-import ./rules/layout { Piece }
+import ./rules/layout { Layout, Piece }
 import ./rules/progress { Progress }
 import ./rules/vector { Vector }
 
@@ -106,4 +106,34 @@ pub fn open_hill(hill: Hill, pieces: List<Piece>) -> BrowserTab {
   tab.store(:local, "knocking-off-the-corners", json.encode(kept))
   tab.reload()
   tab
+}
+
+pub fn chisels_at(tips: [(Int, Int)]) -> List<Piece> { tips.map(((x, y)) => Piece.chisel(x, y)) }
+
+// On the first hill, these knock off three corners, and leave the stone stuck on the fourth.
+pub fn the_three() -> List<Piece> { chisels_at([(255, -48), (320, -50), (410, 25)]) }
+
+// On the first hill, two of these are each a unit from getting the stone to the mill.
+pub fn near_miss() -> List<Piece> {
+  chisels_at([(690, 240), (450, 120), (424, 44), (301, -71), (254, -60)])
+}
+
+// On the last hill, these all cut, and the stone then stops dead in the ditch.
+pub fn twelve_chisels() -> List<Piece> {
+  chisels_at([
+    (288, -69), (304, -48), (317, 17), (323, 0), (338, -24), (338, -9), (611, 173), (456, 77),
+    (469, 119), (517, 122), (682, 291), (702, 221),
+  ])
+}
+
+// Whatever the numbers, these are pieces that a player might set: the chisels are near the track.
+pub fn scattered(hill: Hill, ramps: [(u8, u8)], tips: [(u8, u8)]) -> Layout {
+  var set_out = Layout(hill)
+  for (x, span) in ramps { _ = set_out.add(:ramp(240 + 4 * Int(x), 300 + 4 * Int(x) + span)) }
+
+  for (x, depth) in tips {
+    _ = set_out.add(:chisel(240 + 2 * Int(x), Int(x) + Int(depth) / 2 - 110))
+  }
+
+  set_out
 }

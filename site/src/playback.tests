@@ -113,3 +113,13 @@ test "the last hill ends in a cloud of flour, with no hill to follow" {
   expect headline(tab) == "855 kg delivered" and not tab.is_visible("Next hill")
   expect tab.is_visible("A millstone with 16 sides. The miller has never seen a finer one.")
 }
+
+test "the card says why an uncut block stuck" {
+  tab = open_game()
+  roll_to_the_end(tab)
+  expect headline(tab) == "Stuck, 8.4 m short"
+  expect tab.texts(css(".report p")) == [
+    "With 4 sides, it was too slow to get over its next corner, and rocked back.",
+    "It stuck on a red corner, with spin 1.3 where it needed 1.4.",
+  ]
+}

@@ -1,4 +1,6 @@
 // What the page says about a run.
+import ./art/block { paint_on }
+import ./rules/replay { reading }
 import ./rules/forecast { stops_in_sight }
 import ./rules/hills { Hill }
 import ./rules/run { Cut, Run }
@@ -10,10 +12,21 @@ pub fn shortfall(run: Run) -> Text {
   "{max(meters, 0.1).to_fixed(1)} m short"
 }
 
-// A stone that's jammed may still twitch back, by too little to see.
 pub fn how_it_stuck(run: Run) -> Text {
-  if run.frames.all(frame => frame.spin > -0.04) { return "it came down hard and stopped dead" }
+  if not run.has_rocked_back() { return "it came down hard and stopped dead" }
   "it was too slow to get over its next corner, and rocked back"
+}
+
+pub fn why_it_stuck(run: Run) -> Text? {
+  stall = try run.sticking_point()
+  gauge = reading(run, stall.time)
+  (spin, needed) = (gauge.spin.to_fixed(1), gauge.needed.to_fixed(1))
+  place = stall.corner.map(corner => "a {paint_on(corner).name} corner") else "an edge"
+  if spin == needed {
+    return "It stuck on {place}, with very nearly the spin it needed."
+  }
+
+  "It stuck on {place}, with spin {spin} where it needed {needed}."
 }
 
 pub fn loss(cut: Cut) -> Text {

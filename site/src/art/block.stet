@@ -3,14 +3,23 @@ import ../rules/stone { Stone, block_side }
 import ../rules/vector { Pose, Vector }
 import ./pen { Pen, ink, points, scatter }
 
-pub fn daub(corner: Vector) -> Literal {
+pub table Paint | color: Literal {
+  red    | "#c8402c"
+  blue   | "#1f6fb2"
+  yellow | "#c47f00"
+  purple | "#8046a6"
+}
+
+pub fn paint_on(corner: Vector) -> Paint {
   match (corner.x > 0.0, corner.y > 0.0) {
-    (false, false) => "#c8402c"
-    (true, false) => "#1f6fb2"
-    (true, true) => "#c47f00"
-    (false, true) => "#8046a6"
+    (false, false) => :red
+    (true, false) => :blue
+    (true, true) => :yellow
+    (false, true) => :purple
   }
 }
+
+pub fn daub(corner: Vector) -> Literal { paint_on(corner).color }
 
 pub fn draw(pen: Pen, stone: Stone, pose: Pose) {
   pen.posed(pose, () => draw_piece(pen, stone.corners))

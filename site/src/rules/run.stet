@@ -22,10 +22,16 @@ pub fn Cut.place(self) -> Vector { @frame.pose.place(@chip_center()) }
 // A landing, and the spin that it cost.
 pub data Thud { time: F64, point: Vector, force: F64 }
 
+// A swing that the stone didn't finish. It began at `time`, and turned on `corner`, which is
+// measured as the stone's corners are. That's none if a side was turning on an edge of the ground.
+pub data Stall { time: F64, corner: Vector? }
+
 pub data Run {
   frames: List<Frame>,
   cuts: List<Cut> = [],
   thuds: List<Thud> = [],
+  // The first swing in which the stone's spin ran out.
+  stall: Stall? = none,
   has_arrived: Bool = false,
 } where frames.size >= 1
 
@@ -65,6 +71,14 @@ pub spec fn are_spaced_out(cuts: [Cut]) -> Bool {
 // The score is the weight of the stone that's left, and there's none unless it reached the mill.
 pub fn Run.score(self) -> Int? {
   if @has_arrived { stone_after(@cuts).kilograms() } else { none }
+}
+
+// A stone that's jammed may still twitch back, by too little to see.
+pub fn Run.has_rocked_back(self) -> Bool { @frames.any(frame => frame.spin <= -0.04) }
+
+// The stall to blame. There's none for a stone that arrived, or for one that stopped dead.
+pub fn Run.sticking_point(self) -> Stall? {
+  if not @has_arrived and @has_rocked_back() { @stall } else { none }
 }
 
 pub fn Run.frame_at(self, time: F64) -> Frame {

@@ -5,8 +5,8 @@ import ./chisel
 import ./contact { Sweep, Touch }
 import ./ground { Ground }
 import ./run {
-  Cut, Frame, Run, Thud, are_by_different_chisels, are_in_sequence, are_spaced_out, cut_seconds,
-  stone_after,
+  Cut, Frame, Run, Stall, Thud, are_by_different_chisels, are_in_sequence, are_spaced_out,
+  cut_seconds, stone_after,
 }
 import ./stone { Stone, block_side }
 import ./vector { Pose, Vector }
@@ -74,18 +74,25 @@ fn Tumble.swing(edit self, course: Course) {
 
   free_angle = min(stall, landing.angle)
   strike = @next_strike(sweep, course.chisels, free_angle)
+  began = @now
   @turn(stance, strike?.touch.angle else free_angle, course.mill)
   if @run.has_arrived { return }
 
   if strike is some(found) {
     @cut(found)
   } else if stall <= landing.angle {
+    if @run.stall is none { @run.stall = stall_from(began, @stone) }
     @rock_back()
   } else {
     @land(landing.point)
   }
 
   @run.frames.push(@now)
+}
+
+fn stall_from(start: Frame, shape: Stone) -> Stall {
+  corner = shape.corners.first_where(it => start.pose.place(it).distance_to(start.pivot) < 1e-6)
+  Stall { time: start.time, corner }
 }
 
 type Strike { chisel: Int, touch: Touch }

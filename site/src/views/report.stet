@@ -29,5 +29,6 @@ view Outcome() {
   } else {
     <h2>"Stuck, {words.shortfall(workshop.run)}"</h2>
     <p>"With {@sides} sides, {words.how_it_stuck(workshop.run)}."</p>
+    if words.why_it_stuck(workshop.run) is some(reason) { <p>{reason}</p> }
   }
 }
