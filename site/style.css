@@ -67,6 +67,8 @@ h1 { margin: 0 auto 0 0; font-size: 1.45rem; white-space: nowrap; }
 
 .outlook { color: #9a3a22; font-weight: 600; }
 
+.choices { display: flex; flex-wrap: wrap; gap: 0.5rem; margin-top: 0.6rem; }
+
 .cuts { display: flex; flex-wrap: wrap; gap: 0.3rem; margin-block: 0.5rem; }
 .cuts [aria-pressed="true"] { color: var(--paper); background: var(--ink); }
 
@@ -122,8 +124,8 @@ h1 { margin: 0 auto 0 0; font-size: 1.45rem; white-space: nowrap; }
 .toolbar .end { margin-left: auto; }
 .toolbar .primary { padding-inline: 1.4rem; font-weight: 600; }
 .toolbar input { flex: 8 1 4rem; width: 4rem; }
-.toolbar button:not(.primary, .ghost), .cuts [aria-pressed="false"] { background: #f3e6c8; }
-.toolbar button:not(.primary):enabled:hover { background: #ead8ae; }
+:is(.toolbar, .choices) button:not(.primary, .ghost), .cuts [aria-pressed="false"] { background: #f3e6c8; }
+:is(.toolbar, .choices) button:not(.primary):enabled:hover { background: #ead8ae; }
 .toolbar .edits { display: flex; }
 .spare { padding: 0 0.5em; border-radius: 1em; background: var(--paper); font-size: 0.85em; }
 .toasts { --toasts-inset: auto 1rem 5rem auto; }

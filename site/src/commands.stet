@@ -16,6 +16,7 @@ pub table Command | label: Str                    | keys: Str {
   tip             | "Tip the block"               | "t"
   skip            | "Skip to the end"             | "t"
   replay          | "Slow replay"                 | "s"
+  show_where      | "Show where"                  | "w"
   pause           | "Pause"                       | "s"
   play            | "Play"                        | "s"
   next_hill       | "Next hill"                   | "n"
@@ -37,6 +38,7 @@ pub fn is_possible(command: Command) -> Bool {
     :tip => is_planning
     :skip => playback.phase == :rolling or playback.is_in_replay
     :replay => playback.phase == :ended
+    :show_where => playback.phase == :ended and workshop.run.sticking_point() is not none
     :pause => playback.phase == :replaying
     :play => playback.phase == :paused
     :next_hill =>
@@ -59,6 +61,7 @@ pub fn perform(command: Command) {
     :tip => playback.tip()
     :skip => playback.finish()
     :replay | :play => playback.play_slowly()
+    :show_where => playback.pause_at(workshop.run.sticking_point()?.time else return)
     :pause => playback.pause_at(playback.time)
     :next_hill => playback.go_to(workshop.hill.next() else return)
     :adjust => playback.plan()

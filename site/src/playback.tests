@@ -103,6 +103,8 @@ test "a stone that jams in a ditch isn't said to have rocked back" {
   tab = helpers.open_last_hill(chisels)
   roll_to_the_end(tab)
   expect tab.texts(css(".report p")) == ["With 16 sides, it came down hard and stopped dead."]
+  tab.press("w")
+  expect not tab.is_visible("Show where") and headline(tab).starts_with("Stuck")
 }
 
 test "the last hill ends in a cloud of flour, with no hill to follow" {
@@ -114,7 +116,7 @@ test "the last hill ends in a cloud of flour, with no hill to follow" {
   expect tab.is_visible("A millstone with 16 sides. The miller has never seen a finer one.")
 }
 
-test "the card says why an uncut block stuck" {
+test "the card says why an uncut block stuck, and Show where pauses the replay there" {
   tab = open_game()
   roll_to_the_end(tab)
   expect headline(tab) == "Stuck, 8.4 m short"
@@ -122,4 +124,8 @@ test "the card says why an uncut block stuck" {
     "With 4 sides, it was too slow to get over its next corner, and rocked back.",
     "It stuck on a red corner, with spin 1.3 where it needed 1.4.",
   ]
+  if each(true, false) { tab.click("Show where") } else { tab.press("w") }
+  wait(1s)
+  expect headline(tab) == "Slow replay" and tab.is_visible("Play")
+  expect tab.is_visible("Rocks back") and tab.is_visible("Spin 1.3, needs 1.4")
 }

@@ -1,9 +1,11 @@
 // The card in the corner of the hillside, which says how things stand.
+import icons { Icon }
 import ../playback
 import ../words
 import ../workshop
 import ./replay { Commentary }
 import ./stars { Stars }
+import ./toolbar { Button }
 
 pub view Report() {
   <section class="report" role="status">
@@ -29,6 +31,9 @@ view Outcome() {
   } else {
     <h2>"Stuck, {words.shortfall(workshop.run)}"</h2>
     <p>"With {@sides} sides, {words.how_it_stuck(workshop.run)}."</p>
-    if words.why_it_stuck(workshop.run) is some(reason) { <p>{reason}</p> }
+    if words.why_it_stuck(workshop.run) is some(reason) {
+      <p>{reason}</p>
+      <div class="choices"><Button command={:show_where}><Icon name={icons.search}/></Button></div>
+    }
   }
 }

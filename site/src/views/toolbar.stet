@@ -67,7 +67,7 @@ view Supply(command: Command, noun: Str, spare: Int) {
   </button>
 }
 
-view Button(command: Command, children: view(), ...button) {
+pub view Button(command: Command, children: view(), ...button) {
   <button disabled={not is_possible(command)} on.click={perform(command)} ...>
     children(){command.label}
   </button>
