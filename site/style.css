@@ -66,6 +66,7 @@ h1 { margin: 0 auto 0 0; font-size: 1.45rem; white-space: nowrap; }
 .report p { margin: 0.35rem 0 0; }
 
 .outlook { color: #9a3a22; font-weight: 600; }
+.outlook.good { color: #22703a; }
 
 .choices { display: flex; flex-wrap: wrap; gap: 0.5rem; margin-top: 0.6rem; }
 

@@ -61,3 +61,12 @@ test "pressing things at random never breaks the page" {
   tab = open_game()
   tab.run_random_steps(60)
 }
+
+test "the outlook is good news just when the stone rolls out of sight" {
+  tab = helpers.open_hill(:bank, helpers.the_three()[..2])
+  expect tab.count(css(".outlook")) == 1 and tab.count(css(".outlook.good")) == 0
+
+  // This stone will stick in the last stretch, which the color mustn't give away.
+  click_at(tab, 410.0, 25.0)
+  expect tab.texts(css(".outlook.good")) == ["It rolls as far as you can see. Tip it and find out!"]
+}

@@ -110,7 +110,7 @@ pub fn open_hill(hill: Hill, pieces: List<Piece>) -> BrowserTab {
 
 pub fn chisels_at(tips: [(Int, Int)]) -> List<Piece> { tips.map(((x, y)) => Piece.chisel(x, y)) }
 
-// On the first hill, these knock off three corners, and leave the stone stuck on the fourth.
+// On the first hill, these knock off three corners, and the stone sticks in the last stretch.
 pub fn the_three() -> List<Piece> { chisels_at([(255, -48), (320, -50), (410, 25)]) }
 
 // On the first hill, two of these are each a unit from getting the stone to the mill.

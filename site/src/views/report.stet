@@ -1,6 +1,7 @@
 // The card in the corner of the hillside, which says how things stand.
 import icons { Icon }
 import ../playback
+import ../rules/forecast { stops_in_sight }
 import ../words
 import ../workshop
 import ./replay { Commentary }
@@ -13,7 +14,9 @@ pub view Report() {
       :planning => {
         <h2>{workshop.hill.title}</h2>
         <p>{words.advice(workshop.hill)}</p>
-        <p class="outlook">{words.outlook(workshop.forecast)}</p>
+        <p class="outlook" class.good={not stops_in_sight(workshop.forecast)}>
+          {words.outlook(workshop.forecast)}
+        </p>
       }
       :rolling => <h2>"There it goes…"</h2>
       :ended => <Outcome/>
