@@ -1,0 +1,107 @@
+// How the miller finds his steps. He rolls each layout that he thinks of all the way, so he sees
+// the last stretch.
+import ./hills { Hill }
+import ./layout { Kind, Layout, Piece }
+import ./plan { Plan, Step, after_step }
+
+const longest_nudge = 20
+
+// Up, down, left and right, which is the order that settles a tie.
+const directions = [(0, -1), (0, 1), (-1, 0), (1, 0)]
+
+// The steps that he proposes for a stone that sticks.
+pub fn advise(hill: Hill, pieces: List<Piece>) -> List<Step> {
+  start = Layout(hill, pieces)
+  if nudges(start).first_where(step => delivers(start, step)) is some(step) { return [step] }
+  without_needless(start, steps_to_own_layout(start))
+}
+
+fn delivers(start: Layout, step: Step) -> Bool {
+  after_step(start, step) is some(changed) and changed.roll().has_arrived
+}
+
+// The pieces of one kind, from the top of the hill down. Their order in the layout mustn't matter.
+fn in_order(pieces: [Piece], kind: Kind) -> List<Piece> {
+  pieces.filter(piece => piece.kind() == kind).sorted_by(figures)
+}
+
+fn figures(piece: Piece) -> (Int, Int) {
+  match piece {
+    :chisel(x, y) => (x, y)
+    :ramp(left, right) => (left, right)
+  }
+}
+
+// Every straight move of one chisel, in the order that he prefers them.
+fn nudges(start: Layout) -> List<Step> {
+  var steps = List<Step>()
+  chisels = in_order(start.pieces, :chisel)
+  for length in 1..=longest_nudge {
+    for chisel in chisels {
+      (x, y) = figures(chisel)
+      for (across, down) in directions {
+        steps.push(:move(chisel, :chisel(x + across * length, y + down * length)))
+      }
+    }
+  }
+
+  steps
+}
+
+// A search found these. Each earns one star with few pieces, and no two of its ramps overlap, so
+// the order in which they're laid can't matter.
+fn own_layout(hill: Hill) -> List<Piece> {
+  match hill {
+    :bank => [:chisel(361, 38), :chisel(478, 110), :chisel(668, 173)]
+    :ditch => [
+      :chisel(261, -37), :chisel(331, -7), :chisel(394, 27), :chisel(462, 107), :ramp(783, 1018),
+    ]
+    :meadow => [:chisel(417, 66), :chisel(569, 169), :chisel(615, 185), :chisel(711, 222)]
+    :terraces => [
+      :chisel(437, 116), :chisel(570, 178), :chisel(622, 199), :chisel(800, 194), :ramp(840, 1005),
+    ]
+    :barrow => [
+      :chisel(542, 103), :chisel(566, 116), :chisel(658, 182), :chisel(729, 248), :ramp(689, 908),
+      :ramp(982, 1230),
+    ]
+    :rise => [
+      :chisel(408, 76), :chisel(456, 116), :chisel(515, 173), :chisel(536, 155), :chisel(562, 148),
+      :chisel(597, 237), :chisel(638, 265), :chisel(654, 227), :chisel(735, 315), :chisel(760, 330),
+      :ramp(741, 939),
+    ]
+  }
+}
+
+// He moves the player's pieces before he adds any, and removes what's left over last. So each of
+// the hill's pieces takes one step at most.
+fn steps_to_own_layout(start: Layout) -> List<Step> {
+  var unused = in_order(start.pieces, :ramp) + in_order(start.pieces, :chisel)
+  var missing = List<Piece>(), steps = List<Step>()
+  for wanted in own_layout(start.hill) {
+    if unused.find(wanted) is some(at) { _ = unused.remove(at) } else { missing.push(wanted) }
+  }
+
+  for wanted in missing {
+    alike = unused.filter(piece => piece.kind() == wanted.kind())
+    if alike.min_by(piece => (figures(piece).0 - figures(wanted).0).abs()) is some(nearest) {
+      _ = unused.remove(unused.find(nearest) else panic("it came from this list"))
+      steps.push(:move(nearest, wanted))
+    } else {
+      steps.push(:add(wanted))
+    }
+  }
+
+  steps + unused.map(piece => Step.remove(piece))
+}
+
+// Leaves out each step that the stone can arrive without, which keeps more of the player's work.
+fn without_needless(start: Layout, take steps: List<Step>) -> List<Step> {
+  for skipped in reverse 0..steps.size {
+    if skipped >= steps.size { continue }
+    if Plan.checked(start, steps[..skipped] + steps[skipped + 1..]) is some(shorter) {
+      steps = shorter.steps
+    }
+  }
+
+  steps
+}
