@@ -129,7 +129,9 @@ pub fn twelve_chisels() -> List<Piece> {
 // Whatever the numbers, these are pieces that a player might set: the chisels are near the track.
 pub fn scattered(hill: Hill, ramps: [(u8, u8)], tips: [(u8, u8)]) -> Layout {
   var set_out = Layout(hill)
-  for (x, span) in ramps { _ = set_out.add(:ramp(240 + 4 * Int(x), 300 + 4 * Int(x) + span)) }
+  for (x, span) in ramps {
+    _ = set_out.add(:ramp(240 + 4 * Int(x), 300 + 4 * Int(x) + span))
+  }
 
   for (x, depth) in tips {
     _ = set_out.add(:chisel(240 + 2 * Int(x), Int(x) + Int(depth) / 2 - 110))

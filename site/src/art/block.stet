@@ -4,10 +4,10 @@ import ../rules/vector { Pose, Vector }
 import ./pen { Pen, ink, points, scatter }
 
 pub table Paint | color: Literal {
-  red    | "#c8402c"
-  blue   | "#1f6fb2"
-  yellow | "#c47f00"
-  purple | "#8046a6"
+  red           | "#c8402c"
+  blue          | "#1f6fb2"
+  yellow        | "#c47f00"
+  purple        | "#8046a6"
 }
 
 pub fn paint_on(corner: Vector) -> Paint {

@@ -1,10 +1,16 @@
 // How the miller finds his steps. He rolls each layout that he thinks of all the way, so he sees
 // the last stretch.
 import ./hills { Hill }
-import ./layout { Kind, Layout, Piece }
+import ./layout { Kind, Layout, Piece, first_x }
 import ./plan { Plan, Step, after_step }
+import ./run { Run }
 
 const longest_nudge = 20
+
+// His search is bounded by counts and not by the clock, so the same layout gets the same plan.
+const longest_search = 3
+const most_rolls = 2000
+const leads_followed = 2
 
 // Up, down, left and right, which is the order that settles a tie.
 const directions = [(0, -1), (0, 1), (-1, 0), (1, 0)]
@@ -13,7 +19,11 @@ const directions = [(0, -1), (0, 1), (-1, 0), (1, 0)]
 pub fn advise(hill: Hill, pieces: List<Piece>) -> List<Step> {
   start = Layout(hill, pieces)
   if nudges(start).first_where(step => delivers(start, step)) is some(step) { return [step] }
-  without_needless(start, steps_to_own_layout(start))
+  long_way = without_needless(start, steps_to_own_layout(start))
+
+  // Only his own layouts are sure to leave two stars for the player to win.
+  if pieces.is_empty() { return long_way }
+  short_way(start, min(longest_search, long_way.size)) else long_way
 }
 
 fn delivers(start: Layout, step: Step) -> Bool {
@@ -46,6 +56,91 @@ fn nudges(start: Layout) -> List<Step> {
   }
 
   steps
+}
+
+// Some steps, the layout that they leave, and the x at which its stone ends up.
+data Lead { steps: List<Step>, layout: Layout, reach: F64 }
+
+// Tries each single change, and then each further change to the few that got the stone furthest.
+fn short_way(start: Layout, most_steps: Int) -> List<Step>? {
+  var leads: List<Lead> = [Lead { steps: [], layout: start, reach: reach_of(start.roll()) }]
+  var rolls = 0
+  for _ in 0..most_steps {
+    var found = List<Lead>()
+    for lead in leads {
+      for step in changes(lead.layout) {
+        changed = after_step(copy lead.layout, step) else continue
+        if rolls == most_rolls { return none }
+        rolls += 1
+        (trip, steps) = (changed.roll(), (copy lead.steps) + [step])
+        if trip.has_arrived { return steps }
+        reach = reach_of(trip)
+        if reach > lead.reach { found.push(Lead { steps, layout: changed, reach }) }
+      }
+    }
+
+    leads = found.sorted_by(lead => -lead.reach)
+    leads.truncate(leads_followed)
+  }
+
+  none
+}
+
+fn reach_of(trip: Run) -> F64 { trip.last().pose.origin.x }
+
+// Those that undo the least of the player's work come first.
+fn changes(set_out: Layout) -> List<Step> {
+  trip = set_out.roll()
+  (ramps, chisels) = (in_order(set_out.pieces, :ramp), in_order(set_out.pieces, :chisel))
+  last_x = reach_of(trip).to_int_clamped() + 40
+  (spans, tips) = (ramps_up_to(last_x), chisels_up_to(last_x, set_out.hill))
+  var steps = (spans + tips).map(piece => Step.add(piece))
+
+  // A chisel that cuts nothing is as good as a spare one.
+  if set_out.spare(:chisel) == 0 and in_order(idle(set_out, trip), :chisel).last() is some(chisel) {
+    steps += tips.map(tip => Step.move(chisel, tip))
+  }
+
+  for chisel in chisels {
+    (x, y) = figures(chisel)
+    for across in [-8, 8, -24, 24] {
+      for down in [-8, 8, -24, 24] { steps.push(:move(chisel, :chisel(x + across, y + down))) }
+    }
+  }
+
+  for ramp in ramps { steps += spans.map(span => Step.move(ramp, span)) }
+
+  steps + (ramps + chisels).map(piece => Step.remove(piece))
+}
+
+fn idle(set_out: Layout, trip: Run) -> List<Piece> {
+  var found = List<Piece>()
+  for index, piece in set_out.pieces {
+    if set_out.cut_by(index, trip) is none { found.push(piece) }
+  }
+
+  found
+}
+
+// These heights are where the corners swing, and the shallowest cut comes first.
+fn chisels_up_to(last_x: Int, hill: Hill) -> List<Piece> {
+  var places = List<Piece>()
+  for x in first_x..=last_x by 20 {
+    floor = hill.ground().y_at(F64(x)).to_int_clamped()
+    for height in [120, 105, 90, 70] { places.push(:chisel(x, floor - height)) }
+  }
+
+  places
+}
+
+// Every hill begins with a straight slope, on which a ramp would lie flat.
+fn ramps_up_to(last_x: Int) -> List<Piece> {
+  var places = List<Piece>()
+  for left in 400..=last_x by 20 {
+    for span in [160, 220, 280] { places.push(:ramp(left, left + span)) }
+  }
+
+  places
 }
 
 // A search found these. Each earns one star with few pieces, and no two of its ramps overlap, so

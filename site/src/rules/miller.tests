@@ -1,5 +1,5 @@
 import random
-import ../helpers { near_miss, scattered, the_three, twelve_chisels }
+import ../helpers { chisels_at, near_miss, scattered, the_three, twelve_chisels }
 
 fn plan_for(start: Layout) -> Plan {
   Plan.checked(start, advise(start.hill, start.pieces)) else panic("he has no plan")
@@ -106,4 +106,40 @@ test "when he falls back, he keeps a ramp that will do, and a chisel that's out 
 
 test "a stone that stops dead gets a plan too" {
   expect plan_for(Layout(:rise, twelve_chisels())).steps.size <= 13
+}
+
+test "where no nudge helps but one more chisel would, the plan is one step" {
+  start = Layout(:bank, the_three())
+  expect shortest_nudge(start) is none and plan_for(start).steps is [:add(:chisel(_, _))]
+}
+
+test "so it is where a ramp would" {
+  start = Layout(:ditch, chisels_at([(263, -87), (356, -27), (478, 99), (514, 114), (673, 191)]))
+  expect delivers(start, :add(:ramp(820, 980)))
+  expect plan_for(start).steps is [:add(:ramp(_, _))]
+}
+
+test "with no chisel to spare, he uses one that cuts nothing" {
+  start = Layout(:bank, the_three() + chisels_at([(900, 160), (1000, 200)]))
+  expect plan_for(start).steps is [:move(:chisel(1000, 200), _)]
+}
+
+test "he keeps the player's chisels if two more pieces will do" {
+  tips = chisels_at([(263, -87), (356, -27), (478, 99)])
+  expect plan_for(Layout(:ditch, tips)).steps is [:add(_), :add(_)]
+}
+
+// A whole search is too slow to try on hundreds of generated layouts.
+test "any layout that sticks gets a plan that keeps its promise, however its pieces are listed" {
+  set_time_limit(120s)
+  (hill, seed) = (each(Hill.all), each(0..4))
+  var rng = random.new(seed)
+  numbers = List.filled_by(14, _ => (u8(rng.below(256)), u8(rng.below(256))))
+  var set_out = scattered(hill, numbers[..seed % 3], numbers[2..5 + 3 * seed])
+  expect set_out.roll().score() is none
+  var plan = plan_for(set_out)
+  expect plan_for(Layout(hill, shuffled(set_out.pieces, seed))).steps == plan.steps
+  while plan.take_step(set_out) is some(next) { set_out = next }
+
+  expect set_out.roll().score() == plan.kilograms
 }
