@@ -161,6 +161,11 @@ h1 { margin: 0 auto 0 0; font-size: 1.45rem; white-space: nowrap; }
 
   .report { padding: 0.5rem 0.75rem; border-width: 2px 0 0; overflow-y: auto; font-size: 0.85rem; }
   .report h2 { font-size: 1.2rem; }
+  .report:has(.choices) { padding-bottom: 0; }
+  .report:has(.choices) p { margin-top: 0.15rem; line-height: 1.3; }
+
+  /* The card's buttons stay in sight, even if its words have to scroll. */
+  .choices { position: sticky; bottom: 0; gap: 0.35rem; margin: 0; padding-block: 0.25rem; background: var(--paper); }
 
   .stone-card {
     order: -1;
@@ -185,4 +190,5 @@ h1 { margin: 0 auto 0 0; font-size: 1.45rem; white-space: nowrap; }
   .picture { grid-area: 1 / 1 / 3; border-right: 2px solid var(--ink); }
   .report { border: 0; }
   .goals { grid-column: 1 / -1; }
+  .stage:has(.choices) .goals { display: none; }
 }

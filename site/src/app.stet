@@ -1,4 +1,5 @@
 import icons { Icon }
+import site
 import widgets/tabs
 import widgets/toasts
 import widgets/tooltips
@@ -16,6 +17,8 @@ import ./views/toolbar { Toolbar }
 import ./workshop
 
 with sound.Speaker = sound.WebAudio {}
+
+const config = site.Config { wasm: ["site/src/quick_miller"] }
 
 view Page() {
   <main class="game light" on.keydown={keyboard.press(event)}>

@@ -1,4 +1,5 @@
 // Everything that a button or a key can do. Both go through `perform`, so they can't disagree.
+import ./advice
 import ./playback
 import ./rules/layout { Layout }
 import ./viewport
@@ -19,6 +20,9 @@ pub table Command | label: Str                    | keys: Str {
   show_where      | "Show where"                  | "w"
   pause           | "Pause"                       | "s"
   play            | "Play"                        | "s"
+  ask             | "Ask the miller"              | "m"
+  accept          | "Do it"                       | "d"
+  decline         | "No thanks"                   | "x"
   next_hill       | "Next hill"                   | "n"
   adjust          | "Adjust"                      | "escape"
 }
@@ -41,6 +45,9 @@ pub fn is_possible(command: Command) -> Bool {
     :show_where => playback.phase == :ended and workshop.run.sticking_point() is not none
     :pause => playback.phase == :replaying
     :play => playback.phase == :paused
+    :ask => playback.phase == :ended and not workshop.run.has_arrived
+    :accept => is_planning and advice.step is not none
+    :decline => is_planning and (advice.step is not none or advice.is_thinking)
     :next_hill =>
       playback.phase == :ended and workshop.run.has_arrived and workshop.hill.next() is not none
     :adjust => true
@@ -63,6 +70,12 @@ pub fn perform(command: Command) {
     :replay | :play => playback.play_slowly()
     :show_where => playback.pause_at(workshop.run.sticking_point()?.time else return)
     :pause => playback.pause_at(playback.time)
+    :ask => {
+      playback.plan()
+      advice.ask()
+    }
+    :accept => advice.take_step()
+    :decline => advice.end()
     :next_hill => playback.go_to(workshop.hill.next() else return)
     :adjust => playback.plan()
   }

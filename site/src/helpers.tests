@@ -139,3 +139,14 @@ pub fn scattered(hill: Hill, ramps: [(u8, u8)], tips: [(u8, u8)]) -> Layout {
 
   set_out
 }
+
+pub fn saved_progress(tab: BrowserTab) -> Progress {
+  json.decode<Progress>(tab.stored(:local, "knocking-off-the-corners") else return Progress {})
+}
+
+// Rolls the stone, and waits for the miller's plan.
+pub fn ask_the_miller(tab: BrowserTab) {
+  roll_to_the_end(tab)
+  tab.click("Ask the miller")
+  settle()
+}

@@ -3,6 +3,7 @@ import ./art/block { paint_on }
 import ./rules/replay { reading }
 import ./rules/forecast { stops_in_sight }
 import ./rules/hills { Hill }
+import ./rules/plan { Step }
 import ./rules/run { Cut, Run }
 import ./rules/stone { block_side }
 
@@ -51,6 +52,23 @@ pub fn next_star(hill: Hill, kilograms: Int) -> Text {
 pub fn outlook(forecast: Run) -> Text {
   if stops_in_sight(forecast) { return "As things stand, it stops {shortfall(forecast)}." }
   "It rolls as far as you can see. Tip it and find out!"
+}
+
+pub fn instruction(step: Step) -> Text {
+  match step {
+    :add(piece) => "Add a {piece.kind().name} at the dashed outline."
+    :move(:chisel(x, y), :chisel(to_x, to_y)) => {
+      ways = [way(to_x - x, "left", "right"), way(to_y - y, "up", "down")].filter_map(it => it)
+      "Move the circled chisel {ways.join(" and ")}."
+    }
+    :move(piece, _) => "Move the circled {piece.kind().name} to the dashed outline."
+    :remove(piece) => "Remove the circled {piece.kind().name}."
+  }
+}
+
+fn way(units: Int, less: Str, more: Str) -> Text? {
+  if units == 0 { return none }
+  "{units.abs().with_noun("unit", "units")} {if units < 0 { less } else { more }}"
 }
 
 pub table advice(hill: Hill) -> Str {

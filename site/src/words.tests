@@ -64,3 +64,14 @@ test "the reason is about the first swing in which the spin runs out" (
     expect set_out.course().ground.points.has(spent.pivot)
   }
 }
+
+test "a step says what it does" {
+  tip = layout.Piece.chisel(450, 25)
+  expect instruction(:add(:ramp(800, 900))) == "Add a ramp at the dashed outline."
+  expect instruction(:move(tip, :chisel(450, 24))) == "Move the circled chisel 1 unit up."
+  expect instruction(:move(tip, :chisel(442, 49)))
+    == "Move the circled chisel 8 units left and 24 units down."
+  expect instruction(:move(:ramp(800, 900), :ramp(700, 900)))
+    == "Move the circled ramp to the dashed outline."
+  expect instruction(:remove(tip)) == "Remove the circled chisel."
+}

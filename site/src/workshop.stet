@@ -1,5 +1,6 @@
 // The hill that's being worked on, and what's set out on it.
 import extra/undo
+import ./advice
 import ./rules/forecast { foreseen, tag_of }
 import ./rules/grip { Grip, Part, moved, suggested }
 import ./rules/hills { Hill }
@@ -10,7 +11,7 @@ import ./saved
 data Drag { grip: Grip, from: Vector, to: Vector }
 
 // A drag changes nothing until it's dropped, so forgetting one is all that it takes to cancel it.
-var settled = saved.progress.draft(saved.progress.last_hill())
+pub var settled = saved.progress.draft(saved.progress.last_hill())
 var drag: Drag? = none
 var history = undo.History<Layout>.new()
 pub var selected: Int? = none
@@ -42,6 +43,7 @@ pub fn load(chosen: Hill) {
   draft = saved.progress.draft(chosen)
   if draft == @settled { return }
   let_go()
+  advice.end()
   @history.clear()
   @settled = draft
 }
@@ -101,6 +103,7 @@ pub fn drop() { settle(@layout) }
 
 pub fn undo_change() {
   let_go()
+  advice.end()
   seen = copy @settled
   @history.undo(edit @settled)
   saved.keep_draft(seen, @settled.pieces)
@@ -108,6 +111,7 @@ pub fn undo_change() {
 
 pub fn redo_change() {
   let_go()
+  advice.end()
   seen = copy @settled
   @history.redo(edit @settled)
   saved.keep_draft(seen, @settled.pieces)
@@ -116,6 +120,7 @@ pub fn redo_change() {
 fn settle(take changed: Layout) {
   @drag = none
   if changed == @settled { return }
+  advice.end()
   @history.record(@settled)
   saved.keep_draft(@settled, changed.pieces)
   @settled = changed

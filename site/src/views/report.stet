@@ -1,7 +1,9 @@
 // The card in the corner of the hillside, which says how things stand.
 import icons { Icon }
+import ../advice
 import ../playback
 import ../rules/forecast { stops_in_sight }
+import ../rules/plan { Plan }
 import ../words
 import ../workshop
 import ./replay { Commentary }
@@ -11,18 +13,47 @@ import ./toolbar { Button }
 pub view Report() {
   <section class="report" role="status">
     match playback.phase {
-      :planning => {
-        <h2>{workshop.hill.title}</h2>
-        <p>{words.advice(workshop.hill)}</p>
-        <p class="outlook" class.good={not stops_in_sight(workshop.forecast)}>
-          {words.outlook(workshop.forecast)}
-        </p>
-      }
+      :planning => <Planning/>
       :rolling => <h2>"There it goes…"</h2>
       :ended => <Outcome/>
       :replaying | :paused => <Commentary/>
     }
   </section>
+}
+
+view Planning() {
+  if advice.is_thinking {
+    <h2>"The miller is thinking…"</h2>
+    <div class="choices"><Button command={:decline}><Icon name={icons.x}/></Button></div>
+  } else if advice.current is some(plan) {
+    <MillersPlan plan={plan}/>
+  } else {
+    <h2>{workshop.hill.title}</h2>
+    <p>{words.advice(workshop.hill)}</p>
+    <Outlook/>
+  }
+}
+
+view Outlook() {
+  <p class="outlook" class.good={not stops_in_sight(workshop.forecast)}>
+    {words.outlook(workshop.forecast)}
+  </p>
+}
+
+view MillersPlan(plan: Plan) {
+  if plan.next_step() is some(step) {
+    <h2>"Step {plan.taken + 1} of {plan.steps.size}"</h2>
+    <p>{words.instruction(step)}</p>
+    <p>"The miller promises {plan.kilograms} kg in the end."</p>
+    <div class="choices">
+      <Button command={:accept} class="primary"><Icon name={icons.check}/></Button>
+      <Button command={:decline}><Icon name={icons.x}/></Button>
+    </div>
+  } else {
+    <h2>"That should do it."</h2>
+    <p>"The miller promises {plan.kilograms} kg."</p>
+    <Outlook/>
+  }
 }
 
 view Outcome() {

@@ -41,6 +41,9 @@ view AfterRoll() {
   if is_possible(:next_hill) {
     <Button command={:adjust} class="end"><Icon name={icons.hammer}/></Button>
     <Button command={:next_hill} class="primary"><Icon name={icons.mountain}/></Button>
+  } else if is_possible(:ask) {
+    <Button command={:ask} class="end"><Icon name={icons.lightbulb}/></Button>
+    <Button command={:adjust} class="primary"><Icon name={icons.hammer}/></Button>
   } else {
     <Button command={:adjust} class="primary end"><Icon name={icons.hammer}/></Button>
   }

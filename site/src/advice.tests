@@ -1,0 +1,115 @@
+import test_tabs { BrowserTab, css }
+import ./helpers {
+  ask_the_miller, headline, near_miss, open_game, open_hill, roll_to_the_end, saved_progress,
+  settle, the_three, twelve_chisels,
+}
+import ./rules/hills { Hill }
+import ./rules/layout { Piece }
+
+with test_tabs
+
+fn saved_pieces(tab: BrowserTab) -> List<Piece> {
+  kept = saved_progress(tab)
+  kept.draft(kept.last_hill()).pieces
+}
+
+test "the miller can be asked only once a roll has stuck" {
+  tab = open_game()
+  for key in ["m", "t", "m"] {
+    expect not tab.is_visible("Ask the miller")
+    tab.press(key)
+  }
+
+  tab.click("Skip to the end")
+  expect tab.is_visible("Ask the miller")
+  tab.click("Adjust")
+  settle()
+  expect headline(tab) == "Easy Bank" and not tab.is_visible("Ask the miller")
+}
+
+test "asking changes nothing, and Do it is saved and undone like any other change" {
+  set_time_limit(120s)
+  tab = open_hill(:bank, the_three() + [:chisel(450, 25)])
+  roll_to_the_end(tab)
+  expect headline(tab) == "Stuck, 0.9 m short"
+  expect tab.is_visible("It stuck on a yellow corner, with spin 1.8 where it needed 2.4.")
+  before = saved_progress(tab)
+  tab.click("Ask the miller")
+  settle()
+  expect headline(tab) == "Step 1 of 1"
+    and tab.texts(css(".report p"))
+      == ["Move the circled chisel 9 units down.", "The miller promises 878 kg in the end."]
+  expect saved_progress(tab) == before and tab.count(css(".best")) == 0 and tab.is_disabled("Undo")
+
+  tab.click("Do it")
+  expect headline(tab) == "That should do it." and not tab.is_visible("Do it")
+  expect saved_pieces(tab) == the_three() + [:chisel(450, 34)] and tab.count(css(".best")) == 0
+  roll_to_the_end(tab)
+  for key in ["m", "w"] { tab.press(key) }
+
+  expect headline(tab) == "878 kg delivered" and tab.has_text(css(".best"), "878 kg")
+  expect not tab.is_visible("Ask the miller") and not tab.is_visible("Show where")
+  tab.click("Adjust")
+  tab.click("Undo")
+  expect saved_pieces(tab) == the_three() + [:chisel(450, 25)] and headline(tab) == "Easy Bank"
+}
+
+test "a near miss is mended by one unit, by keys alone" {
+  tab = open_hill(:bank, near_miss())
+  for key in ["t", "t"] { tab.press(key) }
+
+  expect tab.is_visible("It stuck on a purple corner, with very nearly the spin it needed.")
+  tab.press("m")
+  settle()
+  expect tab.is_visible("The miller promises 969 kg in the end.")
+  for key in ["d", "t", "t"] { tab.press(key) }
+
+  expect saved_pieces(tab)[3] == :chisel(301, -70) and headline(tab) == "969 kg delivered"
+}
+
+// Returns how many steps there were.
+fn expect_promise_kept(tab: BrowserTab) -> Int {
+  ask_the_miller(tab)
+  steps = headline(tab).strip_prefix("Step 1 of ")?.to_int() else panic("there's no plan")
+  promise = tab.texts(css(".report p"))[1]
+  for step in 1..=steps {
+    expect headline(tab) == "Step {step} of {steps}" and tab.is_visible(promise)
+    tab.click("Do it")
+  }
+
+  expect headline(tab) == "That should do it."
+  roll_to_the_end(tab)
+  weight = headline(tab).strip_suffix(" delivered") else panic("it stuck")
+  expect promise == "The miller promises {weight} in the end."
+  steps
+}
+
+test "from an empty hill, his steps deliver what he promised, for one star" {
+  set_time_limit(120s)
+  hill = each(Hill.all)
+  tab = open_hill(hill, [])
+  expect expect_promise_kept(tab) <= [5, 6, 8, 6, 10, 13][Int(hill)]
+  expect tab.attribute(css(".report .stars"), "aria-label") == "1 of 3 stars"
+}
+
+test "he delivers a stone that stopped dead, too" {
+  set_time_limit(120s)
+  expect expect_promise_kept(open_hill(:rise, twelve_chisels())) <= 13
+}
+
+fn is_in_card(tab: BrowserTab, button: Str) -> Bool {
+  (card, box) = (tab.bounding_box(css(".report")), tab.bounding_box(button))
+  card.y <= box.y and box.y + box.height <= card.y + card.height
+}
+
+test "on a phone, the card's buttons can be reached without scrolling" {
+  set_time_limit(120s)
+  (width, height) = each((320, 568), (390, 700), (740, 340))
+  tab = open_game()
+  tab.resize(width, height)
+  roll_to_the_end(tab)
+  expect is_in_card(tab, "Show where") and not tab.overflows_horizontally(css("html"))
+  tab.click("Ask the miller")
+  settle()
+  expect is_in_card(tab, "Do it") and is_in_card(tab, "No thanks")
+}
