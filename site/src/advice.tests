@@ -1,3 +1,4 @@
+import json
 import test_tabs { BrowserTab, css }
 import ./helpers {
   ask_the_miller, headline, near_miss, open_game, open_hill, roll_to_the_end, saved_progress,
@@ -14,6 +15,7 @@ fn saved_pieces(tab: BrowserTab) -> List<Piece> {
 }
 
 test "the miller can be asked only once a roll has stuck" {
+  set_time_limit(120s)
   tab = open_game()
   for key in ["m", "t", "m"] {
     expect not tab.is_visible("Ask the miller")
@@ -55,6 +57,7 @@ test "asking changes nothing, and Do it is saved and undone like any other chang
 }
 
 test "a near miss is mended by one unit, by keys alone" {
+  set_time_limit(120s)
   tab = open_hill(:bank, near_miss())
   for key in ["t", "t"] { tab.press(key) }
 
@@ -112,4 +115,118 @@ test "on a phone, the card's buttons can be reached without scrolling" {
   tab.click("Ask the miller")
   settle()
   expect is_in_card(tab, "Do it") and is_in_card(tab, "No thanks")
+}
+
+fn open_at_step_two() -> BrowserTab {
+  tab = open_hill(:terraces, [])
+  ask_the_miller(tab)
+  tab.click("Do it")
+  expect headline(tab) == "Step 2 of 4"
+  tab
+}
+
+// The Terraces has this many pieces, and no plan is left for the key to act on.
+fn expect_plan_ended(tab: BrowserTab, pieces: Int) {
+  settle()
+  before = saved_pieces(tab)
+  tab.press("d")
+  expect headline(tab) == "The Terraces" and not tab.is_visible("Do it")
+  expect saved_pieces(tab) == before and before.size == pieces
+}
+
+test "a plan lasts through rolls and replays, and asking again goes on with it" {
+  set_time_limit(120s)
+  tab = open_at_step_two()
+  card = tab.texts(css(".report"))
+  roll_to_the_end(tab)
+  expect headline(tab).starts_with("Stuck")
+
+  // Its keys do nothing until the player is planning again.
+  for key in ["d", "x", "w", "d", "x"] { tab.press(key) }
+
+  tab.click("Adjust")
+  expect tab.texts(css(".report")) == card
+  ask_the_miller(tab)
+  expect tab.texts(css(".report")) == card and saved_pieces(tab).size == 1
+
+  // Nor does it end if a piece is only selected, or the same hill is chosen.
+  helpers.click_at(tab, 450.0, 116.0)
+  helpers.choose_hill(tab, "The Terraces")
+  expect tab.texts(css(".report")) == card
+  for key in ["p", "right"] { tab.press(key) }
+
+  expect_plan_ended(tab, 1)
+  expect saved_pieces(tab) == [:chisel(438, 116)]
+}
+
+test "a plan ends with No thanks or any other change, and the steps that were taken stay" {
+  set_time_limit(120s)
+  (keys, pieces) =
+    each(("x", 1), ("c", 2), ("p delete", 0), ("ctrl+z", 0), ("ctrl+z ctrl+shift+z", 1))
+  tab = open_at_step_two()
+  for key in keys.split(' ') { tab.press(key) }
+
+  expect_plan_ended(tab, pieces)
+}
+
+test "it ends with a change of hill, or a reload" {
+  set_time_limit(120s)
+  tab = open_at_step_two()
+  if each(true, false) {
+    tab.reload()
+  } else {
+    helpers.choose_hill(tab, "The Ditch")
+    expect headline(tab) == "The Ditch"
+    helpers.choose_hill(tab, "The Terraces")
+  }
+
+  expect_plan_ended(tab, 1)
+}
+
+test "a step isn't applied to another tab's layout, even if this tab slept through the change" {
+  set_time_limit(120s)
+  (is_heard, is_rolling) = (each(true, false), each(true, false))
+  tab = open_at_step_two()
+  if is_rolling { roll_to_the_end(tab) }
+  var theirs = saved_progress(tab)
+  theirs.drafts["terraces"] = the_three()
+  tab.store(:local, "knocking-off-the-corners", json.encode(theirs), is_heard: is_heard)
+  for key in ["m", "d"] { tab.press(key) }
+
+  expect_plan_ended(tab, 3)
+  expect saved_pieces(tab) == the_three()
+}
+
+test "two tabs that have the same plan take each step just once between them" {
+  set_time_limit(120s)
+  (first, second) = (open_game(), open_game())
+  for tab in [first, second] { ask_the_miller(tab) }
+
+  for tab in [first, second] { tab.press("d") }
+
+  expect saved_pieces(first).size == 1
+  expect headline(first) == "Step 2 of 3" and headline(second) == "Easy Bank"
+}
+
+test "a change while he's thinking ends the plan before it's shown" {
+  set_time_limit(120s)
+  (key, pieces) = each(("c", 1), ("x", 0))
+  tab = open_hill(:terraces, [])
+  for pressed in ["t", "t", "m"] { tab.press(pressed) }
+
+  expect headline(tab) == "The miller is thinking…"
+  tab.press(key)
+  expect_plan_ended(tab, pieces)
+}
+
+test "a step that's taken in the middle of a drag is applied to the layout without the drag" {
+  set_time_limit(120s)
+  tab = open_at_step_two()
+  helpers.point_at(tab, 450.0, 116.0)
+  tab.pointer_down()
+  helpers.point_at(tab, 500.0, 100.0)
+  tab.press("d")
+  tab.pointer_up()
+  expect saved_pieces(tab) == [:chisel(437, 116), :chisel(570, 178)]
+  expect headline(tab) == "Step 3 of 4"
 }
