@@ -1,7 +1,9 @@
 // Paints the page's state, from the back of the picture to the front.
+import ./advice
 import ./art/block
 import ./art/debris
 import ./art/land
+import ./art/marks
 import ./art/mason
 import ./art/mill
 import ./art/pen { Pen }
@@ -92,6 +94,10 @@ fn draw_notes(pen: Pen) {
     if piece is :chisel(x, y) and workshop.tags[index] is some(note) {
       tag(pen, note.label, Vector(F64(x) + 16.0, F64(y) - 10.0))
     }
+  }
+
+  if advice.step is some(step) {
+    marks.draw_step(pen, workshop.layout, step, 1.0 / viewport.shown.scale)
   }
 
   if hand.ghost is some(chisel) and workshop.layout.spare(:chisel) > 0 {

@@ -203,3 +203,60 @@ test "a new ramp goes where the stone was last seen, and not where it ends up" {
   kept = tab.stored(:local, "knocking-off-the-corners") else panic("nothing was saved")
   expect json.decode<Progress>(kept).draft(:rise).pieces.last() == Piece.ramp(1160, 1360)
 }
+
+const chalk = TestColor { r: 0xd4, g: 0x14, b: 0x8c, a: 255 }
+
+// This looks all round the pixel, since it may be between two dashes.
+fn has_chalk_near(tab: BrowserTab, at: Vector) -> Bool {
+  [0.0, -1.0, 1.0].any(down => {
+    [0.0, -2.0, 2.0, 4.0].any(
+      across => tab.color_at(hillside(), at.x + across, at.y + down) == chalk
+    )
+  })
+}
+
+// The top edge of a ghost's handle.
+fn has_ghost_at(tab: BrowserTab, x: F64, y: F64) -> Bool {
+  helpers.settle()
+  has_chalk_near(tab, helpers.pixel(tab, x + 24.0, y - 5.5))
+}
+
+test "the hillside shows only the next step, as a ghost, and only while planning" {
+  set_time_limit(120s)
+  tab = open_hill(:terraces, [])
+  helpers.ask_the_miller(tab)
+  expect has_ghost_at(tab, 437.0, 116.0) and not has_chisel_at(tab, 437.0, 116.0)
+  expect not has_ghost_at(tab, 570.0, 178.0)
+  tab.click("Do it")
+  expect has_chisel_at(tab, 437.0, 116.0) and not has_ghost_at(tab, 437.0, 116.0)
+  expect has_ghost_at(tab, 570.0, 178.0)
+  roll_to_the_end(tab)
+  expect not has_ghost_at(tab, 570.0, 178.0)
+  tab.click("Adjust")
+  tab.click("No thanks")
+  expect not has_ghost_at(tab, 570.0, 178.0)
+}
+
+test "the piece that's to be moved is circled, and no other is" {
+  set_time_limit(120s)
+  tab = open_hill(:bank, helpers.the_three() + [:chisel(450, 25)])
+  helpers.ask_the_miller(tab)
+  helpers.settle()
+  rings = [(469.0, 25.0), (339.0, -50.0)].map(((x, y)) => helpers.pixel(tab, x, y - 8.0))
+  expect rings.map(top => has_chalk_near(tab, top - Vector(0.0, 4.0))) == [true, false]
+}
+
+test "on a phone, a step that's far down the hill is brought into view" {
+  set_time_limit(120s)
+  tips = helpers.chisels_at([(263, -87), (356, -27), (478, 99), (514, 114), (673, 191)])
+  tab = open_hill(:ditch, tips)
+  tab.resize(390, 700)
+  helpers.ask_the_miller(tab)
+  wait(2s)
+  expect tab.is_visible("Step 1 of 1") and tab.is_visible("Add a ramp at the dashed outline.")
+
+  // The ramp goes from (660, 292.5) to (940, 390), so its middle is now the canvas's.
+  box = tab.bounding_box(hillside())
+  expect not Camera.home(Vector(box.width, box.height)).shows(Vector(800.0, 341.0))
+  expect has_chalk_near(tab, Vector(box.width, box.height) / 2.0)
+}

@@ -1,10 +1,12 @@
 // The camera that the canvas is painted through.
+import page
 import extra/gestures { Motion }
+import ./advice
 import ./playback
 import ./rules/camera { Camera }
 import ./rules/grip { ends }
 import ./rules/hills
-import ./rules/vector { Vector }
+import ./rules/vector { Area, Vector }
 import ./workshop
 
 // The player's own choice of view, which comes back after each roll.
@@ -18,6 +20,34 @@ task start_each_hill_at_home {
   restart on workshop.hill
 
   @chosen = Camera.home(@chosen.size)
+}
+
+live canvas_size = @chosen.size
+
+task reveal_the_millers_step {
+  run while playback.phase == :planning
+  restart on advice.current, @canvas_size
+
+  step = advice.step else return
+  places = [step.before(), step.after()].filter_map(piece => piece).map(piece => {
+    (start, end) = ends(workshop.layout, piece)
+    Area.around(start, end, margin: 10.0)
+  })
+
+  // The card's size depends on what it says.
+  await next_draw()
+  @chosen = @chosen.showing(places, covers())
+}
+
+// Where the cards and the zoom buttons are, in the canvas's pixels.
+fn covers() -> List<Area> {
+  canvas = page.rect("#hillside") else return []
+  [".report", ".stone-card", "#hillside + *"]
+    .filter_map(selector => page.rect(selector))
+    .map(box => {
+      corner = Vector(box.x - canvas.x, box.y - canvas.y)
+      Area.around(corner, corner + Vector(box.width, box.height))
+    })
 }
 
 pub fn advance(size: Vector, seconds: F64) {

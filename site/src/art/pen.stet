@@ -85,6 +85,14 @@ pub fn Pen.inside(self, shape: [Vector], draw: fn()) {
   @context.restore()
 }
 
+pub fn Pen.dashed(self, length: F64, draw: fn()) {
+  @context.save()
+  @context.line_cap = :butt
+  @context.set_line_dash([length, length * 0.6])
+  draw()
+  @context.restore()
+}
+
 pub fn Pen.faded(self, opacity: F64, draw: fn()) {
   @context.save()
   @context.global_alpha = @context.global_alpha * opacity.clamp(0.0, 1.0)

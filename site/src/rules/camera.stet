@@ -1,5 +1,5 @@
 // Which part of the hillside is on the canvas.
-import ./vector { Vector }
+import ./vector { Area, Vector }
 
 // The part of the world that's worth looking at.
 const world_middle = Vector(815.0, 195.0)
@@ -48,6 +48,43 @@ pub fn Camera.dragged(self, from: Vector, to: Vector, zoom: F64) -> Camera {
 pub fn Camera.shows(self, point: Vector) -> Bool {
   pixel = @to_pixel(point)
   20.0 <= pixel.x <= @size.x - 20.0 and 20.0 <= pixel.y <= @size.y - 20.0
+}
+
+// A view of all the places, in which none is behind one of the `covers`, which are in pixels. It's
+// this view if that will do, and it's no further out than home unless the places are far apart.
+pub fn Camera.showing(self, places: [Area], covers: [Area]) -> Camera {
+  var scale = max(@scale, Camera.home(@size).scale)
+  if scale == @scale and @has_clear_view(places, covers) { return self }
+  middle = middle_of(places)
+  while scale > widest_scale(@size) / 4.0 {
+    // To get clear of a cover, it may have to look to one side, or past the end of the world.
+    centers = [0.0, 0.2, -0.2].map(share => middle + Vector(share * @size.x / scale, 0.0))
+    unconfined = centers.map(center => Camera { size: @size, center, scale })
+    for trial in [@aimed(middle, scale)] + unconfined {
+      if trial.has_clear_view(places, covers) { return trial }
+    }
+
+    scale *= 0.9
+  }
+
+  @aimed(middle, widest_scale(@size))
+}
+
+fn Camera.has_clear_view(self, places: [Area], covers: [Area]) -> Bool {
+  places.all(place => {
+    pixels = Area.around(@to_pixel(place.low), @to_pixel(place.high), margin: 16.0)
+    @shows(place.low) and @shows(place.high) and not covers.any(cover => cover.overlaps(pixels))
+  })
+}
+
+fn middle_of(places: [Area]) -> Vector {
+  var whole = places[0]
+  for place in places {
+    whole.low = Area.around(whole.low, place.low).low
+    whole.high = Area.around(whole.high, place.high).high
+  }
+
+  whole.low.toward(whole.high, 0.5)
 }
 
 pub fn Camera.toward(self, target: Camera, share: F64) -> Camera {

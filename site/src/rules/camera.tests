@@ -1,7 +1,7 @@
 import ./grip { ends }
 import ./hills { Hill }
 import ./layout { Layout, Piece }
-import ./vector { Vector }
+import ./vector { Area, Vector }
 
 const desktop = Camera.home(Vector(1280.0, 660.0))
 const block = Vector(186.0, -44.0)
@@ -69,4 +69,42 @@ test "after any gestures, zooming in keeps the point under the pointer" (
     opposite = widest.size - widest.to_pixel(seen.to_world(seen.size))
     expect [corner.x, corner.y, opposite.x, opposite.y].all(margin => margin > -1e-6)
   }
+}
+
+test "a view that already shows a step is left as it is" {
+  expect desktop.showing([Area.around(block, block, margin: 10.0)], []) == desktop
+}
+
+test "both ends of any step are brought into view, clear of the cards" (
+  hill: Hill,
+  from: (u8, u8),
+  to: (u8, u8),
+  zoom: u8,
+) {
+  (width, height) = each((1366.0, 530.0), (961.0, 330.0), (390.0, 300.0), (320.0, 128.0))
+  size = Vector(width, height)
+  var covers: List<Area> = [Area.around(size - Vector(112.0, 40.0), size)]
+  if width > 960.0 {
+    covers.push(Area.around(Vector(16.0, height - 200.0), Vector(16.0 + 0.34 * width, height)))
+    covers.push(Area.around(Vector(width - 305.0, 16.0), Vector(width, 182.0)))
+  }
+
+  set_out =
+    Layout(hill, [from, to].map(((x, y)) => Piece.chisel(240 + 5 * Int(x), 3 * Int(y) - 150)))
+  tips = set_out.pieces.map(piece => ends(set_out, piece))
+  start = Camera.home(size).aimed(mill, F64(zoom) / 60.0)
+  seen = start.showing(tips.map(((tip, end)) => Area.around(tip, end, margin: 10.0)), covers)
+  for point in tips.flat_map(((tip, end)) => [tip, end]) {
+    spot = Area.around(seen.to_pixel(point), seen.to_pixel(point), margin: 1.0)
+    expect seen.shows(point) and not covers.any(cover => cover.overlaps(spot))
+  }
+}
+
+test "on the smallest canvas, a move along the whole hill is kept clear of the zoom buttons" {
+  (top, bottom) = (Vector(240.0, -140.0), Vector(1353.0, 213.0))
+  buttons = Area.around(Vector(208.0, 88.0), Vector(320.0, 128.0))
+  places = [top, bottom].map(point => Area.around(point, point, margin: 10.0))
+  seen = Camera.home(Vector(320.0, 128.0)).showing(places, [buttons])
+  expect seen.shows(top) and seen.shows(bottom) and seen.scale > 0.1
+  expect seen.to_pixel(bottom).x < 208.0 or seen.to_pixel(bottom).y < 88.0
 }

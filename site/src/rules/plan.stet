@@ -3,6 +3,15 @@ import ./layout { Layout, Piece }
 
 pub type Step = add(Piece) | move(from: Piece, to: Piece) | remove(Piece)
 
+// The piece that a step takes up, and the one that it leaves.
+pub fn Step.before(self) -> Piece? {
+  if self is :move(piece, _) | :remove(piece) { piece } else { none }
+}
+
+pub fn Step.after(self) -> Piece? {
+  if self is :add(piece) | :move(_, piece) { piece } else { none }
+}
+
 // It's none if the piece isn't there, or there's none to spare, or it can't go just where it's
 // sent.
 pub fn after_step(take changed: Layout, step: Step) -> Layout? {

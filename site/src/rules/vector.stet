@@ -30,3 +30,20 @@ pub fn Pose.place(self, point: Vector) -> Vector { @origin + point.turned(@angle
 pub fn Pose.swung(self, pivot: Vector, angle: F64) -> Pose {
   Pose { origin: pivot + (@origin - pivot).turned(angle), angle: @angle + angle }
 }
+
+// An upright rectangle.
+pub data Area { low: Vector, high: Vector }
+
+pub fn Area.around(a: Vector, b: Vector, margin: F64 = 0.0) -> Area {
+  Area {
+    low: Vector(min(a.x, b.x) - margin, min(a.y, b.y) - margin),
+    high: Vector(max(a.x, b.x) + margin, max(a.y, b.y) + margin),
+  }
+}
+
+pub fn Area.overlaps(self, other: Area) -> Bool {
+  @low.x < other.high.x
+    and other.low.x < @high.x
+    and @low.y < other.high.y
+    and other.low.y < @high.y
+}
