@@ -12,10 +12,12 @@ import ./art/sketch
 import ./art/sky
 import ./hand
 import ./playback
+import ./rules/badges { badges }
+import ./rules/grip { ends }
 import ./rules/forecast { foreseen, stops_in_sight }
 import ./rules/layout { Piece }
 import ./rules/run { Cut }
-import ./rules/vector { Vector }
+import ./rules/vector { Area, Vector }
 import ./viewport
 import ./words
 import ./workshop
@@ -30,6 +32,43 @@ live selected_cut = if workshop.selected is some(index) {
   workshop.layout.cut_by(index, workshop.forecast)
 } else {
   none
+}
+
+data Note { text: Text, foot: Vector }
+
+live standing_notes = notes_on_the_plan()
+live numbers = badges(workshop.layout, workshop.forecast, viewport.shown, marked_areas())
+
+fn notes_on_the_plan() -> List<Note> {
+  var notes = List<Note>()
+  if stops_in_sight(workshop.forecast) {
+    foot = workshop.forecast.last().pose.origin - Vector(0.0, 64.0)
+    notes.push(Note { text: "Stops here", foot })
+  }
+
+  for index, piece in workshop.layout.pieces {
+    if piece is :chisel(x, y) and workshop.tags[index] is some(found) {
+      notes.push(Note { text: found.label, foot: Vector(F64(x) + 16.0, F64(y) - 10.0) })
+    }
+  }
+
+  notes
+}
+
+// What the numbers keep clear of. They'd hop about if that included the tag that follows the mouse.
+fn marked_areas() -> List<Area> {
+  camera = viewport.shown
+  var notes = copy @standing_notes
+  if @selected_cut is some(cut) { notes.push(note_on(cut)) }
+  var areas = notes.map(note => sketch.tag_area(note.text, camera.to_pixel(note.foot)))
+  for piece in advice.step?.pieces() else [] {
+    if piece.kind() != :chisel { continue }
+    (tip, end) = ends(workshop.layout, piece)
+    margin = 8.0 * camera.scale + 6.0
+    areas.push(Area.around(camera.to_pixel(tip), camera.to_pixel(end), margin: margin))
+  }
+
+  areas
 }
 
 fn cut_if_added(chisel: Piece) -> Cut? {
@@ -86,38 +125,38 @@ fn draw_forecast(pen: Pen) {
 }
 
 fn draw_notes(pen: Pen) {
-  if stops_in_sight(workshop.forecast) {
-    tag(pen, "Stops here", workshop.forecast.last().pose.origin - Vector(0.0, 64.0))
-  }
-
-  for index, piece in workshop.layout.pieces {
-    if piece is :chisel(x, y) and workshop.tags[index] is some(note) {
-      tag(pen, note.label, Vector(F64(x) + 16.0, F64(y) - 10.0))
-    }
-  }
+  for note in @standing_notes { tag(pen, note) }
 
   if advice.step is some(step) {
     marks.draw_step(pen, workshop.layout, step, 1.0 / viewport.shown.scale)
   }
 
+  camera = viewport.shown
+  pen.at(
+    camera.to_world(Vector {}),
+    scale: 1.0 / camera.scale,
+    () => sketch.draw_badges(pen, @numbers),
+  )
   if hand.ghost is some(chisel) and workshop.layout.spare(:chisel) > 0 {
     pen.faded(0.7, () => pieces.draw(pen, workshop.layout, chisel, false))
   }
 
-  if (@ghost_cut else @selected_cut) is some(cut) { tag_cut(pen, cut) }
+  if (@ghost_cut else @selected_cut) is some(cut) { tag(pen, note_on(cut)) }
 }
 
 fn draw_replay_notes(pen: Pen) {
   sketch.draw_balance(pen, workshop.run, playback.time)
   cut = workshop.run.cuts_by(playback.time).last() else return
-  if playback.time - cut.frame.time < 0.5 { tag_cut(pen, cut) }
+  if playback.time - cut.frame.time < 0.5 { tag(pen, note_on(cut)) }
 }
 
-fn tag_cut(pen: Pen, cut: Cut) {
-  tag(pen, words.loss(cut), Vector(cut.place().x, cut.frame.pose.origin.y - 68.0))
+fn note_on(cut: Cut) -> Note {
+  Note { text: words.loss(cut), foot: Vector(cut.place().x, cut.frame.pose.origin.y - 68.0) }
 }
 
-fn tag(pen: Pen, text: Str, foot: Vector) { sketch.draw_tag(pen, text, foot, viewport.shown.scale) }
+fn tag(pen: Pen, note: Note) {
+  sketch.draw_tag(pen, note.text, note.foot, viewport.shown.scale)
+}
 
 // The mill stands idle until it has its stone.
 fn sail_angle() -> F64 {

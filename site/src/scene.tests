@@ -260,3 +260,32 @@ test "on a phone, a step that's far down the hill is brought into view" {
   expect not Camera.home(Vector(box.width, box.height)).shows(Vector(800.0, 341.0))
   expect has_chalk_near(tab, Vector(box.width, box.height) / 2.0)
 }
+
+const badge_paper = TestColor { r: 0xff, g: 0xf9, b: 0xec, a: 255 }
+
+// A number is painted on the canvas, so this returns a few of its pixels. It's none if there's no
+// badge in the usual place, which is just past the end of the handle.
+fn number_on(tab: BrowserTab, x: F64, y: F64) -> List<TestColor>? {
+  helpers.settle()
+  center = helpers.pixel(tab, x + 38.0, y) + Vector(13.0, 0.0)
+  rim = [-6.5, 6.5].map(across => tab.color_at(hillside(), center.x + across, center.y))
+  if rim.any(color => color != badge_paper) { return none }
+  List.filled_by(9, i => tab.color_at(hillside(), center.x - 2.0, center.y + F64(i - 4)))
+}
+
+test "while planning, a chisel that's seen to cut is numbered by its cut" {
+  set_time_limit(120s)
+  pieces = four_chisels_and(1380, 420)
+  tab = open_hill(:bank, pieces[..4].reversed() + [pieces[4]])
+  (second, fourth) = (number_on(tab, 320.0, -50.0), number_on(tab, 450.0, 45.0))
+  expect second is not none and fourth is not none and number_on(tab, 1380.0, 420.0) is none
+  expect tag_on(tab, 1380, 420) == "Too far to tell" and tab.count(css(".outlook.good")) == 1
+  roll_to_the_end(tab)
+  expect number_on(tab, 320.0, -50.0) is none
+  tab.close()
+
+  // The order in which they were set doesn't matter, but a cut fewer before it does.
+  expect number_on(open_hill(:bank, pieces), 450.0, 45.0) == fourth
+  alone = number_on(open_hill(:bank, pieces[1..2]), 320.0, -50.0)
+  expect alone is not none and alone != second
+}

@@ -29,7 +29,7 @@ task reveal_the_millers_step {
   restart on advice.current, @canvas_size
 
   step = advice.step else return
-  places = [step.before(), step.after()].filter_map(piece => piece).map(piece => {
+  places = step.pieces().map(piece => {
     (start, end) = ends(workshop.layout, piece)
     Area.around(start, end, margin: 10.0)
   })

@@ -56,7 +56,7 @@ fn draw_ghost(pen: Pen, layout: Layout, piece: Piece, pixel: F64) {
   })
 }
 
-// If the move is too short to have an arrow of its own length, one points the way from beyond it.
+// A nudge leaves the ghost on top of its piece, so then the arrow points the way from beyond it.
 fn draw_arrow(pen: Pen, from: Vector, to: Vector, pixel: F64) {
   distance = from.distance_to(to)
   if distance == 0.0 { return }
@@ -64,8 +64,10 @@ fn draw_arrow(pen: Pen, from: Vector, to: Vector, pixel: F64) {
   clearance = 7.0 + 14.0 * way.x.abs() + 9.0 * pixel
   (tail, head) = if distance > 2.0 * clearance + 14.0 * pixel {
     (from + way * clearance, to - way * clearance)
-  } else {
+  } else if distance <= 20.0 {
     (to + way * clearance, to + way * (clearance + 14.0 * pixel))
+  } else {
+    return
   }
 
   barbs = [-0.6, 0.6].map(angle => head - way.turned(angle) * (8.0 * pixel))

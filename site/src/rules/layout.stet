@@ -126,6 +126,19 @@ pub fn Layout.cut_by(self, index: Int, run: Run) -> Cut? {
   run.cuts.first_where(cut => cut.chisel == chisel)
 }
 
+// Which of the run's cuts a piece makes, counting from 1.
+pub fn Layout.cut_number(self, index: Int, run: Run) -> Int? {
+  spec chisel = @pieces[..index].count(piece => piece.kind() == :chisel)
+  claim (result is not none)
+    == (@pieces[index].kind() == :chisel and any cut in run.cuts { cut.chisel == chisel })
+  claim if result is some(number) {
+    1 <= number <= run.cuts.size and run.cuts[number - 1].chisel == chisel
+  }
+
+  made = try @cut_by(index, run)
+  run.cuts.find_where(cut => cut.chisel == made.chisel).map(position => position + 1)
+}
+
 // How long a piece has been spent. It's none for a chisel that's still sharp, and for a ramp.
 pub fn Layout.since_cut(self, index: Int, run: Run, time: F64) -> F64? {
   // The chisels that are spent are exactly those that have cut by then.

@@ -12,6 +12,8 @@ pub fn Step.after(self) -> Piece? {
   if self is :add(piece) | :move(_, piece) { piece } else { none }
 }
 
+pub fn Step.pieces(self) -> List<Piece> { [@before(), @after()].filter_map(piece => piece) }
+
 // It's none if the piece isn't there, or there's none to spare, or it can't go just where it's
 // sent.
 pub fn after_step(take changed: Layout, step: Step) -> Layout? {

@@ -47,3 +47,10 @@ pub fn Area.overlaps(self, other: Area) -> Bool {
     and @low.y < other.high.y
     and other.low.y < @high.y
 }
+
+pub fn Area.holds(self, other: Area) -> Bool {
+  @low.x <= other.low.x
+    and other.high.x <= @high.x
+    and @low.y <= other.low.y
+    and other.high.y <= @high.y
+}
