@@ -44,7 +44,11 @@ view Instructions() {
     </p>
     <p>
       <strong>"Work from the top down. "</strong>
-      "Each cut shifts the stone’s balance, and so every tumble after it."
+      "Each cut shifts the stone’s balance, and so every tumble after it. A chisel’s number says which cut it makes."
+    </p>
+    <p>
+      <strong>"If it sticks, ask the miller. "</strong>
+      "He sees all the way to the mill, and has a plan that will get the stone there, though seldom the best one. He shows a step at a time, and nothing changes until you choose “Do it”. Any change of your own ends his plan. A stone that he helped with scores as any other."
     </p>
     <p>
       <strong>"For fine work, "</strong>
