@@ -1,4 +1,4 @@
-// The miller may roll 3,000 layouts, which is some seven times as quick in Wasm.
+// The miller may roll thousands of layouts, which is some seven times as quick in Wasm.
 import ./rules/hills { Hill }
 import ./rules/layout { Piece }
 import ./rules/miller

@@ -9,8 +9,10 @@ const longest_nudge = 20
 
 // His search is bounded by counts and not by the clock, so the same layout gets the same plan.
 const longest_search = 3
-const most_rolls = 2000
 const leads_followed = 2
+
+// Most rolls have some 50 landings, but a stone that gets wedged can have 1,000.
+const most_landings = 100_000
 
 // Up, down, left and right, which is the order that settles a tie.
 const directions = [(0, -1), (0, 1), (-1, 0), (1, 0)]
@@ -64,16 +66,16 @@ data Lead { steps: List<Step>, layout: Layout, reach: F64 }
 // Tries each single change, and then each further change to the few that got the stone furthest.
 fn short_way(start: Layout, most_steps: Int) -> List<Step>? {
   var leads: List<Lead> = [Lead { steps: [], layout: start, reach: reach_of(start.roll()) }]
-  var rolls = 0
+  var landings = 0
   for _ in 0..most_steps {
     var found = List<Lead>()
     for lead in leads {
       for step in changes(lead.layout) {
         changed = after_step(copy lead.layout, step) else continue
-        if rolls == most_rolls { return none }
-        rolls += 1
         (trip, steps) = (changed.roll(), (copy lead.steps) + [step])
         if trip.has_arrived { return steps }
+        landings += trip.thuds.size
+        if landings >= most_landings { return none }
         reach = reach_of(trip)
         if reach > lead.reach { found.push(Lead { steps, layout: changed, reach }) }
       }

@@ -143,3 +143,14 @@ test "any layout that sticks gets a plan that keeps its promise, however its pie
 
   expect set_out.roll().score() == plan.kilograms
 }
+
+// Of the layouts that a search found, this one takes him longest.
+test "a stone that gets wedged gets a plan" {
+  set_time_limit(120s)
+  tips = chisels_at([
+    (586, 176), (456, 112), (240, -61), (402, 72), (304, -23), (371, 31), (270, -1), (431, 114),
+    (402, 91), (240, -38), (483, 129), (470, 151),
+  ])
+  start = Layout(:rise, tips + [:ramp(770, 885)])
+  expect start.roll().thuds.size > 900 and plan_for(start).steps.size <= 13
+}
