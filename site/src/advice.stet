@@ -3,6 +3,7 @@ import worker
 import ./quick_miller
 import ./rules/miller
 import ./rules/plan { Plan }
+import ./saved
 import ./workshop
 
 pub var current: Plan? = none
@@ -14,6 +15,9 @@ tested claim if @current is some(held) { held.layouts[held.taken] == workshop.se
 // A plan that's under way goes on.
 pub action ask() {
   skip if running
+
+  // Asking saves no layout and no score.
+  claim saved.keep_draft never called and saved.keep_score never called
 
   if @current is not none { return }
   stuck = workshop.settled
