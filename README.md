@@ -12,6 +12,7 @@ It's written in Stet, whose pages are experimental. It has been tried only in Ch
 - **Add a ramp** to bridge a ditch or a hollow, and drag it by its middle or its ends.
 - **Tip the block.** The sketch foresees all but the last stretch before the mill. Each chisel cuts once, and is knocked aside.
 - **The slow replay** closes in on every cut, and compares the stone's spin with what it needs to get over its next corner.
+- **If it sticks,** the card says why, and "Show where" finds that moment in the replay. **Ask the miller** for a plan that gets the stone there, a step at a time.
 
 Scroll or pinch to zoom. The **?** button lists the keys, which are enough to play with. The browser keeps each hill's layout, and your best one.
 
@@ -32,8 +33,12 @@ These are proved:
 - The gauge reads "At the mill" at the last moment of a roll that arrives, and never before that or in a roll that doesn't. That the page shows this reading is only tested.
 - A hill never holds more chisels or ramps than it allows. Adding, moving or removing a piece leaves the others as they were. Where that piece ends up is only tested.
 - Recording a score keeps the heavier stone along with its layout, and changes no other hill's record. Saving a layout changes no record, and no other hill's layout. That the page saves the right ones is only tested.
+- **A plan's last layout delivers exactly the weight that it promises, and none of its earlier layouts arrives.** Each step adds, moves or removes the one piece that it names, and there are no more steps than the hill allows pieces. That's because the miller's steps are rolled and checked each time that he's asked. That he always finds steps that pass is only tested.
+- **A plan gives out a step just when it's shown the layout that the step was meant for.** That the page shows it the present layout, and sets out the one that it gets back, is only tested.
+- Asking the miller saves no layout and no score. That the hillside stays as it was is only tested.
+- A chisel's number is the position of its cut in the run, and it has none if it makes no cut. That the page goes by the cuts that are in sight, and draws that number, is only tested.
 
-The proofs say nothing of a call that panics. It's checked at run time that a cut names a real corner, that there's no thirteenth cut, that no number overflows, and that every swing finds some ground to land on. Tests check that twelve cuts fit, and that no hill allows more.
+The proofs say nothing of a call that panics. It's checked at run time that a cut names a real corner, that there's no thirteenth cut, that no number overflows, that every swing finds some ground to land on, and that the miller has a plan. Tests check that twelve cuts fit, and that no hill allows more.
 
 These are only tested:
 
@@ -45,12 +50,18 @@ These are only tested:
 - The stone stays out of the ground. It keeps its energy as it swings, and gains none as it lands or is cut. A cut takes as large a share of its spin as of its weight.
 - The stone loses just the chip that's shown, and the score is what it weighs on arrival.
 - **The slow replay shows every cut** for at least half a second, even with twelve chisels in one place. No card covers the stone, in seven shapes of window.
-- **While planning, nothing depends on what the stone does once it's out of sight:** not the sketch, the tags, the cards, or where a new ramp goes. Unless the stone rolls back into sight, a chisel that "Misses" doesn't cut, and a stone "as planned" is the one that the roll makes.
+- **While planning, nothing depends on what the stone does once it's out of sight:** not the sketch, the tags, the numbers, the cards, or where a new ramp goes. The miller's plan is the one exception. Unless the stone rolls back into sight, a chisel that "Misses" doesn't cut, and a stone "as planned" is the one that the roll makes.
 - Every hill can be won with three stars, and none with nothing set on it.
 - The gauge says "Tips onward" only if that's the stone's next move, and a stuck stone is said to have rocked back only if it did.
+- The reason that a stone stuck is about the first swing in which its spin ran out, and has the gauge's figures.
+- **The miller takes the shortest nudge if there is one,** which is compared with trying them all. He has a plan for any layout that sticks, and the same one however its pieces are listed. From an empty hill it earns one star.
+- What ends a plan and what doesn't, with two tabs too. The hillside shows only its next step, and brings that into view.
+- No number hides another, or a chisel, at any zoom. The tests can tell two numbers on the canvas apart, but can't read them.
 - A tab doesn't save over a layout that it hasn't shown. The browser can still lose one of two saves that are milliseconds apart.
 - The camera can reach every piece, and zooming in keeps the point under the pointer.
 - What the page shows and saves, and what a click, a drag, a finger, a pinch, the wheel or a key does. Which tones are played is tested, but not how they sound.
+
+The miller's three seconds were only measured by hand, in Chromium on a four-core machine. Twelve chisels on the last hill took about one second, and the slowest layout that a search found took two. No real phone has been tried.
 
 `stet prove --thorough` and `stet test --thorough --scripts` check all of this. The page tests need Chromium.
 
@@ -60,7 +71,7 @@ These are only tested:
 - It takes the nearer corner of the side that meets it. But near the stone's foot it takes the far one, since the near one is bearing the weight.
 - Every cut adds a side, however small. Twelve chisels in one place make 16 sides, on a stone that looks as if it had five.
 - The sketch loses sight of the stone when its middle reaches x = 1260, which is 140 before the mill. A chisel that hasn't cut by then is tagged "Too far to tell" if its tip is at x = 1190 or beyond, whether or not it will cut, and otherwise "Misses". While any is too far to tell, the stone's card says "so far" in place of "as planned". If the sketch shows the stone stopping, every chisel that doesn't cut is tagged "Misses".
-- While planning, each chisel that's seen to cut bears the number of its cut. "It rolls as far as you can see" is green.
+- While planning, each chisel that's seen to cut bears the number of its cut. In a crowd the number moves aside, on a thread from the chisel's handle. "It rolls as far as you can see" is green.
 - "Misses" has a limit: a stone that rolls back out of the last stretch might still meet that chisel.
 - A new ramp is laid where the sketch last shows the stone.
 - Chisels may share a place. If a cut would come within a fortieth of a second of the last, the stone waits out that time and keeps its spin, so that the replay can show both.
@@ -73,20 +84,30 @@ These are only tested:
 ## When the stone sticks
 
 - A stone that was "too slow" is described by the first swing in which its spin runs out. A swing begins at a landing or a cut, and the figures are the gauge's at that moment, which is where "Show where" pauses the replay. The card names the color of the corner that it was turning on, or says "an edge" if that was the ground's or a ramp's. A stone that "stopped dead" gets neither.
-- "Ask the miller" is offered once a roll has stuck, and only then. His plan gets the stone to the mill at exactly the weight that he promises. Each step adds, moves or removes one piece, there are no more steps than the hill allows pieces, and the plan ends at the first layout that arrives. The same layout always gets the same new plan.
-- If moving one chisel straight up, down, left or right by 1 to 20 units delivers the stone, the shortest such move is his plan. Ties go to the smaller x, the smaller y, and then up, down, left and right. Otherwise he looks for a short plan, and failing that he replaces what he must. From an empty hill, he earns one star.
+- "Ask the miller" is offered with the result of a roll that stuck, and not during its replay. His plan gets the stone to the mill at exactly the weight that he promises. Each step adds, moves or removes one piece, there are no more steps than the hill allows pieces, and the plan ends at the first layout that arrives. The same layout always gets the same new plan.
+- If moving one chisel straight up, down, left or right by 1 to 20 units delivers the stone, the shortest such move is his plan. Ties go to the smaller x, the smaller y, and then up, down, left and right.
+- **Otherwise he looks up to three steps ahead,** and takes the first plan that arrives. He tries these changes in order, down to 40 past where the stone stops:
+  1. A new ramp of 160, 220 or 280, at every 20 from x = 400. A new chisel at every 20, and at 120, 105, 90 or 70 above the ground. With no chisel to spare, he uses one that cuts nothing.
+  2. Each chisel moved by 8 or 24, both across and up or down.
+  3. Each ramp moved to any of those places for a ramp.
+  4. Each piece removed.
+
+  He tries them all again after the two changes that got the stone furthest, and once more after the best two of those. He stops sooner if the stone has landed 100,000 times in all, which is some 2,000 rolls.
+- If that finds nothing, he heads for a one-star layout of his own, and leaves out each step that the stone can do without. He never takes a longer plan than that one, and from an empty hill he goes straight to it.
 - Asking changes no layout and no score, and a step is only applied to the layout that it was meant for. "Do it" is saved and undone like any other change, and the stone scores as any other.
-- A plan lasts through rolls and replays, and asking again goes on with it. It ends with "No thanks", a change of hill, a reload, or any other change to the layout, including Undo and another tab's.
+- A plan lasts through rolls and replays, and asking again goes on with it. It ends with "No thanks", a change of hill, a reload, or any other change to the layout, including Undo and another tab's. So does his thinking, and if another tab changed the layout during the roll, asking shows that layout and no plan. "That should do it." stays until the plan ends, and has no buttons.
+- The piece that a step moves or removes is circled, and a dashed outline shows where a piece goes. The camera moves only if they're out of view or behind a card, or if it's further out than it began.
 - The miller can see the last stretch. The sketch, the tags and the stone's card can't.
 
 ## The code
 
 | In site/src/ | |
 |-|-|
-| rules/ | The geometry, the physics and the hills, with no vars or views. Start at outline.stet, and then tumble.stet |
+| rules/ | The geometry, the physics and the hills, with no vars or views. Start at outline.stet, and then tumble.stet. miller.stet proposes steps, and plan.stet checks them |
 | art/ | Functions that draw on the canvas |
 | views/ | The cards and the buttons |
-| workshop, playback, viewport, saved | The page's state |
+| workshop, playback, viewport, advice, saved | The page's state |
+| quick_miller | The miller's search as Wasm, which a worker runs. It's fetched when he's first asked. If it can't be, the page finds the same plan, but pauses for several times as long |
 | hand, keyboard, commands | What the player does |
 | stage, scene, sound, words | What the player sees and hears |
 
