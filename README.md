@@ -9,6 +9,7 @@ It's written in Stet, whose pages are experimental. It has been tried only in Ch
 ## How to play
 
 - Colored arcs show where each corner will swing. **Click under one to set a chisel,** and drag it to change the cut. Deep cuts roll better, and shallow ones leave more stone.
+- **Add a chisel** aims one for you, where the mason expects it to get the stone furthest.
 - **Add a ramp** to bridge a ditch or a hollow, and drag it by its middle or its ends.
 - **Tip the block.** The sketch foresees all but the last stretch before the mill. Each chisel cuts once, and is knocked aside.
 - **The slow replay** closes in on every cut, and compares the stone's spin with what it needs to get over its next corner.
@@ -50,7 +51,7 @@ These are only tested:
 - The stone stays out of the ground. It keeps its energy as it swings, and gains none as it lands or is cut. A cut takes as large a share of its spin as of its weight.
 - The stone loses just the chip that's shown, and the score is what it weighs on arrival.
 - **The slow replay shows every cut** for at least half a second, even with twelve chisels in one place. No card covers the stone, in seven shapes of window.
-- **While planning, nothing depends on what the stone does once it's out of sight:** not the sketch, the tags, the numbers, the cards, or where a new ramp goes. The miller's plan is the one exception. Unless the stone rolls back into sight, a chisel that "Misses" doesn't cut, and a stone "as planned" is the one that the roll makes.
+- **While planning, nothing depends on what the stone does once it's out of sight:** not the sketch, the tags, the numbers, the cards, or where a button puts a new chisel or ramp. The miller's plan is the one exception. Unless the stone rolls back into sight, a chisel that "Misses" doesn't cut, and a stone "as planned" is the one that the roll makes.
 - Every hill can be won with three stars, and none with nothing set on it.
 - The gauge says "Tips onward" only if that's the stone's next move, and a stuck stone is said to have rocked back only if it did.
 - The reason that a stone stuck is about the first swing in which its spin ran out, and has the gauge's figures.
@@ -80,6 +81,14 @@ The miller's three seconds were only measured by hand, in Chromium on a four-cor
 - At the last moment of a roll that arrives, the gauge says "At the mill", and asks for no spin.
 - Every hill is open from the start.
 - Tabs share each hill's layout and its best score. A tab takes up another's change once it's back to planning, and forgets its own Undo. If it slept through that change, its first edit is dropped and it shows the newer layout.
+
+## Where "Add a chisel" aims
+
+- The mason tries the miller's places, all along the hill: every 20 from x = 240 to 1380, at 120, 105, 90 and 70 above the bare ground, whose y is rounded down. A place will do if no chisel's tip is exactly there, the new chisel cuts, and every chisel that cut before still cuts.
+- He takes the one that leaves the stone least far short, to the card's tenth of a meter, even if that's no further than before. Ties go to the lighter stone in whole kilograms, then the smaller x, and then the smaller y.
+- **He goes by the sketch, and can't see the last stretch.** Only the cuts that are in sight count, and the stone weighs what its card says. All stones that roll out of sight get equally far, and further than any that stops in sight. So he may pass over a place that would deliver the stone for one that won't. The ticket doesn't say this, but otherwise the button would give away what only a roll or the miller may tell.
+- If no place will do, the chisel goes 110 above the ground or ramp, at the first of x = 300, 380, 460 and so on that's at least 40 across from every other chisel.
+- A press with a chisel to spare adds exactly one within half a second, and moves no other piece. The same layout always gets the same place, in whatever order its pieces were set, and however quick the presses are.
 
 ## When the stone sticks
 
