@@ -1,4 +1,5 @@
 import json
+import random
 import test_tabs { BrowserTab, TestColor, css, open_tab, wait }
 import ./rules/camera { Camera }
 import ./rules/hills { Hill }
@@ -138,6 +139,12 @@ pub fn scattered(hill: Hill, ramps: [(u8, u8)], tips: [(u8, u8)]) -> Layout {
   }
 
   set_out
+}
+
+pub fn shuffled(pieces: [Piece], seed: Int) -> List<Piece> {
+  var rng = random.new(seed), mixed: List<Piece> = pieces
+  rng.shuffle(edit mixed)
+  mixed
 }
 
 pub fn saved_progress(tab: BrowserTab) -> Progress {

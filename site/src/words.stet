@@ -1,17 +1,12 @@
 // What the page says about a run.
 import ./art/block { paint_on }
 import ./rules/replay { reading }
-import ./rules/forecast { stops_in_sight }
+import ./rules/forecast { meters_short, stops_in_sight }
 import ./rules/hills { Hill }
 import ./rules/plan { Step }
 import ./rules/run { Cut, Run }
-import ./rules/stone { block_side }
 
-// The block is a meter across.
-pub fn shortfall(run: Run) -> Text {
-  meters = (F64(hills.mill) - run.last().pose.origin.x) / block_side
-  "{max(meters, 0.1).to_fixed(1)} m short"
-}
+pub fn shortfall(run: Run) -> Text { "{max(meters_short(run), 0.1).to_fixed(1)} m short" }
 
 pub fn how_it_stuck(run: Run) -> Text {
   if not run.has_rocked_back() { return "it came down hard and stopped dead" }

@@ -2,6 +2,7 @@
 import ./hills
 import ./layout { Layout }
 import ./run { Frame, Run, stone_after }
+import ./stone { block_side }
 import ./vector { Vector }
 
 const sight = F64(hills.mill) - 140.0
@@ -39,6 +40,9 @@ fn swing_to_sight(start: Frame) -> List<Frame> {
 }
 
 pub fn stops_in_sight(forecast: Run) -> Bool { forecast.last().pose.origin.x < sight }
+
+// The block is a meter across.
+pub fn meters_short(run: Run) -> F64 { (F64(hills.mill) - run.last().pose.origin.x) / block_side }
 
 pub table Tag | label: Str {
   misses      | "Misses"

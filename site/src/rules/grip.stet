@@ -66,6 +66,10 @@ pub fn suggested(layout: Layout, forecast: Run, kind: Kind) -> Piece {
     return :ramp(x - 100, x + 100)
   }
 
+  first_free_place(layout)
+}
+
+pub fn first_free_place(layout: Layout) -> Piece {
   course = layout.course()
   var x = F64(hills.brink) + 100.0
   while course.chisels.any(tip => (tip.x - x).abs() < 40.0) { x += 80.0 }

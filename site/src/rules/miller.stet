@@ -33,11 +33,11 @@ fn delivers(start: Layout, step: Step) -> Bool {
 }
 
 // The pieces of one kind, from the top of the hill down. Their order in the layout mustn't matter.
-fn in_order(pieces: [Piece], kind: Kind) -> List<Piece> {
+pub fn in_order(pieces: [Piece], kind: Kind) -> List<Piece> {
   pieces.filter(piece => piece.kind() == kind).sorted_by(figures)
 }
 
-fn figures(piece: Piece) -> (Int, Int) {
+pub fn figures(piece: Piece) -> (Int, Int) {
   match piece {
     :chisel(x, y) => (x, y)
     :ramp(left, right) => (left, right)
@@ -125,7 +125,7 @@ fn idle(set_out: Layout, trip: Run) -> List<Piece> {
 }
 
 // These heights are where the corners swing, and the shallowest cut comes first.
-fn chisels_up_to(last_x: Int, hill: Hill) -> List<Piece> {
+pub fn chisels_up_to(last_x: Int, hill: Hill) -> List<Piece> {
   var places = List<Piece>()
   for x in first_x..=last_x by 20 {
     floor = hill.ground().y_at(F64(x)).to_int_clamped()

@@ -1,5 +1,5 @@
 import random
-import ../helpers { chisels_at, near_miss, scattered, the_three, twelve_chisels }
+import ../helpers { chisels_at, near_miss, scattered, shuffled, the_three, twelve_chisels }
 
 fn plan_for(start: Layout) -> Plan {
   Plan.checked(start, advise(start.hill, start.pieces)) else panic("he has no plan")
@@ -36,12 +36,6 @@ fn shortest_nudge(start: Layout) -> Step? {
   }
 
   arriving.min_by(found => found.0).map(found => found.1)
-}
-
-fn shuffled(pieces: [Piece], seed: Int) -> List<Piece> {
-  var rng = random.new(seed), mixed: List<Piece> = pieces
-  rng.shuffle(edit mixed)
-  mixed
 }
 
 test "if a nudge delivers the stone, the shortest is his whole plan" (
