@@ -1,18 +1,13 @@
 import json
 import test_tabs { BrowserTab, css }
 import ./helpers {
-  ask_the_miller, headline, near_miss, open_game, open_hill, roll_to_the_end, saved_progress,
-  settle, the_three, twelve_chisels,
+  ask_the_miller, headline, near_miss, open_game, open_hill, roll_to_the_end, saved_pieces,
+  saved_progress, settle, the_three, twelve_chisels,
 }
 import ./rules/hills { Hill }
 import ./rules/layout { Piece }
 
 with test_tabs
-
-fn saved_pieces(tab: BrowserTab) -> List<Piece> {
-  kept = saved_progress(tab)
-  kept.draft(kept.last_hill()).pieces
-}
 
 test "the miller can be asked only once a roll has stuck" {
   set_time_limit(120s)

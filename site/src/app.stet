@@ -18,7 +18,10 @@ import ./workshop
 
 with sound.Speaker = sound.WebAudio {}
 
-const config = site.Config { wasm: ["site/src/quick_miller"] }
+const config = site.Config {
+  wasm: ["site/src/quick_mason", "site/src/quick_miller"],
+  small_wasm: ["site/src/quick_mason"],
+}
 
 view Page() {
   <main class="game light" on.keydown={keyboard.press(event)}>

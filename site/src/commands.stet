@@ -57,8 +57,8 @@ pub fn is_possible(command: Command) -> Bool {
 pub fn perform(command: Command) {
   if not is_possible(command) { return }
   match command {
-    :add_chisel => workshop.add(:chisel)
-    :add_ramp => workshop.add(:ramp)
+    :add_chisel => workshop.add_chisel()
+    :add_ramp => workshop.add_ramp()
     :select => workshop.select_next()
     :remove => workshop.remove_selected()
     :clear => workshop.set_out([])

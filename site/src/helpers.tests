@@ -151,6 +151,11 @@ pub fn saved_progress(tab: BrowserTab) -> Progress {
   json.decode<Progress>(tab.stored(:local, "knocking-off-the-corners") else return Progress {})
 }
 
+pub fn saved_pieces(tab: BrowserTab) -> List<Piece> {
+  kept = saved_progress(tab)
+  kept.draft(kept.last_hill()).pieces
+}
+
 // Rolls the stone, and waits for the miller's plan.
 pub fn ask_the_miller(tab: BrowserTab) {
   roll_to_the_end(tab)

@@ -6,10 +6,10 @@ with test_tabs
 test "a chisel can be added, moved, rolled past and removed by keys alone" {
   tab = open_game()
   tab.press("c")
-  expect has_chisel_at(tab, 300.0, -48.0)
-  for key in ["shift+right", "shift+right", "shift+up"] { tab.press(key) }
+  expect has_chisel_at(tab, 620.0, 140.0)
+  for key in ["shift+left", "shift+left", "shift+up"] { tab.press(key) }
 
-  expect has_chisel_at(tab, 320.0, -58.0)
+  expect has_chisel_at(tab, 600.0, 130.0)
   for key in ["t", "t", "s"] { tab.press(key) }
 
   expect headline(tab) == "Slow replay"
@@ -62,16 +62,16 @@ test "with no piece selected, the arrows look along the hill" {
   expect helpers.has_stone_at(tab, 86.0, -44.0)
 
   // With a piece selected, they move only that.
-  for key in ["c", "shift+right", "shift+right", "right"] { tab.press(key) }
+  for key in ["c", "shift+left", "shift+left", "left"] { tab.press(key) }
 
-  expect helpers.has_stone_at(tab, 86.0, -44.0) and has_chisel_at(tab, 221.0, -48.0)
+  expect helpers.has_stone_at(tab, 86.0, -44.0) and has_chisel_at(tab, 499.0, 140.0)
 }
 
 test "the browser's shortcut for Forward doesn't move the selected piece" {
   tab = open_game()
   for key in ["c", "alt+right"] { tab.press(key) }
 
-  expect (tab.stored(:local, "knocking-off-the-corners") else "").contains(`{"chisel":[300,-48]}`)
+  expect (tab.stored(:local, "knocking-off-the-corners") else "").contains(`{"chisel":[620,140]}`)
 }
 
 test "no editing key changes the layout while Alt, Ctrl or Meta is held" {

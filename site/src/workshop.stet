@@ -1,10 +1,11 @@
 // The hill that's being worked on, and what's set out on it.
 import extra/undo
 import ./advice
+import ./quick_mason
 import ./rules/forecast { foreseen, tag_of }
-import ./rules/grip { Grip, Part, moved, suggested }
+import ./rules/grip { Grip, Part, moved, suggested_ramp }
 import ./rules/hills { Hill }
-import ./rules/layout { Kind, Layout, Piece }
+import ./rules/layout { Layout, Piece }
 import ./rules/vector { Vector }
 import ./saved
 
@@ -62,7 +63,8 @@ pub fn place(piece: Piece) -> Bool {
   true
 }
 
-pub fn add(kind: Kind) { _ = place(suggested(@settled, @forecast, kind)) }
+pub fn add_chisel() { _ = place(quick_mason.aimed(@hill, @settled.pieces)) }
+pub fn add_ramp() { _ = place(suggested_ramp(@forecast)) }
 
 pub fn remove_selected() {
   var changed = copy @settled

@@ -1,5 +1,5 @@
 // Taking hold of a piece, and moving it.
-import ./layout { Kind, Layout, Piece, first_x, last_x, plank, ramp_span }
+import ./layout { Layout, Piece, first_x, last_x, plank, ramp_span }
 import ./run { Run }
 import ./hills
 import ./vector { Vector }
@@ -58,17 +58,13 @@ pub fn chisel_at(point: Vector) -> Piece { :chisel(whole_units(point.x), whole_u
 
 fn whole_units(length: F64) -> Int { length.round().to_int_clamped(-100_000, 100_000) }
 
-// Where a piece goes if it's added by a button. A chisel takes the first free place down the hill,
-// and a ramp goes where the stone is last seen.
-pub fn suggested(layout: Layout, forecast: Run, kind: Kind) -> Piece {
-  if kind == :ramp {
-    x = whole_units(forecast.last().pose.origin.x)
-    return :ramp(x - 100, x + 100)
-  }
-
-  first_free_place(layout)
+// A ramp that's added by a button goes where the stone is last seen.
+pub fn suggested_ramp(forecast: Run) -> Piece {
+  x = whole_units(forecast.last().pose.origin.x)
+  :ramp(x - 100, x + 100)
 }
 
+// Where a chisel goes if the mason finds nowhere to aim it.
 pub fn first_free_place(layout: Layout) -> Piece {
   course = layout.course()
   var x = F64(hills.brink) + 100.0

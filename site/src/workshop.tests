@@ -1,0 +1,135 @@
+import test_tabs { BrowserTab, TestColor, css, wait }
+import ./helpers {
+  ask_the_miller, chisels_at, has_chisel_at, headline, open_game, open_hill, saved_pieces,
+  stone_card, twelve_chisels,
+}
+import ./rules/camera { Camera }
+
+with test_tabs
+
+fn figures(tab: BrowserTab) -> Text {
+  outlook = tab.texts(css(".outlook"))[0]
+  "{stone_card(tab)[0]}, {outlook.strip_prefix("As things stand, it stops ") else outlook}"
+}
+
+const first_three = [(620, 140), (480, 53), (980, 319)]
+
+test "the button aims a chisel, which is selected and saved" {
+  tab = open_game()
+  tab.click("Add a chisel")
+  expect saved_pieces(tab) == [:chisel(620, 140)] and has_chisel_at(tab, 620.0, 140.0)
+  expect figures(tab) == "982 kg, 6.7 m short."
+  tab.press("right")
+  expect saved_pieces(tab) == [:chisel(621, 140)]
+}
+
+test "the key goes on from there, and one Undo takes one chisel away" {
+  set_time_limit(120s)
+  tab = open_game()
+  tab.click("Add a chisel")
+  for expected in ["989 kg, 4.1 m short.", "977 kg, 2.3 m short."] {
+    helpers.settle()
+    tab.press("c")
+    expect figures(tab) == expected
+  }
+
+  expect saved_pieces(tab) == chisels_at(first_three)
+  tab.click("Undo")
+  expect saved_pieces(tab) == chisels_at(first_three[..2])
+  tab.press("c")
+  expect saved_pieces(tab) == chisels_at(first_three)
+}
+
+test "quick presses give the same chisels as slow ones" {
+  tab = open_game()
+  for _ in 0..3 { tab.press("c") }
+
+  expect saved_pieces(tab) == chisels_at(first_three)
+}
+
+test "a chisel that misses stays where it is" {
+  tab = open_hill(:bank, [:chisel(300, -130)])
+  tab.click("Add a chisel")
+  expect saved_pieces(tab) == chisels_at([(300, -130), (620, 140)])
+}
+
+test "he aims with a ramp in place" {
+  tab = open_hill(:ditch, [:ramp(780, 980)])
+  for expected in ["980 kg, 5.9 m short.", "908 kg, 3.3 m short."] {
+    tab.click("Add a chisel")
+    expect figures(tab) == expected
+  }
+
+  expect saved_pieces(tab) == [:ramp(780, 980), :chisel(720, 245), :chisel(880, 335)]
+}
+
+test "the player's chisels keep their order, which doesn't sway him" {
+  tips = chisels_at(each([(430, 40), (580, 110)], [(580, 110), (430, 40)]))
+  tab = open_hill(:terraces, tips)
+  tab.click("Add a chisel")
+  expect saved_pieces(tab) == tips + [:chisel(560, 145)] and figures(tab) == "928 kg, 8.8 m short."
+}
+
+test "he sets a chisel even if it gets the stone no further, until there's none left" {
+  set_time_limit(120s)
+  tab = open_hill(:terraces, [])
+  for meters in ["8.6", "7.8", "7.8", "7.8"] {
+    tab.click("Add a chisel")
+    expect figures(tab).ends_with(", {meters} m short.")
+  }
+
+  expect stone_card(tab)[0] == "857 kg" and tab.is_disabled("Add a chisel")
+  tab.press("c")
+  expect saved_pieces(tab) == chisels_at([(560, 145), (620, 166), (740, 169), (660, 147)])
+}
+
+test "an aimed chisel ends the miller's plan" {
+  set_time_limit(120s)
+  tab = open_hill(:terraces, [])
+  ask_the_miller(tab)
+  expect headline(tab) == "Step 1 of 4"
+  tab.click("Add a chisel")
+  expect saved_pieces(tab) == [:chisel(560, 145)]
+  expect headline(tab) == "The Terraces" and not tab.is_visible("Do it")
+}
+
+test "he finds a place for the twelfth chisel on a crowded hill" {
+  set_time_limit(120s)
+  eleven = twelve_chisels()[..11]
+  tab = open_hill(:rise, eleven)
+  expect figures(tab).ends_with(", 6.0 m short.")
+  tab.click("Add a chisel")
+  expect saved_pieces(tab) == eleven + [:chisel(500, 82)]
+  expect figures(tab) == "868 kg, 6.0 m short." and stone_card(tab)[1] == "16 sides, as planned"
+}
+
+test "a press in the middle of a drag aims for the layout without the drag" {
+  set_time_limit(120s)
+  tab = open_hill(:bank, [:chisel(620, 140)])
+  helpers.settle()
+  helpers.point_at(tab, 630.0, 140.0)
+  tab.pointer_down()
+  helpers.point_at(tab, 630.0, 60.0)
+  expect stone_card(tab)[0] == "1000 kg"
+  tab.press("c")
+  tab.pointer_up()
+  expect saved_pieces(tab) == chisels_at(first_three[..2])
+}
+
+test "on a phone, a chisel that's aimed far down the hill is brought into view" {
+  set_time_limit(120s)
+  tab = open_hill(:bank, chisels_at(first_three[..2]))
+  tab.resize(390, 800)
+  helpers.settle()
+  tab.click("Add a chisel")
+  wait(2s)
+
+  // The view has moved to the middle of the chisel at (980, 319), and shows its red handle.
+  box = tab.bounding_box(helpers.hillside())
+  home = Camera.home(Vector(box.width.round(), box.height.round()))
+  handle = Vector(1012.0, 319.0)
+  at = home.aimed(Vector(999.0, 319.0), home.scale).to_pixel(handle)
+  expect not home.shows(handle)
+  expect tab.color_at(helpers.hillside(), at.x, at.y)
+    == TestColor { r: 0xa8, g: 0x3f, b: 0x28, a: 255 }
+}
