@@ -5,7 +5,6 @@ import ./helpers {
   saved_progress, settle, the_three, twelve_chisels,
 }
 import ./rules/hills { Hill }
-import ./rules/layout { Piece }
 
 with test_tabs
 

@@ -5,6 +5,10 @@ import ./grip { first_free_place }
 import ./layout { Layout, Piece, last_x }
 import ./miller { chisels_up_to, figures, in_order }
 import ./run { Run, stone_after }
+import ./tumble
+
+// No corner is more than 62.3 from the block's middle, which moves less than 7 between two frames.
+const longest_reach = 70.0
 
 pub fn aimed(set_out: Layout) -> Piece {
   start = sorted(set_out)
@@ -22,8 +26,14 @@ Rank is Ordered
 
 fn best_place(start: Layout) -> Piece? {
   before = sketch(start)
-  ranks = chisels_up_to(last_x, start.hill).filter_map(place => rank_of(place, start, before))
+  ranks = places_in_reach(start, before).filter_map(place => rank_of(place, start, before))
   ranks.min().map(best => Piece.chisel(best.x, best.y))
+}
+
+// A new chisel changes nothing until it's met, so one that the stone never gets near can't cut.
+fn places_in_reach(start: Layout, before: Run) -> List<Piece> {
+  furthest = before.frames.map(frame => frame.pose.origin.x).max() else panic("a run has a frame")
+  chisels_up_to(min((furthest + longest_reach).to_int_clamped(), last_x), start.hill)
 }
 
 // It's none if the place won't do.
@@ -42,4 +52,6 @@ fn tenths_short(seen: Run) -> Int {
   if stops_in_sight(seen) { (meters_short(seen) * 10.0).round().to_int_clamped() } else { 0 }
 }
 
-fn sketch(set_out: Layout) -> Run { foreseen(set_out.roll()) }
+fn sketch(set_out: Layout) -> Run {
+  foreseen(tumble.roll(set_out.course(), ends_if_wedged: true))
+}

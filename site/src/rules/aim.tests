@@ -110,3 +110,68 @@ test "a chisel in the last stretch doesn't sway him, whatever it does to the sto
   expect with_chisel(with_chisel(start, far), chisel).roll().cuts.size == 5
   expect aimed(with_chisel(start, far)) == chisel
 }
+
+type Jam = for_good | for_a_while | slowest_to_aim
+
+// A search found these. Each stone jams in the ditch, between the ramp and the far wall.
+fn jammed(way: Jam) -> Layout {
+  (ramp, tips) = match way {
+    :for_good => (
+      Piece.ramp(775, 888),
+      [
+        (586, 176), (454, 115), (240, -61), (309, -20), (371, 31), (268, -3), (433, 116), (402, 89),
+        (243, -35), (483, 129), (452, 139),
+      ],
+    )
+    :for_a_while => (
+      Piece.ramp(773, 894),
+      [
+        (592, 156), (448, 110), (240, -61), (306, -22), (370, 28), (254, -14), (431, 114),
+        (401, 89),
+        (242, -38), (480, 124), (436, 129),
+      ],
+    )
+    :slowest_to_aim => (
+      Piece.ramp(787, 892),
+      [
+        (586, 176), (454, 109), (246, -56), (305, -21), (371, 31), (264, -5), (427, 122), (402, 90),
+        (251, -20), (483, 129), (503, 167),
+      ],
+    )
+  }
+
+  Layout(:rise, chisels_at(tips) + [ramp])
+}
+
+test "he stops watching a stone that's wedged, but not one that will rock back out" {
+  wedged = jammed(:for_good)
+  expect wedged.roll().thuds.size > 900 and sketch(wedged).thuds.size < 100
+
+  // This one is jammed for over 200 swings.
+  freed = with_chisel(jammed(:for_a_while), :chisel(260, -65))
+  expect freed.roll().thuds.size > 250 and sketch(freed) == freed.roll()
+}
+
+test "where stones jam, his shortcuts change no trial and no choice" {
+  set_time_limit(120s)
+  start = jammed(each(Jam.all))
+  expect aimed(start) == plain_aim(start)
+  for place in places_in_reach(start, sketch(start)) {
+    trial = with_chisel(start, place)
+    (quick, whole) = (sketch(trial), foreseen(trial.roll()))
+    expect quick.cuts == whole.cuts and meters_short(quick).is_near(meters_short(whole), 1e-8)
+  }
+}
+
+test "no chisel cuts beyond the places that he tries" (
+  hill: Hill,
+  ramps: List<(u8, u8)>,
+  tips: List<(u8, u8)>,
+) {
+  set_time_limit(120s)
+  start = scattered(hill, ramps, tips[..min(tips.size, hill.chisels - 1)])
+  left_out = chisels_up_to(last_x, hill)[places_in_reach(start, sketch(start)).size..]
+  for place in left_out[..min(left_out.size, 4)] {
+    expect not cutting(with_chisel(start, place)).has(place)
+  }
+}

@@ -25,6 +25,10 @@ const resting_angle = 0.004
 // the other for ever, and this leaves it where it is.
 const max_swings = 1000
 
+// A stone touches the ground at fewer points than this. So if it's jammed more often in a row, it's
+// going round the same ones, and is wedged for good.
+const most_jams = 20
+
 // The block starts on level ground that ends at `brink`, and arrives when its middle passes `mill`.
 pub data Course { ground: Ground, chisels: List<Vector>, brink: F64, mill: F64 }
 
@@ -36,6 +40,8 @@ type Tumble {
   // The angle of the stone each time that its spin ran out.
   stalls: List<F64> = [],
   is_at_rest: Bool = false,
+  // How many swings in a row it has been jammed.
+  jams: Int = 0,
 }
   // The stone that's judged and swung is always the one that the latest cut left.
   claim identical(@stone, stone_after(@run.cuts))
@@ -43,7 +49,8 @@ type Tumble {
   claim are_by_different_chisels(@run.cuts)
   claim are_spaced_out(@run.cuts)
 
-pub fn roll(course: Course) -> Run {
+// `ends_if_wedged` saves time, by leaving out the landings of a stone that can never move again.
+pub fn roll(course: Course, ends_if_wedged: Bool = false) -> Run {
   claim are_in_sequence(result.cuts)
   claim are_by_different_chisels(result.cuts)
   claim are_spaced_out(result.cuts)
@@ -55,6 +62,7 @@ pub fn roll(course: Course) -> Run {
   for _ in 0..max_swings {
     tumble.swing(course)
     if tumble.is_at_rest or tumble.run.has_arrived { break }
+    if ends_if_wedged and tumble.jams > most_jams { break }
   }
 
   tumble.finish_last_cut()
@@ -67,13 +75,13 @@ fn Tumble.swing(edit self, course: Course) {
   sweep = Sweep { corners, pivot: @now.pivot, heading: @heading }
   stance = Balance.of(@stone, @now.pose, @now.pivot, @heading)
   landing = sweep.landing(course.ground) else panic("a whole turn has to meet the ground")
-  stall = match stance.verdict(@now.spin.abs()) {
-    :tips => F64.infinity()
-    :rocks_back => stance.angle_to_stall(@now.spin.abs())
-  }
-
+  stall = stall_angle(stance, @now.spin.abs())
   free_angle = min(stall, landing.angle)
   strike = @next_strike(sweep, course.chisels, free_angle)
+
+  // A jammed stone lands as soon as it starts to turn, and wouldn't rock back even with no spin.
+  is_jammed = strike is none and landing.angle < 1e-9 and landing.angle < stall_angle(stance, 0.0)
+  @jams = if is_jammed { @jams + 1 } else { 0 }
   began = @now
   @turn(stance, strike?.touch.angle else free_angle, course.mill)
   if @run.has_arrived { return }
@@ -88,6 +96,13 @@ fn Tumble.swing(edit self, course: Course) {
   }
 
   @run.frames.push(@now)
+}
+
+fn stall_angle(stance: Balance, spin: F64) -> F64 {
+  match stance.verdict(spin) {
+    :tips => F64.infinity()
+    :rocks_back => stance.angle_to_stall(spin)
+  }
 }
 
 fn stall_from(start: Frame, shape: Stone) -> Stall {
