@@ -63,7 +63,18 @@ pub fn place(piece: Piece) -> Bool {
   true
 }
 
-pub fn add_chisel() { _ = place(quick_mason.aimed(@hill, @settled.pieces)) }
+pub fn add_chisel() {
+  // With a chisel to spare, it adds exactly one, and moves no other piece.
+  spec was = old @settled
+  claim if was.spare(:chisel) > 0 {
+    @settled.pieces.size == was.pieces.size + 1
+      and @settled.pieces[was.pieces.size].kind() == :chisel
+      and every i in 0..was.pieces.size { @settled.pieces[i] == was.pieces[i] }
+  }
+
+  _ = place(quick_mason.aimed(@hill, @settled.pieces))
+}
+
 pub fn add_ramp() { _ = place(suggested_ramp(@forecast)) }
 
 pub fn remove_selected() {

@@ -3,7 +3,8 @@
 import ./forecast { foreseen, meters_short, stops_in_sight }
 import ./grip { first_free_place }
 import ./layout { Layout, Piece, last_x }
-import ./miller { chisels_up_to, figures, in_order }
+import ./miller { chisels_up_to, figures }
+import ./plan { after_step }
 import ./run { Run, stone_after }
 import ./tumble
 
@@ -11,20 +12,43 @@ import ./tumble
 const longest_reach = 70.0
 
 pub fn aimed(set_out: Layout) -> Piece {
-  start = sorted(set_out)
+  claim result.kind() == :chisel
+
+  start = Layout(set_out.hill, sorted(set_out.pieces))
   best_place(start) else first_free_place(start)
 }
 
-// The order of the pieces could sway a roll, by rounding or where two chisels are met at once.
-fn sorted(set_out: Layout) -> Layout {
-  Layout(set_out.hill, in_order(set_out.pieces, :ramp) + in_order(set_out.pieces, :chisel))
+pub proof fn order_never_matters(first: Layout, second: Layout) {
+  require first.hill == second.hill, is_permutation(first.pieces, second.pieces)
+  claim if aimed(first) returns place { aimed(second) == place }
+
+  permutation_sorted(
+    sorted(first.pieces),
+    sorted(second.pieces),
+    (a, b) => sort_key(a) < sort_key(b),
+  )
 }
+
+// The order of the pieces could sway a roll, by rounding or where two chisels are met at once.
+fn sorted(pieces: [Piece]) -> List<Piece> { pieces.sorted_by(sort_key) }
+
+fn sort_key(piece: Piece) -> (Bool, (Int, Int)) { (piece.kind() == :chisel, figures(piece)) }
 
 // He takes the least of these, and each field settles a tie in those before it.
 data Rank { tenths_short: Int, kilograms: Int, x: Int, y: Int }
 Rank is Ordered
 
 fn best_place(start: Layout) -> Piece? {
+  // He takes the best of the places that will do, and has none only if none will.
+  spec seen = sketch(start)
+  spec places = places_in_reach(start, seen)
+  claim (result is none) == every place in places { rank_of(place, start, seen) is none }
+  claim if result is some(taken) {
+    places.has(taken) and rank_of(taken, start, seen) is some(best) and every place in places {
+      if rank_of(place, start, seen) is some(other) { best <= other }
+    }
+  }
+
   before = sketch(start)
   ranks = places_in_reach(start, before).filter_map(place => rank_of(place, start, before))
   ranks.min().map(best => Piece.chisel(best.x, best.y))
@@ -38,8 +62,20 @@ fn places_in_reach(start: Layout, before: Run) -> List<Piece> {
 
 // It's none if the place won't do.
 fn rank_of(place: Piece, start: Layout, before: Run) -> Rank? {
-  var trial = copy start
-  if start.pieces.has(place) or not trial.add(place) { return none }
+  // He never doubles a chisel, wastes the new one, or leaves one of the player's with nothing to
+  // cut.
+  claim if result is not none {
+    not start.pieces.has(place)
+      and after_step(start, :add(place)) is some(changed)
+      and every i in 0..changed.pieces.size {
+        if i == start.pieces.size or start.cut_by(i, before) is not none {
+          changed.cut_by(i, sketch(changed)) is not none
+        }
+      }
+  }
+
+  if start.pieces.has(place) { return none }
+  trial = try after_step(copy start, :add(place))
   after = sketch(trial)
   if trial.cut_by(start.pieces.size, after) is none { return none }
   if not before.cuts.all(was => after.cuts.any(cut => cut.chisel == was.chisel)) { return none }

@@ -33,7 +33,7 @@ fn delivers(start: Layout, step: Step) -> Bool {
 }
 
 // The pieces of one kind, from the top of the hill down. Their order in the layout mustn't matter.
-pub fn in_order(pieces: [Piece], kind: Kind) -> List<Piece> {
+fn in_order(pieces: [Piece], kind: Kind) -> List<Piece> {
   pieces.filter(piece => piece.kind() == kind).sorted_by(figures)
 }
 
