@@ -6,10 +6,14 @@ A puzzle for a lazy mason. Set chisels and ramps along a hillside, tip a square 
 
 It's written in Stet, whose pages are experimental. It has been tried only in Chromium.
 
+## An open question
+
+Should "Add a chisel" see the last stretch? It doesn't, because nothing in planning may depend on that stretch, except the miller's plan. So the fourth press on an empty Easy Bank gives (1220, 401), whose stone sticks just out of sight, though (860, 297) would deliver one of 935 kg. If it could see, four presses would earn three stars there.
+
 ## How to play
 
 - Colored arcs show where each corner will swing. **Click under one to set a chisel,** and drag it to change the cut. Deep cuts roll better, and shallow ones leave more stone.
-- **Add a chisel** aims one for you, where the mason expects it to get the stone furthest.
+- **The "Add a chisel" button aims for you.** It sets one where the mason expects it to get the stone furthest.
 - **Add a ramp** to bridge a ditch or a hollow, and drag it by its middle or its ends.
 - **Tip the block.** The sketch foresees all but the last stretch before the mill. Each chisel cuts once, and is knocked aside.
 - **The slow replay** closes in on every cut, and compares the stone's spin with what it needs to get over its next corner.
@@ -36,6 +40,8 @@ These are proved:
 - Recording a score keeps the heavier stone along with its layout, and changes no other hill's record. Saving a layout changes no record, and no other hill's layout. That the page saves the right ones is only tested.
 - **A plan's last layout delivers exactly the weight that it promises, and none of its earlier layouts arrives.** Each step adds, moves or removes the one piece that it names, and there are no more steps than the hill allows pieces. That's because the miller's steps are rolled and checked each time that he's asked. That he always finds steps that pass is only tested.
 - **A plan gives out a step just when it's shown the layout that the step was meant for.** That the page shows it the present layout, and sets out the one that it gets back, is only tested.
+- **Aiming a chisel, with one to spare, adds exactly one and moves no other piece. The same pieces get the same place, in any order.** That the button and its key do this is only tested.
+- **The mason's search finds the best of the places that he tries and that will do,** and finds none only if none will. In his trial of that place the new chisel cuts, so does every one that cut before, and no other tip is there. Which places he tries, the figures that he ranks them by, that he passes over no other place, that his trials match the page's sketch, and that the chisel is set there are only tested.
 - Asking the miller saves no layout and no score. That the hillside stays as it was is only tested.
 - A chisel's number is the position of its cut in the run, and it has none if it makes no cut. That the page goes by the cuts that are in sight, and draws that number, is only tested.
 
@@ -56,13 +62,14 @@ These are only tested:
 - The gauge says "Tips onward" only if that's the stone's next move, and a stuck stone is said to have rocked back only if it did.
 - The reason that a stone stuck is about the first swing in which its spin ran out, and has the gauge's figures.
 - **The miller takes the shortest nudge if there is one,** which is compared with trying them all. He has a plan for any layout that sticks, and the same one however its pieces are listed. From an empty hill it earns one star.
+- **The mason's aim follows the rule below,** which is compared with trying every place in full. To save time he skips places that the stone never gets near, and stops watching a stone that's wedged for good. That changes no choice, on layouts where stones jam too.
 - What ends a plan and what doesn't, with two tabs too. The hillside shows only its next step, and brings that into view.
 - No number hides another, or a chisel, at any zoom. The tests can tell two numbers on the canvas apart, but can't read them.
 - A tab doesn't save over a layout that it hasn't shown. The browser can still lose one of two saves that are milliseconds apart.
 - The camera can reach every piece, and zooming in keeps the point under the pointer.
 - What the page shows and saves, and what a click, a drag, a finger, a pinch, the wheel or a key does. Which tones are played is tested, but not how they sound.
 
-The miller's three seconds were only measured by hand, in Chromium on a four-core machine. Twelve chisels on the last hill took about one second, and the slowest layout that a search found took two. No real phone has been tried.
+The miller's three seconds were only measured by hand, in Chromium on a four-core machine. Twelve chisels on the last hill took about one second, and the slowest layout that a search found took two. So was the mason's half second: the twelfth chisel on the last hill took about 0.1 s, and the slowest layout that a search found took 0.34 s. No real phone has been tried.
 
 `stet prove --thorough` and `stet test --thorough --scripts` check all of this. The page tests need Chromium.
 
@@ -86,9 +93,9 @@ The miller's three seconds were only measured by hand, in Chromium on a four-cor
 
 - The mason tries the miller's places, all along the hill: every 20 from x = 240 to 1380, at 120, 105, 90 and 70 above the bare ground, whose y is rounded down. A place will do if no chisel's tip is exactly there, the new chisel cuts, and every chisel that cut before still cuts.
 - He takes the one that leaves the stone least far short, to the card's tenth of a meter, even if that's no further than before. Ties go to the lighter stone in whole kilograms, then the smaller x, and then the smaller y.
-- **He goes by the sketch, and can't see the last stretch.** Only the cuts that are in sight count, and the stone weighs what its card says. All stones that roll out of sight get equally far, and further than any that stops in sight. So he may pass over a place that would deliver the stone for one that won't. The ticket doesn't say this, but otherwise the button would give away what only a roll or the miller may tell.
+- **He goes by the sketch, and can't see the last stretch.** Only the cuts that are in sight count, and the stone weighs what its card says. All stones that roll out of sight get equally far, and further than any that stops in sight. So he may pass over a place that would deliver the stone for one that won't.
 - If no place will do, the chisel goes 110 above the ground or ramp, at the first of x = 300, 380, 460 and so on that's at least 40 across from every other chisel.
-- A press with a chisel to spare adds exactly one within half a second, and moves no other piece. The same layout always gets the same place, in whatever order its pieces were set, and however quick the presses are.
+- A press with a chisel to spare adds exactly one within half a second, and moves no other piece. The same layout always gets the same place, in whatever order its pieces were set, and however quick the presses are. He tries the pieces in one fixed order for that, since their order could sway a roll where two chisels are met at the very same instant.
 
 ## When the stone sticks
 
@@ -112,11 +119,12 @@ The miller's three seconds were only measured by hand, in Chromium on a four-cor
 
 | In site/src/ | |
 |-|-|
-| rules/ | The geometry, the physics and the hills, with no vars or views. Start at outline.stet, and then tumble.stet. miller.stet proposes steps, and plan.stet checks them |
+| rules/ | The geometry, the physics and the hills, with no vars or views. Start at outline.stet, and then tumble.stet. miller.stet proposes steps, and plan.stet checks them. aim.stet finds the place for a new chisel |
 | art/ | Functions that draw on the canvas |
 | views/ | The cards and the buttons |
 | workshop, playback, viewport, advice, saved | The page's state |
 | quick_miller | The miller's search as Wasm, which a worker runs. It's fetched when he's first asked. If it can't be, the page finds the same plan, but pauses for several times as long |
+| quick_mason | The mason's aim as Wasm. It comes with the page, which waits for each answer, so the page needs a browser that runs Wasm |
 | hand, keyboard, commands | What the player does |
 | stage, scene, sound, words | What the player sees and hears |
 

@@ -133,3 +133,9 @@ test "on a phone, a chisel that's aimed far down the hill is brought into view" 
   expect tab.color_at(helpers.hillside(), at.x, at.y)
     == TestColor { r: 0xa8, g: 0x3f, b: 0x28, a: 255 }
 }
+
+test "the help says that the button aims" {
+  tab = open_game()
+  tab.click("How to play")
+  expect tab.is_visible("The chisel button aims for you.")
+}

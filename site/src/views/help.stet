@@ -39,6 +39,10 @@ view Instructions() {
       "by clicking above the slope, and drag them about. Each chisel cuts once in a roll, and is then knocked aside. The deeper it sits under a corner’s arc, the more it takes."
     </p>
     <p>
+      <strong>"The chisel button aims for you. "</strong>
+      "The mason sets it where he expects it to get the stone furthest, though he can’t see the last stretch."
+    </p>
+    <p>
       <strong>"Lay ramps "</strong>
       "over ditches and hollows. Drag one by its middle or by either end."
     </p>
