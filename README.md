@@ -69,7 +69,7 @@ These are only tested:
 - The camera can reach every piece, and zooming in keeps the point under the pointer.
 - What the page shows and saves, and what a click, a drag, a finger, a pinch, the wheel or a key does. Which tones are played is tested, but not how they sound.
 
-The miller's three seconds were only measured by hand, in Chromium on a four-core machine. Twelve chisels on the last hill took about one second, and the slowest layout that a search found took two. So was the mason's half second: the twelfth chisel on the last hill took about 0.1 s, and the slowest layout that a search found took 0.34 s. No real phone has been tried.
+The miller's three seconds were only measured by hand, in Chromium on a four-core machine. Twelve chisels on the last hill took about one second, and the slowest layout that a search found took two. So was the mason's half second: the twelfth chisel on the last hill took about 0.1 s, and the slowest layout that a search found took 0.35 s. No real phone has been tried.
 
 `stet prove --thorough` and `stet test --thorough --scripts` check all of this. The page tests need Chromium.
 

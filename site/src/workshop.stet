@@ -72,7 +72,9 @@ pub fn add_chisel() {
       and every i in 0..was.pieces.size { @settled.pieces[i] == was.pieces[i] }
   }
 
-  _ = place(quick_mason.aimed(@hill, @settled.pieces))
+  chisel = quick_mason.aimed(@hill, @settled.pieces)
+  prove chisel.kind() == :chisel
+  _ = place(chisel)
 }
 
 pub fn add_ramp() { _ = place(suggested_ramp(@forecast)) }
