@@ -23,29 +23,32 @@ Scroll or pinch to zoom. The **?** button lists the keys, which are enough to pl
 
 ## The rules, and how they're kept
 
-The outline is kept in whole numbers, on a grid so fine that twelve cuts need no rounding. What rolls, is drawn and is weighed is a floating-point copy of it.
+The stone's exact outline is kept in whole numbers, on a grid so fine that twelve cuts need no rounding. What rolls, is drawn and is weighed is a floating-point copy of it.
+
+The proofs cover the game's rules, and stop short of the page. That each button and key uses the right rule on the right layout, and that the answer is drawn, shown and saved, are only tested.
 
 These are proved:
 
-- **A cut only removes stone.** Any point of the grid that's in the exact outline after a cut was in it before, and the corner that was cut is gone. The stone's kilograms never go up, because each cut caps them at what they were. That they're what the outline weighs is only tested.
+- **A cut only removes stone.** No point of the grid is added to the exact outline, and the corner that was cut is gone. The stone's kilograms never go up, because each cut caps them at what they were. That they're what the outline weighs is only tested.
 - **The exact outline is always convex.**
 - **Slicing off a corner adds exactly one side,** and leaves every other corner where it was, in the copy too.
-- Each corner of the copy is converted straight from its exact corner. How close it comes is only tested.
-- In any roll, each cut slices the stone that the last one left, and reports the difference in their kilograms. No chisel cuts twice. That a chisel does cut when it's met is only tested.
-- **At any moment, the chisels that count as spent are exactly those that have cut by then.** That the roll numbers the chisels in the same order, and how they're drawn, are only tested.
-- **The stone is judged to tip if its weight is past its pivot, or if its spin has the energy to lift its center over. Otherwise it's judged to rock back.** The part about energy leaves out near ties, within 0.001 where a standing square needs some 27,000, and numbers outside `Balance.is_in_range`. More spin never turns a tip into a rock back. Measuring the center and the inertia, and acting on the verdict, are only tested.
-- **The replay's clock never steps over a cut,** however slow the screen, and no cut comes less than a fortieth of a second after the last. That the clock moves on, and what the page then shows, are only tested.
-- The gauge reads "At the mill" at the last moment of a roll that arrives, and never before that or in a roll that doesn't. That the page shows this reading is only tested.
+- Each corner of the copy comes straight from its exact corner, so errors don't build up. How close it comes is only tested.
+- Each cut of a roll slices the stone that the last one left, and reports the kilograms that it took. No chisel cuts twice. That a chisel does cut when it's met is only tested.
+- **A chisel counts as spent from the moment of its cut, and not before.** Its number says which cut it makes, and it has none if it makes no cut. That each cut is credited to the right chisel is only tested.
+- **The stone is judged to tip if its weight is past its pivot, or if its spin has the energy to lift its center over. Otherwise it's judged to rock back.** More spin never turns a tip into a rock back. The part about energy leaves out the very nearest ties, and sizes and speeds far beyond any that the tests have seen. Measuring how the stone stands, and moving it as judged, are only tested.
+- **The replay never steps over a cut,** however slow the screen, and cuts come at least a fortieth of a second apart. That the replay moves on at all is only tested.
+- The gauge reads "At the mill" at the end of a roll that arrives, and at no other time.
 - A hill never holds more chisels or ramps than it allows. Adding, moving or removing a piece leaves the others as they were. Where that piece ends up is only tested.
-- Recording a score keeps the heavier stone along with its layout, and changes no other hill's record. Saving a layout changes no record, and no other hill's layout. That the page saves the right ones is only tested.
-- **A plan's last layout delivers exactly the weight that it promises, and none of its earlier layouts arrives.** Each step adds, moves or removes the one piece that it names, and there are no more steps than the hill allows pieces. That's because the miller's steps are rolled and checked each time that he's asked. That he always finds steps that pass is only tested.
-- **A plan gives out a step just when it's shown the layout that the step was meant for.** That the page shows it the present layout, and sets out the one that it gets back, is only tested.
-- **Aiming a chisel, with one to spare, adds exactly one and moves no other piece. The same pieces get the same place, in any order.** That the button and its key do this is only tested.
-- **The mason's search finds the best of the places that he tries and that will do,** and finds none only if none will. In his trial of that place the new chisel cuts, so does every one that cut before, and no other tip is there. Which places he tries, the figures that he ranks them by, that he passes over no other place, that his trials match the page's sketch, and that the chisel is set there are only tested.
-- Asking the miller saves no layout and no score. That the hillside stays as it was is only tested.
-- A chisel's number is the position of its cut in the run, and it has none if it makes no cut. That the page goes by the cuts that are in sight, and draws that number, is only tested.
+- Recording a score keeps the heavier stone along with its layout, and changes no other hill's record. Saving a layout changes no record, and no other hill's layout. That it does save the layout is only tested.
+- **The miller's plan delivers exactly the weight that he promises,** and ends at the first layout that arrives. Each step adds, moves or removes the one piece that it names, and there are no more steps than the hill allows pieces. That's because his steps are rolled and checked each time that he's asked. That he always finds steps that pass is only tested.
+- **His next step can be taken on the layout that it was meant for, and on no other.**
+- Asking the miller saves no layout and no score.
+- **"Add a chisel", with one to spare, adds exactly one and moves no other piece. The same pieces get the same place, in any order.**
+- **The mason accepts a place only if no other tip is there, the new chisel cuts, and every chisel that cut before still cuts.** Of the places that he accepts, he picks the one that he ranks first.
+  - Only the cuts that he can see count. So a press can make a chisel in the last stretch miss, or make a winning stone stick.
+  - That he tries and accepts every place that will do, that he ranks them by how far the stone gets, and that the chisel is set at his pick are only tested. So is that his trials match the sketch.
 
-The proofs say nothing of a call that panics. It's checked at run time that a cut names a real corner, that there's no thirteenth cut, that no number overflows, that every swing finds some ground to land on, and that the miller has a plan. Tests check that twelve cuts fit, and that no hill allows more.
+The proofs say nothing of a call that stops with an error. These are checked as the game runs: a cut names a real corner, there's no thirteenth cut, no number overflows, every swing finds some ground to land on, and the miller has a plan. Tests check that twelve cuts fit, and that no hill allows more.
 
 These are only tested:
 
@@ -69,9 +72,9 @@ These are only tested:
 - The camera can reach every piece, and zooming in keeps the point under the pointer.
 - What the page shows and saves, and what a click, a drag, a finger, a pinch, the wheel or a key does. Which tones are played is tested, but not how they sound.
 
-The miller's three seconds were only measured by hand, in Chromium on a four-core machine. Twelve chisels on the last hill took about one second, and the slowest layout that a search found took two. So was the mason's half second: the twelfth chisel on the last hill took about 0.1 s, and the slowest layout that a search found took 0.35 s. No real phone has been tried.
+The miller should answer within three seconds, and the mason within half a second. Both were only timed by hand, in Chromium on a four-core machine, and no real phone has been tried. With twelve chisels on the last hill, the miller took about one second and the mason 0.1 s. On the slowest layouts that searches found, the miller took about 3.5 s, which is too long (see REVIEWS.md), and the mason about 0.5 s.
 
-`stet prove --thorough` and `stet test --thorough --scripts` check all of this. The page tests need Chromium.
+`stet prove --thorough` and `stet test --thorough --scripts` check all of this but the times. The page tests need Chromium.
 
 ## Where the brief is silent
 
