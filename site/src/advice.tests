@@ -1,8 +1,8 @@
 import json
 import test_tabs { BrowserTab, css }
 import ./helpers {
-  ask_the_miller, headline, near_miss, open_game, open_hill, roll_to_the_end, saved_pieces,
-  saved_progress, settle, the_three, twelve_chisels,
+  area_of, ask_the_miller, chisels_at, headline, near_miss, open_game, open_hill, open_phone,
+  roll_to_the_end, saved_pieces, saved_progress, settle, the_three, twelve_chisels,
 }
 import ./rules/hills { Hill }
 
@@ -109,6 +109,43 @@ test "on a phone, the card's buttons can be reached without scrolling" {
   tab.click("Ask the miller")
   settle()
   expect is_in_card(tab, "Do it") and is_in_card(tab, "No thanks")
+}
+
+// The stage cuts off whatever spills out of it.
+fn are_choices_in_sight(tab: BrowserTab) -> Bool {
+  stage = area_of(tab.bounding_box(css(".stage")))
+  ["Do it", "No thanks"].all(button => {
+    is_in_card(tab, button) and stage.holds(area_of(tab.bounding_box(button)))
+  })
+}
+
+test "on the narrowest phone, each of his steps can be tapped" {
+  set_time_limit(120s)
+  tab = open_phone(320, 568, :bank)
+  ask_the_miller(tab)
+  for step in 1..=3 {
+    expect headline(tab) == "Step {step} of 3" and are_choices_in_sight(tab)
+    tab.tap("Do it")
+    settle()
+  }
+
+  expect saved_pieces(tab) == chisels_at([(361, 38), (478, 110), (668, 173)])
+  roll_to_the_end(tab)
+  expect headline(tab) == "871 kg delivered"
+}
+
+test "on a small phone, a best score leaves room for his buttons" {
+  set_time_limit(120s)
+  (width, height) = each((320, 568), (360, 560), (375, 553), (568, 320))
+  tab = open_phone(width, height, :ditch)
+  _ = expect_promise_kept(tab)
+  for button in ["Adjust", "Clear the hill"] { tab.click(button) }
+
+  ask_the_miller(tab)
+  expect headline(tab) == "Step 1 of 5" and tab.is_visible("The miller promises 847 kg in the end.")
+  expect are_choices_in_sight(tab)
+  tab.tap("No thanks")
+  expect headline(tab) == "The Ditch" and saved_pieces(tab).is_empty()
 }
 
 fn open_at_step_two() -> BrowserTab {

@@ -1,11 +1,11 @@
 import json
 import random
-import test_tabs { BrowserTab, TestColor, css, open_tab, wait }
+import test_tabs { BoundingBox, BrowserTab, TestColor, css, open_blank_tab, open_tab, wait }
 import ./rules/camera { Camera }
 import ./rules/hills { Hill }
 import ./rules/layout { Layout, Piece }
 import ./rules/progress { Progress }
-import ./rules/vector { Vector }
+import ./rules/vector { Area, Vector }
 
 pub fn hillside() -> Text { css("#hillside") }
 
@@ -107,6 +107,24 @@ pub fn open_hill(hill: Hill, pieces: List<Piece>) -> BrowserTab {
   tab.store(:local, "knocking-off-the-corners", json.encode(kept))
   tab.reload()
   tab
+}
+
+// A touch screen has larger buttons and larger text than a window of the same size.
+pub fn open_phone(width: Int, height: Int, hill: Hill, pieces: List<Piece> = []) -> BrowserTab {
+  var kept = Progress { hill: hill.name }
+  kept.drafts[hill.name] = pieces
+  tab = open_blank_tab()
+  tab.add_touch_screen()
+  tab.resize(width, height)
+  tab.store(:local, "knocking-off-the-corners", json.encode(kept))
+  tab.visit("/")
+  tab.set_frame_rate(5)
+  settle()
+  tab
+}
+
+pub fn area_of(box: BoundingBox) -> Area {
+  Area.around(Vector(box.x, box.y), Vector(box.x + box.width, box.y + box.height))
 }
 
 pub fn chisels_at(tips: [(Int, Int)]) -> List<Piece> { tips.map(((x, y)) => Piece.chisel(x, y)) }
