@@ -1,5 +1,9 @@
-import test_tabs { css, wait }
-import ./helpers { choose_hill, click_at, color, has_stone_at, headline, open_game }
+import test_tabs { BrowserTab, css, wait }
+import ./helpers {
+  area_of, choose_hill, click_at, color, has_stone_at, headline, open_game, open_phone, settle,
+}
+import ./rules/hills { Hill }
+import ./rules/vector { Area, Vector }
 
 with test_tabs
 
@@ -69,4 +73,108 @@ test "the outlook is good news just when the stone rolls out of sight" {
   // This stone will stick in the last stretch, which the color mustn't give away.
   click_at(tab, 410.0, 25.0)
   expect tab.texts(css(".outlook.good")) == ["It rolls as far as you can see. Tip it and find out!"]
+}
+
+// The boxes are a hair smaller than they're drawn, so two that only touch don't overlap.
+fn areas(tab: BrowserTab, selector: Str) -> List<Area> {
+  if tab.texts(css(selector)).is_empty() { return [] }
+  tab.bounding_boxes(css(selector)).map(box => {
+    Area.around(area_of(box).low, area_of(box).high, margin: -0.1)
+  })
+}
+
+fn expect_apart_within(frame: Area, parts: [Area]) {
+  for index, part in parts {
+    expect frame.holds(part) and not parts[..index].any(other => other.overlaps(part))
+  }
+}
+
+// No part of the page covers another or is cut off, and nor is any button. The replay's row of cuts
+// scrolls, so it's left out.
+fn expect_all_in_reach(tab: BrowserTab, width: Int, height: Int) {
+  screen = Area.around(Vector {}, Vector(F64(width), F64(height)))
+  expect_apart_within(
+    screen,
+    areas(tab, ".game > header, .stone-card, .picture, .report, .toolbar"),
+  )
+  expect_apart_within(screen, areas(tab, "button:not(.cuts *, .toasts *), input, .toasts > *"))
+  for (holder, held) in [
+    ("[role=tablist]", "[role=tab]"),
+    (".stone-card", ".stone-card :is(p, li)"),
+    (".picture", ".picture button"),
+    (".report", ".choices button"),
+  ] {
+    expect_apart_within(area_of(tab.bounding_box(css(holder))), areas(tab, held))
+  }
+}
+
+// Goes through every screen, before the hill has a best score and after.
+fn expect_playable(width: Int, height: Int, hill: Hill) {
+  tab = open_phone(width, height, hill)
+  for _ in 0..2 {
+    for key in ["t", "t", "s", "t", "m"] {
+      expect_all_in_reach(tab, width, height)
+      tab.press(key)
+    }
+
+    settle()
+    expect headline(tab).starts_with("Step 1")
+    while tab.is_visible("Do it") {
+      expect_all_in_reach(tab, width, height)
+      tab.press("d")
+    }
+
+    for key in ["t", "t", "s", "escape"] {
+      expect_all_in_reach(tab, width, height)
+      tab.press(key)
+    }
+
+    tab.tap("Clear the hill")
+  }
+}
+
+test "on the smallest phones, every button of every hill is in sight and clear of the rest" {
+  set_time_limit(120s)
+  (width, height) = each((320, 568), (360, 553), (568, 320))
+  expect_playable(width, height, each(Hill.all))
+}
+
+test "on any larger phone, every button is in sight and clear of the rest" (hill: Hill, wider: u8, longer: u8, is_upright: Bool) {
+  set_time_limit(120s)
+  (short, long) = (320 + Int(wider) / 2, 568 + Int(longer) * 3 / 2)
+  if is_upright { expect_playable(short, long, hill) } else { expect_playable(long, short, hill) }
+}
+
+test "on a phone, a notice covers no button" {
+  set_time_limit(120s)
+  (width, height) = each((320, 568), (360, 553), (390, 664), (568, 320), (844, 390))
+  tab = open_phone(width, height, :terraces, List.filled(4, :chisel(1300, 300)))
+  for _ in 0..3 { click_at(tab, 330.0, 0.0) }
+
+  for key in ["t", "t", "m"] { tab.press(key) }
+
+  settle()
+  expect tab.is_visible("Every chisel is in use. Drag one to move it.") and tab.is_visible("Do it")
+  expect_all_in_reach(tab, width, height)
+}
+
+test "on the smallest phones, swipes bring the last of a card's words into sight" {
+  set_time_limit(120s)
+  (width, height) = each((320, 568), (360, 553), (568, 320))
+  (keys, last) =
+    each(("escape", ".outlook"), ("t t", ".report p:last-of-type"), ("t t w", ".gauge"))
+  tab = open_phone(width, height, :bank, helpers.the_three())
+  for key in keys.split(' ') { tab.press(key) }
+
+  for _ in 0..2 {
+    tab.finger_down(css(".report"), 150.0, 40.0)
+    tab.finger_move(css(".report"), 150.0, -80.0)
+    tab.finger_up()
+  }
+
+  expect_all_in_reach(tab, width, height)
+  expect_apart_within(
+    area_of(tab.bounding_box(css(".report"))),
+    areas(tab, "{last}, .choices button"),
+  )
 }
