@@ -4,7 +4,7 @@ A puzzle for a lazy mason. Set chisels and ramps along a hillside, tip a square 
 
     stet run    # serves it at http://127.0.0.1:8080, and needs Node 22.15 or later
 
-It's written in Stet, whose pages are experimental. It has been tried only in Chromium.
+It's written in Stet, whose pages are experimental. It has been tried only in Chromium. A phone, here, is a touch screen down to 320×568 or 360×553 upright, and 568×320 on its side.
 
 ## An open question
 
@@ -67,6 +67,7 @@ These are only tested:
 - **The miller takes the shortest nudge if there is one,** which is compared with trying them all. He has a plan for any layout that sticks, and the same one however its pieces are listed. From an empty hill it earns one star.
 - **The mason's aim follows the rule below,** which is compared with trying every place in full. To save time he skips places that the stone never gets near, and stops watching a stone that's wedged for good. That changes no choice, on layouts where stones jam too.
 - What ends a plan and what doesn't, with two tabs too. The hillside shows only its next step, and brings that into view.
+- **On a phone, no button is covered or cut off,** by a card, another button or a notice. The miller's need no scrolling, and a swipe reaches the rest of a card. That's checked on every hill at the three smallest sizes, and on one hill at five more.
 - No number hides another, or a chisel, at any zoom. The tests can tell two numbers on the canvas apart, but can't read them.
 - A tab doesn't save over a layout that it hasn't shown. The browser can still lose one of two saves that are milliseconds apart.
 - The camera can reach every piece, and zooming in keeps the point under the pointer.

@@ -137,7 +137,7 @@ h1 { margin: 0 auto 0 0; font-size: 1.45rem; white-space: nowrap; }
 /* On a narrow screen, the cards move off the picture. */
 @media (max-width: 960px) {
   .game > header { flex-wrap: wrap; padding: 0.3rem 0.75rem 0; }
-  h1 { font-size: 1.2rem; }
+  h1 { flex: 1 1 0; font-size: min(1.2rem, 4.8vw); white-space: normal; }
   [role="tablist"] { order: 1; flex-basis: 100%; }
 
   [role="tab"] {
@@ -151,7 +151,9 @@ h1 { margin: 0 auto 0 0; font-size: 1.45rem; white-space: nowrap; }
 
   .cuts { flex-wrap: nowrap; overflow-x: auto; }
   .cuts button { flex: none; }
-  .stage { grid-template: auto minmax(8rem, 1fr) 9.5rem / minmax(0, 1fr); }
+
+  /* The report gives up whatever room is lacking, since it can scroll. */
+  .stage { grid-template: auto minmax(8rem, 1fr) minmax(0, 9.5rem) / minmax(0, 1fr); }
 
   .report, .stone-card {
     position: static;
@@ -179,16 +181,36 @@ h1 { margin: 0 auto 0 0; font-size: 1.45rem; white-space: nowrap; }
   .goals { grid-column: auto; padding: 0; border: 0; font-size: 0.75rem; }
   .toolbar { gap: 0.35rem; padding: 0.5rem 0.75rem; border-top: 1px solid var(--rule); }
   .toolbar > button:not(.icon) { flex: 1 1 auto; }
+
+  /* A notice lies over the stone's card, which has no buttons. */
+  .toasts { --toasts-inset: 6.25rem 1rem auto auto; }
+  .toast:not(:last-child) { display: none; }
+}
+
+@media (max-width: 380px) {
+  .stone-card { grid-template-columns: 2.4rem 1fr auto; column-gap: 0.4rem; font-size: 0.75rem; }
+  .weight { font-size: 1.2rem; }
+  .goals { gap: 0.4rem; }
+}
+
+/* A small phone can't spare another row for the toolbar. */
+@media (max-width: 420px) and (max-height: 620px), (max-width: 720px) and (max-height: 500px) {
+  .toolbar { font-size: 0.875rem; }
+  .toolbar > button:not(.icon) { gap: 0.25em; padding-inline: 0.4rem; }
+  .toolbar > .primary svg { display: none; }
+  .toolbar .edits button { width: 2.25rem; }
 }
 
 /* A phone on its side has room for them beside it. */
 @media (max-width: 960px) and (max-height: 500px) {
   .game { grid-template-rows: auto minmax(10rem, 1fr) auto; }
   .game > header { flex-wrap: nowrap; padding-top: 0; }
+  h1 { flex: none; font-size: min(1.2rem, 2.4vw); }
   [role="tablist"] { order: 0; flex: 1; }
   .stage { grid-template: auto minmax(0, 1fr) / minmax(0, 1fr) 14rem; }
   .picture { grid-area: 1 / 1 / 3; border-right: 2px solid var(--ink); }
   .report { border: 0; }
   .goals { grid-column: 1 / -1; }
   .stage:has(.choices) .goals { display: none; }
+  .toasts { --toasts-inset: 3.25rem 1rem auto auto; }
 }
