@@ -15,6 +15,8 @@ class Handler(http.server.SimpleHTTPRequestHandler):
         answer = self.server.answer_to(self.path)
         if answer == "hold":
             self.server.is_closing.wait(60)
+        elif answer == "error":
+            self.send_error(503)
         elif answer == "serve":
             super().do_GET()
 
@@ -28,7 +30,7 @@ class Handler(http.server.SimpleHTTPRequestHandler):
 
 
 class Game:
-    """`answer_to` says what the server does with a path: "serve", "hold" or "refuse"."""
+    """`answer_to` says what the server does with a path: "serve", "hold", "refuse" or "error"."""
 
     def __init__(self, hill, tips, answer_to=lambda path: "serve"):
         pieces = [{"chisel": [x, y]} for x, y in tips]

@@ -52,11 +52,47 @@ def lost_after_five_seconds(answer):
         expect_crowded_plan_without_a_pause(game)
 
 
+def one_file_fails(answer, ending):
+    is_lost = lambda path: path.endswith(ending) and not path.startswith("/assets/main")
+    with Game("bank", [], lambda path: answer if is_lost(path) else "serve") as game:
+        ask(game)
+        expect_plan(game, 3, 871)
+
+
+# If he asks for nothing, it can't matter what the connection does. Stet ends idle workers
+# after ten seconds, and any whose search is called off.
+def needs_nothing_after_five_seconds():
+    with Game("rise", TWELVE_CHISELS) as game:
+        time.sleep(5)
+        requests = []
+        game.server.answer_to = lambda path: requests.append(path) or "hold"
+        for _ in range(3):
+            ask(game)
+            game.press("No thanks")
+        time.sleep(11)
+        ask(game)
+        game.press("No thanks")
+        expect_crowded_plan_without_a_pause(game)
+        assert requests == [], f"it asked for {requests}"
+
+
+def refused_at_once_and_back_for_five_seconds():
+    with Game("rise", TWELVE_CHISELS, once_shown("refuse")) as game:
+        time.sleep(2)
+        game.set_server("serve")
+        time.sleep(5)
+        game.set_server("hold")
+        expect_crowded_plan_without_a_pause(game)
+
+
 CASES = [
     (stalled_at_once, "hold"),
     (stalled_at_once, "serve"),
     (lost_after_five_seconds, "hold"),
     (lost_after_five_seconds, "refuse"),
+    (needs_nothing_after_five_seconds,),
+    (refused_at_once_and_back_for_five_seconds,),
+    *[(one_file_fails, how, file) for how in ["hold", "refuse", "error"] for file in [".js", ".wasm"]],
 ]
 
 
