@@ -66,6 +66,7 @@ These are only tested:
 - The reason that a stone stuck is about the first swing in which its spin ran out, and has the gauge's figures.
 - **The miller takes the shortest nudge if there is one,** which is compared with trying them all. He has a plan for any layout that sticks, and the same one however its pieces are listed. From an empty hill it earns one star.
 - **The mason's aim follows the rule below,** which is compared with trying every place in full. To save time he skips places that the stone never gets near, and stops watching a stone that's wedged for good. That changes no choice, on layouts where stones jam too.
+- **The miller answers with the same plan when the server stalls, refuses or sends an error.** After five seconds he makes no request, and the page doesn't freeze. site/test/connection.py tries that on the built page, for two layouts.
 - What ends a plan and what doesn't, with two tabs too. The hillside shows only its next step, and brings that into view.
 - **On a phone, no button is covered or cut off,** by a card, another button or a notice. The miller's need no scrolling, and a swipe reaches the rest of a card. That's checked on every hill at the three smallest sizes, and on one hill at five more.
 - No number hides another, or a chisel, at any zoom. The tests can tell two numbers on the canvas apart, but can't read them.
@@ -75,7 +76,7 @@ These are only tested:
 
 The miller should answer within three seconds, and the mason within half a second. Both were only timed by hand, in Chromium on a four-core machine, and no real phone has been tried. With twelve chisels on the last hill, the miller took about one second and the mason 0.1 s. On the slowest layouts that searches found, the miller took about 3.5 s, which is too long (see REVIEWS.md), and the mason about 0.5 s.
 
-`stet prove --thorough` and `stet test --thorough --scripts` check all of this but the times. The page tests need Chromium.
+`stet prove --thorough` and `stet test --thorough --scripts` check all of this but those times. The page tests need Chromium, and the script needs Python 3 too.
 
 ## Where the brief is silent
 
@@ -117,6 +118,8 @@ The miller should answer within three seconds, and the mason within half a secon
 - Asking changes no layout and no score, and a step is only applied to the layout that it was meant for. "Do it" is saved and undone like any other change, and the stone scores as any other.
 - A plan lasts through rolls and replays, and asking again goes on with it. It ends with "No thanks", a change of hill, a reload, or any other change to the layout, including Undo and another tab's. So does his thinking, and if another tab changed the layout during the roll, asking shows that layout and no plan. "That should do it." stays until the plan ends, and has no buttons.
 - The piece that a step moves or removes is circled, and a dashed outline shows where a piece goes. The camera moves only if they're out of view or behind a card, or if it's further out than it began.
+- **The miller needs no connection once the page has been open for five seconds on a working one.** His search is fetched as the page opens, and a refused request is tried again each second. If it hasn't come when he's asked, he waits up to 1.8 s for it. The page then finds the same plan itself, and pauses for several times as long as he'd have taken. A request that's held is never made again, so that goes on until it's answered or fails, or the page is reloaded.
+- A search that's called off still runs to its end, unseen. He can run two at once, so a new question waits only if two are still going.
 - The miller can see the last stretch. The sketch, the tags and the stone's card can't.
 
 ## The code
@@ -127,7 +130,7 @@ The miller should answer within three seconds, and the mason within half a secon
 | art/ | Functions that draw on the canvas |
 | views/ | The cards and the buttons |
 | workshop, playback, viewport, advice, saved | The page's state |
-| quick_miller | The miller's search as Wasm, which a worker runs. It's fetched when he's first asked. If it can't be, the page finds the same plan, but pauses for several times as long |
+| quick_miller | The miller's search as Wasm, which the two workers in workers.stet run |
 | quick_mason | The mason's aim as Wasm. It comes with the page, which waits for each answer, so the page needs a browser that runs Wasm |
 | hand, keyboard, commands | What the player does |
 | stage, scene, sound, words | What the player sees and hears |

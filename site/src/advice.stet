@@ -1,9 +1,7 @@
 // The miller's plan, from when it's asked for until it ends.
-import worker
-import ./quick_miller
-import ./rules/miller
 import ./rules/plan { Plan }
 import ./saved
+import ./workers
 import ./workshop
 
 pub var current: Plan? = none
@@ -21,10 +19,7 @@ pub action ask() {
 
   if @current is not none { return }
   stuck = workshop.settled
-  proposed = await worker.run(() => quick_miller.advise(stuck.hill, stuck.pieces))
-
-  // If the worker can't be fetched, the page finds the same steps more slowly.
-  steps = proposed else miller.advise(stuck.hill, stuck.pieces)
+  steps = await workers.advise(stuck)
   @current = Plan.checked(stuck, steps) else panic("the miller's own layout always arrives")
 }
 

@@ -250,6 +250,22 @@ test "a change while he's thinking ends the plan before it's shown" {
   expect_plan_ended(tab, pieces)
 }
 
+test "searches that were called off don't answer a later question" {
+  set_time_limit(120s)
+  tab = open_game()
+
+  // No time passes, so both workers are still busy when he's asked about the last hill.
+  for title in ["The Ditch", "Long Meadow", "The Terraces", "Easy Bank"] {
+    tab.click(css("[role=tab]", text: title))
+    for key in ["t", "t", "m"] { tab.press(key) }
+
+    expect headline(tab) == "The miller is thinking…"
+  }
+
+  settle()
+  expect headline(tab) == "Step 1 of 3" and tab.is_visible("The miller promises 871 kg in the end.")
+}
+
 test "a step that's taken in the middle of a drag is applied to the layout without the drag" {
   set_time_limit(120s)
   tab = open_at_step_two()
