@@ -1,14 +1,16 @@
 import json
 import test_tabs { BoundingBox, BrowserTab, TestColor, css, wait }
 import ./helpers {
-  choose_hill, has_chisel_at, has_stone_at, hillside, open_game, pixel, settle, spares,
+  area_of, choose_hill, has_chisel_at, has_stone_at, hillside, open_game, open_phone, pixel, settle,
+  spares,
 }
 import ./rules/camera { Camera }
+import ./rules/grip { ends }
 import ./rules/layout { Layout, Piece }
 import ./rules/progress { Progress }
 import ./rules/run { Frame }
 import ./rules/stone { Stone }
-import ./rules/vector { Vector }
+import ./rules/vector { Area, Vector }
 
 with test_tabs
 
@@ -161,5 +163,75 @@ test "in any window, the replay shows the whole stone from the brink to the mill
   // Every chip was once inside the uncut block.
   for frame in trip.frames {
     expect Stone.block().corners.all(corner => boxes.shows(corner, frame))
+  }
+}
+
+fn picture_size(tab: BrowserTab) -> Vector {
+  box = tab.bounding_box(hillside())
+  Vector(box.width.round(), box.height.round())
+}
+
+// What the player can see of the hill. `covered` is in the canvas's pixels.
+data Sight { camera: Camera, covered: List<Area> }
+
+// Waits for the camera to come to rest, and finds it to within a pixel or two, by setting a chisel
+// at two pixels and seeing where each is saved. Both are undone.
+fn Sight.of(tab: BrowserTab) -> Sight {
+  wait(2s)
+  (size, corner) = (picture_size(tab), area_of(tab.bounding_box(hillside())).low)
+  covered = tab.bounding_boxes(css(".stage button, .report, .stone-card")).map(box => {
+    Area { low: area_of(box).low - corner, high: area_of(box).high - corner }
+  })
+
+  (left_pixel, left) = first_chisel_set(tab, open_pixels(size, covered, [0.38, 0.25, 0.1]))
+  (right_pixel, right) = first_chisel_set(tab, open_pixels(size, covered, [0.68, 0.55, 0.9]))
+  scale = left_pixel.distance_to(right_pixel) / left.distance_to(right)
+  Sight {
+    camera: Camera { size, center: left + (size / 2.0 - left_pixel) / scale, scale },
+    covered,
+  }
+}
+
+fn open_pixels(size: Vector, covered: [Area], columns: [F64]) -> List<Vector> {
+  rows = [0.4, 0.55, 0.25, 0.7, 0.1, 0.85]
+  columns
+    .flat_map(
+      across => rows.map(down => Vector((size.x * across).round(), (size.y * down).round()))
+    )
+    .filter(at => not covered.any(cover => cover.overlaps(Area.around(at, at, margin: 4.0))))
+}
+
+fn first_chisel_set(tab: BrowserTab, pixels: [Vector]) -> (Vector, Vector) {
+  count = helpers.saved_pieces(tab).size
+  for at in pixels {
+    tab.point_at(hillside(), at.x, at.y)
+    tab.pointer_down()
+    tab.pointer_up()
+    if helpers.saved_pieces(tab).get(count) is some(:chisel(x, y)) {
+      tab.press("ctrl+z")
+      return (at, Vector(F64(x), F64(y)))
+    }
+  }
+
+  panic("the track isn't in view")
+}
+
+// Whether the line is all in the picture and uncovered, with this many pixels to spare.
+fn Sight.is_clear(self, line: (Vector, Vector), spare: F64 = 1.0) -> Bool {
+  List.filled_by(21, i => @camera.to_pixel(line.0.toward(line.1, F64(i) / 20.0))).all(at => {
+    spot = Area.around(at, at, margin: spare)
+    Area.around(Vector {}, @camera.size).holds(spot)
+      and not @covered.any(cover => cover.overlaps(spot))
+  })
+}
+
+test "on a phone, no new chisel is left behind the zoom buttons" {
+  set_time_limit(120s)
+  (width, height) = each((390, 664), (375, 667))
+  tab = open_phone(width, height, :ditch)
+  for chisel in helpers.chisels_at([(680, 210), (920, 351), (900, 354)]) {
+    tab.tap("Add a chisel")
+    expect helpers.saved_pieces(tab).last() == chisel
+    expect Sight.of(tab).is_clear(ends(Layout(:ditch), chisel))
   }
 }
