@@ -235,3 +235,26 @@ test "on a phone, no new chisel is left behind the zoom buttons" {
     expect Sight.of(tab).is_clear(ends(Layout(:ditch), chisel))
   }
 }
+
+test "a piece that's added or selected is in clear view, and the view moves only if it must" {
+  set_time_limit(120s)
+  (width, height) = each((320, 568), (568, 320), (961, 450), (1280, 720))
+  zoom = each("Show all", "Zoom in")
+  tab = open_phone(width, height, :rise, [:chisel(1370, 460)])
+  for button in ["Zoom in", zoom] { tab.click(button) }
+
+  var before = Sight.of(tab)
+  for (key, index) in [("c", 1), ("r", 2), ("p", 0)] {
+    tab.press(key)
+    line = ends(Layout(:rise), helpers.saved_pieces(tab)[index])
+    after = Sight.of(tab)
+    expect after.is_clear(line)
+    if (Sight { ..after, camera: before.camera }).is_clear(line, spare: 12.0) {
+      for end in [line.0, line.1] {
+        expect after.camera.to_pixel(end).distance_to(before.camera.to_pixel(end)) < 4.0
+      }
+    }
+
+    before = after
+  }
+}
