@@ -71,6 +71,7 @@ These are only tested:
 - **On a phone, no button is covered or cut off,** by a card, another button or a notice. The miller's need no scrolling, and a swipe reaches the rest of a card. That's checked on every hill at the three smallest sizes, and on one hill at five more.
 - No number hides another, or a chisel, at any zoom. The tests can tell two numbers on the canvas apart, but can't read them.
 - A tab doesn't save over a layout that it hasn't shown. The browser can still lose one of two saves that are milliseconds apart.
+- A piece that's brought into view is clear of the cards and the zoom buttons, on generated canvases and in six windows.
 - The camera can reach every piece, and zooming in keeps the point under the pointer.
 - What the page shows and saves, and what a click, a drag, a finger, a pinch, the wheel or a key does. Which tones are played is tested, but not how they sound.
 
@@ -87,6 +88,7 @@ The miller should answer within three seconds, and the mason within half a secon
 - While planning, each chisel that's seen to cut bears the number of its cut. In a crowd the number moves aside, on a thread from the chisel's handle. "It rolls as far as you can see" is green.
 - "Misses" has a limit: a stone that rolls back out of the last stretch might still meet that chisel.
 - A new ramp is laid where the sketch last shows the stone.
+- A piece that a button or a key adds, selects or nudges is brought into view from end to end, clear of the cards and the zoom buttons. The view stays put if it's clear already, and zooms out only if the piece won't fit.
 - Chisels may share a place. If a cut would come within a fortieth of a second of the last, the stone waits out that time and keeps its spin, so that the replay can show both.
 - The stone never slides, bounces or flies. It loses spin at each landing, as a rigid body would, and a little at each cut. Once it has rocked back, the turf slows it more.
 - The block weighs 1000 kg. A stone that doesn't arrive scores nothing, and nor does a roll that you abandon. Skipping to the end counts.

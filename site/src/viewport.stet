@@ -4,7 +4,7 @@ import extra/gestures { Motion }
 import ./advice
 import ./playback
 import ./rules/camera { Camera }
-import ./rules/grip { ends }
+import ./rules/grip { ends, extent }
 import ./rules/hills
 import ./rules/vector { Area, Vector }
 import ./workshop
@@ -13,8 +13,11 @@ import ./workshop
 var chosen = Camera.home(Vector(1.0, 1.0))
 pub var shown = Camera.home(Vector(1.0, 1.0))
 
+// This waits for the next frame, by when the canvas and the cards have their new sizes.
+var is_selected_wanted = false
+
 pub live can_zoom_in = zoomed(2.0).scale > @chosen.scale
-pub live can_zoom_out = zoomed(0.5).scale < @chosen.scale
+pub live can_zoom_out = not @chosen.shows_all()
 
 task start_each_hill_at_home {
   restart on workshop.hill
@@ -52,6 +55,11 @@ fn covers() -> List<Area> {
 
 pub fn advance(size: Vector, seconds: F64) {
   if size != @chosen.size { resize(size) }
+  if @is_selected_wanted and workshop.selected is some(index) {
+    @chosen = @chosen.uncovering(extent(workshop.layout, workshop.layout.pieces[index]), covers())
+  }
+
+  @is_selected_wanted = false
   @shown = @shown.toward(target(), 1.0 - (-6.0 * seconds).exp())
 }
 
@@ -94,10 +102,7 @@ fn zoomed(factor: F64) -> Camera {
   @chosen.aimed(selected_place() else track, @chosen.scale * factor)
 }
 
-pub fn reveal_selected() {
-  place = selected_place() else return
-  if not @chosen.shows(place) { @chosen = @chosen.aimed(place, @chosen.scale) }
-}
+pub fn reveal_selected() { @is_selected_wanted = workshop.selected is not none }
 
 fn selected_place() -> Vector? {
   (start, end) = ends(workshop.layout, workshop.layout.pieces[try workshop.selected])

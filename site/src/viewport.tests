@@ -239,10 +239,9 @@ test "on a phone, no new chisel is left behind the zoom buttons" {
 test "a piece that's added or selected is in clear view, and the view moves only if it must" {
   set_time_limit(120s)
   (width, height) = each((320, 568), (568, 320), (961, 450), (1280, 720))
-  zoom = each("Show all", "Zoom in")
-  tab = open_phone(width, height, :rise, [:chisel(1370, 460)])
-  for button in ["Zoom in", zoom] { tab.click(button) }
-
+  tab = open_phone(width, height, :rise, [:chisel(1280, 450)])
+  tab.click("Zoom in")
+  if each(true, false) { tab.click("Show all") }
   var before = Sight.of(tab)
   for (key, index) in [("c", 1), ("r", 2), ("p", 0)] {
     tab.press(key)

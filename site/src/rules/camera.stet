@@ -50,18 +50,42 @@ pub fn Camera.shows(self, point: Vector) -> Bool {
   20.0 <= pixel.x <= @size.x - 20.0 and 20.0 <= pixel.y <= @size.y - 20.0
 }
 
+pub fn Camera.shows_all(self) -> Bool {
+  seen = Area.around(@to_world(Vector {}), @to_world(@size), margin: 1.0)
+  seen.holds(Area.around(world_middle - world_size / 2.0, world_middle + world_size / 2.0))
+}
+
 // A view of all the places, in which none is behind one of the `covers`, which are in pixels. It's
 // this view if that will do, and it's no further out than home unless the places are far apart.
 pub fn Camera.showing(self, places: [Area], covers: [Area]) -> Camera {
-  var scale = max(@scale, Camera.home(@size).scale)
-  if scale == @scale and @has_clear_view(places, covers) { return self }
+  scale = max(@scale, Camera.home(@size).scale)
+  if scale == @scale and @has_roomy_view(places, covers) { return self }
+  @moved_to(places, covers, scale)
+}
+
+// The same, but this view will do however far out it is, and however little room it leaves.
+pub fn Camera.uncovering(self, places: [Area], covers: [Area]) -> Camera {
+  is_clear = places.all(place => {
+    pixels = Area.around(@to_pixel(place.low), @to_pixel(place.high))
+    Area.around(Vector {}, @size).holds(pixels) and not covers.any(cover => cover.overlaps(pixels))
+  })
+
+  if is_clear { self } else { @moved_to(places, covers, @scale) }
+}
+
+// It zooms out from `closest` only as far as it must.
+fn Camera.moved_to(self, places: [Area], covers: [Area], closest: F64) -> Camera {
+  var scale = closest
   middle = middle_of(places)
   while scale > widest_scale(@size) / 4.0 {
     // To get clear of a cover, it may have to look to one side, or past the end of the world.
+    usual = @aimed(middle, scale)
     centers = [0.0, 0.2, -0.2].map(share => middle + Vector(share * @size.x / scale, 0.0))
-    unconfined = centers.map(center => Camera { size: @size, center, scale })
-    for trial in [@aimed(middle, scale)] + unconfined {
-      if trial.has_clear_view(places, covers) { return trial }
+    for share in [0.0, 0.25, 0.5, 0.75, 1.0] {
+      for center in centers {
+        trial = usual.toward(Camera { size: @size, center, scale }, share)
+        if trial.has_roomy_view(places, covers) { return trial }
+      }
     }
 
     scale *= 0.9
@@ -70,7 +94,7 @@ pub fn Camera.showing(self, places: [Area], covers: [Area]) -> Camera {
   @aimed(middle, widest_scale(@size))
 }
 
-fn Camera.has_clear_view(self, places: [Area], covers: [Area]) -> Bool {
+fn Camera.has_roomy_view(self, places: [Area], covers: [Area]) -> Bool {
   places.all(place => {
     pixels = Area.around(@to_pixel(place.low), @to_pixel(place.high), margin: 16.0)
     @shows(place.low) and @shows(place.high) and not covers.any(cover => cover.overlaps(pixels))

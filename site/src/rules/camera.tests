@@ -1,4 +1,4 @@
-import ./grip { ends }
+import ./grip { ends, extent }
 import ./hills { Hill }
 import ./layout { Layout, Piece }
 import ./vector { Area, Vector }
@@ -75,6 +75,17 @@ test "a view that already shows a step is left as it is" {
   expect desktop.showing([Area.around(block, block, margin: 10.0)], []) == desktop
 }
 
+// The zoom buttons, and the cards if the window is wide.
+fn covers_on(size: Vector) -> List<Area> {
+  var covers: List<Area> = [Area.around(size - Vector(112.0, 40.0), size)]
+  if size.x > 960.0 {
+    covers.push(Area.around(Vector(16.0, size.y - 200.0), Vector(16.0 + 0.34 * size.x, size.y)))
+    covers.push(Area.around(Vector(size.x - 305.0, 16.0), Vector(size.x, 182.0)))
+  }
+
+  covers
+}
+
 test "both ends of any step are brought into view, clear of the cards" (
   hill: Hill,
   from: (u8, u8),
@@ -83,12 +94,7 @@ test "both ends of any step are brought into view, clear of the cards" (
 ) {
   (width, height) = each((1366.0, 530.0), (961.0, 330.0), (390.0, 300.0), (320.0, 128.0))
   size = Vector(width, height)
-  var covers: List<Area> = [Area.around(size - Vector(112.0, 40.0), size)]
-  if width > 960.0 {
-    covers.push(Area.around(Vector(16.0, height - 200.0), Vector(16.0 + 0.34 * width, height)))
-    covers.push(Area.around(Vector(width - 305.0, 16.0), Vector(width, 182.0)))
-  }
-
+  covers = covers_on(size)
   set_out =
     Layout(hill, [from, to].map(((x, y)) => Piece.chisel(240 + 5 * Int(x), 3 * Int(y) - 150)))
   tips = set_out.pieces.map(piece => ends(set_out, piece))
@@ -107,4 +113,35 @@ test "on the smallest canvas, a move along the whole hill is kept clear of the z
   seen = Camera.home(Vector(320.0, 128.0)).showing(places, [buttons])
   expect seen.shows(top) and seen.shows(bottom) and seen.scale > 0.1
   expect seen.to_pixel(bottom).x < 208.0 or seen.to_pixel(bottom).y < 88.0
+}
+
+// Whether every point of the line is on the canvas and uncovered, with this many pixels to spare.
+fn is_clear(seen: Camera, line: (Vector, Vector), spare: F64) -> Bool {
+  List.filled_by(101, i => seen.to_pixel(line.0.toward(line.1, F64(i) / 100.0))).all(at => {
+    spot = Area.around(at, at, margin: spare)
+    Area.around(Vector {}, seen.size).holds(spot)
+      and not covers_on(seen.size).any(cover => cover.overlaps(spot))
+  })
+}
+
+test "on any canvas and from any view, a piece is uncovered, and a clear one leaves the view alone" (
+  hill: Hill,
+  width: u8,
+  height: u8,
+  zoom: u8,
+  gaze: u8,
+) {
+  size = each(canvas(width, height), Vector(320.0, 128.0), Vector(961.0, 256.0))
+  start = Camera.home(size).aimed(block.toward(mill, F64(gaze) / 255.0), F64(zoom) / 60.0)
+  for x in 240..=1380 by 60 {
+    for piece in [Piece.chisel(x, -9000), Piece.chisel(x, 9000), Piece.ramp(x, x + 280)] {
+      set_out = Layout(hill, [piece])
+      placed = set_out.pieces.first() else continue
+      line = ends(set_out, placed)
+      seen = start.uncovering(extent(set_out, placed), covers_on(size))
+      expect is_clear(seen, line, 4.0 * seen.scale) and seen.scale <= start.scale + 1e-9
+      thickness = if placed.kind() == :chisel { 6.0 } else { 27.0 }
+      if is_clear(start, line, thickness * start.scale) { expect seen == start }
+    }
+  }
 }

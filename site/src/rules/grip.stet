@@ -2,7 +2,7 @@
 import ./layout { Layout, Piece, first_x, last_x, plank, ramp_span }
 import ./run { Run }
 import ./hills
-import ./vector { Vector }
+import ./vector { Area, Vector }
 
 // A chisel reaches this far to the right of its tip.
 pub const chisel_length = 38.0
@@ -39,6 +39,15 @@ pub fn ends(layout: Layout, piece: Piece) -> (Vector, Vector) {
       (board.left, board.right)
     }
   }
+}
+
+// What a piece takes up, in short lengths, since one box round a sloping ramp is mostly empty.
+pub fn extent(layout: Layout, piece: Piece) -> List<Area> {
+  (start, end) = ends(layout, piece)
+  thickness = if piece.kind() == :chisel { 5.0 } else { 9.0 }
+  List.filled_by(16, i => {
+    Area.around(start.toward(end, F64(i) / 16.0), start.toward(end, F64(i + 1) / 16.0), margin: thickness)
+  })
 }
 
 // Moving one end of a ramp never moves the other.
