@@ -6,6 +6,7 @@ import ./helpers {
 }
 import ./rules/camera { Camera }
 import ./rules/grip { ends }
+import ./rules/hills { Hill }
 import ./rules/layout { Layout, Piece }
 import ./rules/progress { Progress }
 import ./rules/run { Frame }
@@ -256,4 +257,39 @@ test "a piece that's added or selected is in clear view, and the view moves only
 
     before = after
   }
+}
+
+// The mason's tree and the mill's wall are where the widest view has them.
+fn shows_whole_hill(tab: BrowserTab, hill: Hill) -> Bool {
+  wait(2s)
+  widest = Camera.home(picture_size(tab)).aimed(Vector {}, 0.0)
+  marks = [
+    (Vector(52.0, -68.0), TestColor { r: 0x7d, g: 0x56, b: 0x38, a: 255 }),
+    (
+      hill.ground().point_at(1510.0) - Vector(0.0, 74.0),
+      TestColor { r: 0xf5, g: 0xea, b: 0xd3, a: 255 },
+    ),
+  ]
+
+  marks.all(((point, color)) => {
+    at = widest.to_pixel(point)
+    tab.color_at(hillside(), at.x, at.y) == color
+  })
+}
+
+test "Show all lasts through a roll, and comes back after a replay" {
+  set_time_limit(120s)
+  (width, height, hill) = each((390, 664, Hill.bank), (667, 331, Hill.ditch))
+  tab = open_phone(width, height, hill)
+  expect not shows_whole_hill(tab, hill)
+  for button in ["Show all", "Tip the block", "Skip to the end", "Adjust"] {
+    tab.tap(button)
+    expect shows_whole_hill(tab, hill)
+  }
+
+  helpers.roll_to_the_end(tab)
+  tab.tap("Slow replay")
+  expect not shows_whole_hill(tab, hill)
+  tab.tap("Adjust")
+  expect shows_whole_hill(tab, hill)
 }
