@@ -293,3 +293,42 @@ test "Show all lasts through a roll, and comes back after a replay" {
   tab.tap("Adjust")
   expect shows_whole_hill(tab, hill)
 }
+
+// Pixels from all over the picture, once the camera has come to rest.
+fn glimpse(tab: BrowserTab) -> List<TestColor> {
+  wait(4s)
+  size = picture_size(tab)
+  List.filled_by(200, i => {
+    tab.color_at(hillside(), size.x * F64(i % 20) / 20.0, size.y * F64(i / 20) / 10.0)
+  })
+}
+
+test "whatever view was chosen comes back after a roll and a replay, with a plan or without" {
+  set_time_limit(120s)
+  (width, height) = each((320, 568), (390, 664))
+  (has_plan, buttons) = each(
+    (false, "Zoom out"),
+    (false, "Zoom in, Zoom out, Zoom out"),
+    (false, "Show all, Add a chisel, Add a chisel, Undo"),
+    (true, "Show all"),
+    (true, "Zoom in, Zoom in"),
+  )
+
+  tab = open_phone(width, height, :ditch)
+  tab.set_reduced_motion(true)
+  if has_plan { helpers.ask_the_miller(tab) }
+  for button in buttons.split_text(", ") {
+    tab.click(button)
+    settle()
+  }
+
+  before = glimpse(tab)
+  for key in ["t", "t", "s"] {
+    tab.press(key)
+    settle()
+  }
+
+  expect glimpse(tab) != before
+  tab.press("escape")
+  expect glimpse(tab) == before and tab.is_visible("Do it") == has_plan
+}
