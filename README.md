@@ -72,6 +72,7 @@ These are only tested:
 - No number hides another, or a chisel, at any zoom. The tests can tell two numbers on the canvas apart, but can't read them.
 - A tab doesn't save over a layout that it hasn't shown. The browser can still lose one of two saves that are milliseconds apart.
 - A piece that's brought into view is clear of the cards and the zoom buttons, on generated canvases and in six windows.
+- On a phone, the chosen view comes back after a roll and a replay, and "Show all" lasts through the roll.
 - The camera can reach every piece, and zooming in keeps the point under the pointer.
 - What the page shows and saves, and what a click, a drag, a finger, a pinch, the wheel or a key does. Which tones are played is tested, but not how they sound.
 
@@ -88,6 +89,7 @@ The miller should answer within three seconds, and the mason within half a secon
 - While planning, each chisel that's seen to cut bears the number of its cut. In a crowd the number moves aside, on a thread from the chisel's handle. "It rolls as far as you can see" is green.
 - "Misses" has a limit: a stone that rolls back out of the last stretch might still meet that chisel.
 - A new ramp is laid where the sketch last shows the stone.
+- A roll follows the stone at the zoom that you chose, so after "Show all" the whole hill stays in view. Your view comes back after a roll or a replay, even during one of the miller's plans. A change of hill, or of the window's width, goes back to the opening view.
 - A piece that a button or a key adds, selects or nudges is brought into view from end to end, clear of the cards and the zoom buttons. The view stays put if it's clear already, and zooms out only if the piece won't fit.
 - Chisels may share a place. If a cut would come within a fortieth of a second of the last, the stone waits out that time and keeps its spin, so that the replay can show both.
 - The stone never slides, bounces or flies. It loses spin at each landing, as a rigid body would, and a little at each cut. Once it has rocked back, the turf slows it more.
@@ -119,7 +121,7 @@ The miller should answer within three seconds, and the mason within half a secon
 - If that finds nothing, he heads for a one-star layout of his own, and leaves out each step that the stone can do without. He never takes a longer plan than that one, and from an empty hill he goes straight to it.
 - Asking changes no layout and no score, and a step is only applied to the layout that it was meant for. "Do it" is saved and undone like any other change, and the stone scores as any other.
 - A plan lasts through rolls and replays, and asking again goes on with it. It ends with "No thanks", a change of hill, a reload, or any other change to the layout, including Undo and another tab's. So does his thinking, and if another tab changed the layout during the roll, asking shows that layout and no plan. "That should do it." stays until the plan ends, and has no buttons.
-- The piece that a step moves or removes is circled, and a dashed outline shows where a piece goes. The camera moves only if they're out of view or behind a card, or if it's further out than it began.
+- The piece that a step moves or removes is circled, and a dashed outline shows where a piece goes. At each new step, and when he's asked again, the camera moves only if they're out of view, behind a card or the zoom buttons, or close to being so, or if it's further out than it began.
 - **The miller needs no connection once the page has been open for five seconds on a working one.** His search is fetched as the page opens, and a refused request is tried again each second. If it hasn't come when he's asked, he waits up to 1.8 s for it. The page then finds the same plan itself, and pauses for several times as long as he'd have taken. A request that's held is never made again, so that goes on until it's answered or fails, or the page is reloaded.
 - A search that's called off still runs to its end, unseen. He can run two at once, so a new question waits only if two are still going.
 - The miller can see the last stretch. The sketch, the tags and the stone's card can't.

@@ -73,6 +73,7 @@ pub fn perform(command: Command) {
     :ask => {
       playback.plan()
       advice.ask()
+      viewport.reveal_step()
     }
     :accept => advice.take_step()
     :decline => advice.end()

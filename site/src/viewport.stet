@@ -9,37 +9,57 @@ import ./rules/hills
 import ./rules/vector { Area, Vector }
 import ./workshop
 
-// The player's own choice of view, which comes back after each roll.
+// The player's own choice of view, on the canvas that it was made for. The canvas's height changes
+// whenever the toolbar wraps, as it may for a roll, and that leaves this as it is.
 var chosen = Camera.home(Vector(1.0, 1.0))
+var canvas_size = Vector(1.0, 1.0)
+live planned = @chosen.resized(@canvas_size)
 pub var shown = Camera.home(Vector(1.0, 1.0))
 
-// This waits for the next frame, by when the canvas and the cards have their new sizes.
-var is_selected_wanted = false
+// What's to be brought into view. It waits for a frame, by when the canvas and the cards have their
+// new sizes.
+type Subject = millers_step | selected_piece
+var wanted: Subject? = none
 
-pub live can_zoom_in = zoomed(2.0).scale > @chosen.scale
-pub live can_zoom_out = not @chosen.shows_all()
+pub live can_zoom_in = zoomed(2.0).scale > @planned.scale
+pub live can_zoom_out = not @planned.shows_all()
 
 task start_each_hill_at_home {
   restart on workshop.hill
 
-  @chosen = Camera.home(@chosen.size)
+  @chosen = Camera.home(@canvas_size)
 }
 
-live canvas_size = @chosen.size
-
-task reveal_the_millers_step {
-  run while playback.phase == :planning
-  restart on advice.current, @canvas_size
-
-  step = advice.step else return
-  places = step.pieces().map(piece => {
-    (start, end) = ends(workshop.layout, piece)
-    Area.around(start, end, margin: 10.0)
-  })
+task reveal_each_new_step {
+  restart on advice.current
 
   // The card's size depends on what it says.
   await next_draw()
-  @chosen = @chosen.showing(places, covers())
+  reveal_step()
+}
+
+pub fn reveal_step() {
+  if advice.step is not none { @wanted = :millers_step }
+}
+
+pub fn reveal_selected() {
+  if workshop.selected is not none { @wanted = :selected_piece }
+}
+
+fn view_of(subject: Subject) -> Camera? {
+  set_out = workshop.layout
+  match subject {
+    :millers_step => {
+      places = (try advice.step).pieces().map(piece => {
+        (start, end) = ends(set_out, piece)
+        Area.around(start, end, margin: 10.0)
+      })
+
+      @planned.showing(places, covers())
+    }
+    :selected_piece =>
+      @planned.uncovering(extent(set_out, set_out.pieces[try workshop.selected]), covers())
+  }
 }
 
 // Where the cards and the zoom buttons are, in the canvas's pixels.
@@ -54,34 +74,33 @@ fn covers() -> List<Area> {
 }
 
 pub fn advance(size: Vector, seconds: F64) {
-  if size != @chosen.size { resize(size) }
-  if @is_selected_wanted and workshop.selected is some(index) {
-    @chosen = @chosen.uncovering(extent(workshop.layout, workshop.layout.pieces[index]), covers())
+  if size != @canvas_size { resize(size) }
+  if playback.phase == :planning and @wanted is some(subject) {
+    if view_of(subject) is some(found) { @chosen = found }
+    @wanted = none
   }
 
-  @is_selected_wanted = false
   @shown = @shown.toward(target(), 1.0 - (-6.0 * seconds).exp())
 }
 
-// The height alone changes when the toolbar wraps, and that shouldn't lose the player's place.
 fn resize(size: Vector) {
-  is_same_width = size.x == @chosen.size.x
-  home = Camera.home(size)
-  @chosen = if is_same_width and @can_zoom_out {
-    home.aimed(@chosen.center, @chosen.scale)
-  } else {
-    home
+  is_same_width = size.x == @canvas_size.x
+  @canvas_size = size
+  if not is_same_width {
+    @chosen = Camera.home(size)
+    @shown = target()
+    reveal_step()
+  } else if playback.phase == :planning and size != @chosen.size {
+    reveal_step()
   }
-
-  if not is_same_width { @shown = target() }
 }
 
 fn target() -> Camera {
   stone = workshop.run.frame_at(playback.time).pose.origin
   match playback.phase {
-    :planning => @chosen
-    :rolling | :ended => @chosen.aimed(stone, @chosen.scale)
-    :replaying | :paused => Camera.close_up(@chosen.size, stone)
+    :planning => @planned
+    :rolling | :ended => @planned.aimed(stone, @planned.scale)
+    :replaying | :paused => Camera.close_up(@canvas_size, stone)
   }
 }
 
@@ -97,12 +116,10 @@ pub fn zoom(factor: F64) { @chosen = zoomed(factor) }
 // Zooming closes in on the selected piece, or else on the track, and never on bare sky or earth.
 fn zoomed(factor: F64) -> Camera {
   brink = F64(hills.brink)
-  x = if @chosen.shows(Vector(brink, 0.0)) { brink + 200.0 } else { @chosen.center.x }
+  x = if @planned.shows(Vector(brink, 0.0)) { brink + 200.0 } else { @planned.center.x }
   track = workshop.hill.ground().point_at(x) - Vector(0.0, 50.0)
-  @chosen.aimed(selected_place() else track, @chosen.scale * factor)
+  @planned.aimed(selected_place() else track, @planned.scale * factor)
 }
-
-pub fn reveal_selected() { @is_selected_wanted = workshop.selected is not none }
 
 fn selected_place() -> Vector? {
   (start, end) = ends(workshop.layout, workshop.layout.pieces[try workshop.selected])

@@ -332,3 +332,27 @@ test "whatever view was chosen comes back after a roll and a replay, with a plan
   tab.press("escape")
   expect glimpse(tab) == before and tab.is_visible("Do it") == has_plan
 }
+
+test "asking the miller again brings his step back into view" {
+  set_time_limit(120s)
+  tab = open_phone(390, 664, :terraces)
+  helpers.ask_the_miller(tab)
+  tab.click("Show all")
+  helpers.ask_the_miller(tab)
+  sight = Sight.of(tab)
+  expect sight.camera.scale > 0.6 and sight.is_clear(ends(Layout(:terraces), :chisel(437, 116)))
+}
+
+test "on the narrowest phone, the dashed outline of each step is in clear view" {
+  set_time_limit(120s)
+  steps = helpers.chisels_at([(361, 38), (478, 110), (668, 173)])
+  taken = each(0..3)
+  tab = open_phone(320, 568, :bank)
+  helpers.ask_the_miller(tab)
+  for _ in 0..taken {
+    tab.tap("Do it")
+    settle()
+  }
+
+  expect Sight.of(tab).is_clear(ends(Layout(:bank), steps[taken]), spare: 8.0)
+}

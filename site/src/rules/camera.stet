@@ -28,6 +28,13 @@ pub fn Camera.aimed(self, center: Vector, scale: F64) -> Camera {
   Camera { size: @size, center, scale }.confined()
 }
 
+// This view on another canvas. Home stays home, and the whole hill stays whole.
+pub fn Camera.resized(self, size: Vector) -> Camera {
+  if size == @size { return self }
+  if self == Camera.home(@size) { return Camera.home(size) }
+  Camera { size, center: @center, scale: if @shows_all() { 0.0 } else { @scale } }.confined()
+}
+
 // The slow replay keeps the stone in the middle, clear of the cards, even at the ends of the hill.
 pub fn Camera.close_up(size: Vector, stone: Vector) -> Camera {
   Camera { size, center: stone, scale: min(size.x, size.y) / 300.0 }

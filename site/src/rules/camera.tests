@@ -71,6 +71,23 @@ test "after any gestures, zooming in keeps the point under the pointer" (
   }
 }
 
+test "the whole hill stays in view on a canvas of any other height, wherever the stone is" (
+  width: u8,
+  height: u8,
+  new_height: u8,
+) {
+  home = Camera.home(canvas(width, height))
+  widest = home.aimed(block, 0.0)
+
+  // Where home is the whole hill, there's no "Show all" to choose.
+  if widest == home { return }
+  seen = widest.resized(canvas(width, new_height))
+  for stone in [block, mill] {
+    followed = seen.aimed(stone, seen.scale)
+    expect followed.shows_all() and followed.shows(block) and followed.shows(mill)
+  }
+}
+
 test "a view that already shows a step is left as it is" {
   expect desktop.showing([Area.around(block, block, margin: 10.0)], []) == desktop
 }
