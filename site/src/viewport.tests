@@ -356,3 +356,23 @@ test "on the narrowest phone, the dashed outline of each step is in clear view" 
 
   expect Sight.of(tab).is_clear(ends(Layout(:bank), steps[taken]), spare: 8.0)
 }
+
+// The block is 88 across, and waits with its middle at (186, -44).
+fn shows_block(sight: Sight) -> Bool {
+  Stone.block().corners.all(corner => {
+    sight.is_clear((Vector(186.0, -44.0), Vector(186.0, -44.0) + corner))
+  })
+}
+
+test "on a short phone, a hill opens with the whole block and its first chisels in the picture" {
+  set_time_limit(120s)
+  (width, height) = each((375, 553), (360, 560))
+  chisels = helpers.the_three()[..2]
+  sight = Sight.of(open_phone(width, height, :ditch, chisels))
+  expect shows_block(sight) and chisels.all(chisel => sight.is_clear(ends(Layout(:ditch), chisel)))
+}
+
+test "on the narrowest phone, the first hill opens with the whole block in the picture" {
+  set_time_limit(120s)
+  expect shows_block(Sight.of(open_phone(320, 568, :bank)))
+}
