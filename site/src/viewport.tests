@@ -376,3 +376,17 @@ test "on the narrowest phone, the first hill opens with the whole block in the p
   set_time_limit(120s)
   expect shows_block(Sight.of(open_phone(320, 568, :bank)))
 }
+
+// The hills' toolbars differ in height, and so do their canvases.
+test "on the smallest phones, each hill opens on the whole block, whatever was shown before" {
+  set_time_limit(120s)
+  (width, height) = each((320, 568), (360, 553), (568, 320))
+  tab = open_phone(width, height, :rise)
+  for hill in Hill.all {
+    tab.press("t")
+    settle()
+    choose_hill(tab, hill.title)
+    expect shows_block(Sight.of(tab))
+    tab.click("Zoom in")
+  }
+}

@@ -1,6 +1,7 @@
 import ./grip { ends, extent }
 import ./hills { Hill }
 import ./layout { Layout, Piece }
+import ./stone { Stone }
 import ./vector { Area, Vector }
 
 const desktop = Camera.home(Vector(1280.0, 660.0))
@@ -159,6 +160,21 @@ test "on any canvas and from any view, a piece is uncovered, and a clear one lea
       expect is_clear(seen, line, 4.0 * seen.scale) and seen.scale <= start.scale + 1e-9
       thickness = if placed.kind() == :chisel { 6.0 } else { 27.0 }
       if is_clear(start, line, thickness * start.scale) { expect seen == start }
+    }
+  }
+}
+
+// The first landing only lays the block on the slope, so this follows it on to the second.
+test "on any phone's canvas, each hill opens with all of the block's first swing in clear view" (
+  hill: Hill,
+  wider: u8,
+  taller: u8,
+) {
+  home = Camera.home(Vector(320.0 + 2.5 * F64(wider), 128.0 + 3.0 * F64(taller)))
+  trip = Layout(hill).roll()
+  for frame in trip.frames.filter(frame => frame.time <= trip.thuds[1].time) {
+    for corner in Stone.block().corners {
+      expect is_clear(home, (frame.pose.origin, frame.pose.place(corner)), 4.0)
     }
   }
 }
