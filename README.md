@@ -72,7 +72,7 @@ These are only tested:
 - No number hides another, or a chisel, at any zoom. The tests can tell two numbers on the canvas apart, but can't read them.
 - A tab doesn't save over a layout that it hasn't shown. The browser can still lose one of two saves that are milliseconds apart.
 - A piece that's brought into view is clear of the cards and the zoom buttons, on generated canvases and in six windows.
-- On a phone, the chosen view comes back after a roll and a replay, and "Show all" lasts through the roll.
+- On a phone, each hill opens with the block's first swing in clear view. The chosen view comes back after a roll and a replay, and "Show all" lasts through the roll.
 - The camera can reach every piece, and zooming in keeps the point under the pointer.
 - What the page shows and saves, and what a click, a drag, a finger, a pinch, the wheel or a key does. Which tones are played is tested, but not how they sound.
 
@@ -95,7 +95,7 @@ The miller should answer within three seconds, and the mason within half a secon
 - The stone never slides, bounces or flies. It loses spin at each landing, as a rigid body would, and a little at each cut. Once it has rocked back, the turf slows it more.
 - The block weighs 1000 kg. A stone that doesn't arrive scores nothing, and nor does a roll that you abandon. Skipping to the end counts.
 - At the last moment of a roll that arrives, the gauge says "At the mill", and asks for no spin.
-- Every hill is open from the start.
+- Every hill is open from the start. It opens on the whole hill if there's room, and otherwise on its top, with the whole block and its first swing in view.
 - Tabs share each hill's layout and its best score. A tab takes up another's change once it's back to planning, and forgets its own Undo. If it slept through that change, its first edit is dropped and it shows the newer layout.
 
 ## Where "Add a chisel" aims

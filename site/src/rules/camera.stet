@@ -10,13 +10,17 @@ const closest_scale = 4.0
 // Below this, the block is too small to work on.
 const smallest_working_scale = 0.5
 
+// The block's corners stay below this in their first swing.
+const top_of_swing = -120.0
+
 // `size` is the canvas's, and `scale` is how many of its pixels a unit of the world takes.
 pub data Camera { size: Vector, center: Vector, scale: F64 }
 
 // The whole hill if there's room for it, and otherwise its top.
 pub fn Camera.home(size: Vector) -> Camera {
-  scale = if widest_scale(size) < smallest_working_scale { 0.66 } else { 0.0 }
-  Camera { size, center: Vector(330.0, 60.0), scale }.confined()
+  scale = if widest_scale(size) < smallest_working_scale { 0.66 } else { widest_scale(size) }
+  y = min(60.0, top_of_swing + size.y / 2.0 / scale)
+  Camera { size, center: Vector(330.0, y), scale }.confined()
 }
 
 fn widest_scale(size: Vector) -> F64 { min(size.x / world_size.x, size.y / world_size.y) }
