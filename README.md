@@ -6,10 +6,6 @@ A puzzle for a lazy mason. Set chisels and ramps along a hillside, tip a square 
 
 It's written in Stet, whose pages are experimental. It has been tried only in Chromium. A phone, here, is a touch screen down to 320×568 or 360×553 upright, and 568×320 on its side.
 
-## An open question
-
-Should "Add a chisel" see the last stretch? It doesn't, because nothing in planning may depend on that stretch, except the miller's plan. So the fourth press on an empty Easy Bank gives (1220, 401), whose stone sticks just out of sight, though (860, 297) would deliver one of 935 kg. If it could see, four presses would earn three stars there.
-
 ## How to play
 
 - Colored arcs show where each corner will swing. **Click under one to set a chisel,** and drag it to change the cut. Deep cuts roll better, and shallow ones leave more stone.
@@ -19,7 +15,7 @@ Should "Add a chisel" see the last stretch? It doesn't, because nothing in plann
 - **The slow replay** closes in on every cut, and compares the stone's spin with what it needs to get over its next corner.
 - **If it sticks,** the card says why, and "Show where" finds that moment in the replay. **Ask the miller** for a plan that gets the stone there, a step at a time.
 
-Scroll or pinch to zoom. The **?** button lists the keys, which are enough to play with. The browser keeps each hill's layout, and your best one.
+Scroll or pinch to zoom. The **?** button lists the keys, which are enough to play with. The browser keeps each hill's layout, and your best one. Changing hill forgets Undo.
 
 ## The rules, and how they're kept
 
@@ -76,7 +72,7 @@ These are only tested:
 - The camera can reach every piece, and zooming in keeps the point under the pointer.
 - What the page shows and saves, and what a click, a drag, a finger, a pinch, the wheel or a key does. Which tones are played is tested, but not how they sound.
 
-The miller should answer within three seconds, and the mason within half a second. Both were only timed by hand, in Chromium on a four-core machine, and no real phone has been tried. With twelve chisels on the last hill, the miller took about one second and the mason 0.1 s. On the slowest layouts that searches found, the miller took about 3.5 s, which is too long (see REVIEWS.md), and the mason about 0.5 s.
+The miller should answer within three seconds, and the mason within half a second. Both were only timed by hand, in Chromium on a four-core machine, and no real phone has been tried. With twelve chisels on the last hill, the miller took about one second and the mason 0.1 s. On the slowest layouts that searches found, the miller took about 3.5 s, which the owner accepts, and the mason about 0.5 s.
 
 `stet prove --thorough` and `stet test --thorough --scripts` check all of this but those times. The page tests need Chromium, and the script needs Python 3 too.
 
@@ -94,6 +90,7 @@ The miller should answer within three seconds, and the mason within half a secon
 - Chisels may share a place. If a cut would come within a fortieth of a second of the last, the stone waits out that time and keeps its spin, so that the replay can show both.
 - The stone never slides, bounces or flies. It loses spin at each landing, as a rigid body would, and a little at each cut. Once it has rocked back, the turf slows it more.
 - The block weighs 1000 kg. A stone that doesn't arrive scores nothing, and nor does a roll that you abandon. Skipping to the end counts.
+- In a very short window, such as 740×280, the replay's card has to be scrolled to its gauge.
 - At the last moment of a roll that arrives, the gauge says "At the mill", and asks for no spin.
 - Every hill is open from the start. It opens on the whole hill if there's room, and otherwise on its top, with the whole block and its first swing in view.
 - Tabs share each hill's layout and its best score. A tab takes up another's change once it's back to planning, and forgets its own Undo. If it slept through that change, its first edit is dropped and it shows the newer layout.
@@ -102,7 +99,7 @@ The miller should answer within three seconds, and the mason within half a secon
 
 - The mason tries the miller's places, all along the hill: every 20 from x = 240 to 1380, at 120, 105, 90 and 70 above the bare ground, whose y is rounded down. A place will do if no chisel's tip is exactly there, the new chisel cuts, and every chisel that cut before still cuts.
 - He takes the one that leaves the stone least far short, to the card's tenth of a meter, even if that's no further than before. Ties go to the lighter stone in whole kilograms, then the smaller x, and then the smaller y.
-- **He goes by the sketch, and can't see the last stretch.** Only the cuts that are in sight count, and the stone weighs what its card says. All stones that roll out of sight get equally far, and further than any that stops in sight. So he may pass over a place that would deliver the stone for one that won't.
+- **He goes by the sketch, and can't see the last stretch.** Only the cuts that are in sight count, and the stone weighs what its card says. All stones that roll out of sight get equally far, and further than any that stops in sight. So he may pass over a place that would deliver the stone for one that won't. A press can spoil a winning layout or make a far chisel miss, and presses alone don't win Easy Bank.
 - If no place will do, the chisel goes 110 above the ground or ramp, at the first of x = 300, 380, 460 and so on that's at least 40 across from every other chisel.
 - A press with a chisel to spare adds exactly one within half a second, and moves no other piece. The same layout always gets the same place, in whatever order its pieces were set, and however quick the presses are. He tries the pieces in one fixed order for that, since their order could sway a roll where two chisels are met at the very same instant.
 

@@ -1,5 +1,7 @@
 # Reviews
 
+The ticket at e729958 dealt with all that the first two reviews found or asked.
+
 ## 2027-01-08, at bf0374e
 
 I played the built page in Chromium by mouse, keys and emulated touch, in windows from 320×568 to 1280×720. I tried double clicks, a drag off the canvas, keys in the help, Undo, two tabs, full storage, a save with too many pieces, and the replay on a slowed processor. On 40 layouts the page aimed as a native build did with the pieces in another order, and each of the miller's 32 plans delivered what he promised. In that native build I checked some 900,000 rolls, 633 plans and 1,327 aims. I found nothing wrong with the cuts, the tipping, the scores or what's saved. No real phone was tried.

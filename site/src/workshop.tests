@@ -139,3 +139,15 @@ test "the help says that the button aims" {
   tab.click("How to play")
   expect tab.is_visible("The chisel button aims for you.")
 }
+
+test "changing hill forgets Undo, as the help says" {
+  set_time_limit(120s)
+  tab = open_hill(:bank, [:chisel(620, 140)])
+  tab.click("Clear the hill")
+  expect tab.is_enabled("Undo")
+  for title in ["The Ditch", "Easy Bank"] { helpers.choose_hill(tab, title) }
+
+  expect tab.is_disabled("Undo")
+  tab.click("How to play")
+  expect tab.is_visible("Changing hill forgets Undo.")
+}

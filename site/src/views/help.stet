@@ -55,6 +55,10 @@ view Instructions() {
       "He sees all the way to the mill, and has a plan that will get the stone there, though seldom the best one. He shows a step at a time, and nothing changes until you choose “Do it”. Any change of your own ends his plan. A stone that he helped with scores as any other."
     </p>
     <p>
+      <strong>"Changing hill forgets Undo. "</strong>
+      "Each hill keeps its layout as you left it, and your best one."
+    </p>
+    <p>
       <strong>"For fine work, "</strong>
       "scroll or pinch to zoom. The arrow keys nudge the selected piece, ten times as far with Shift. Up and Down lengthen and shorten a ramp. With no piece selected, Tab to the hillside, and pan with the arrows or zoom with + and −."
     </p>
