@@ -9,6 +9,7 @@ import ./rules/plan { Step }
 // A timer can be late, and he has to give up on the connection within two seconds.
 const longest_wait = 1800ms
 
+// Only the latest question is answered.
 type Question = unasked | waiting(Layout) | under_way(Layout) | answered(List<Step>)
 
 var question = Question.unasked
@@ -17,10 +18,15 @@ var ready_count = 0
 // The miller's steps. If no worker has come, the page finds the same ones, and pauses meanwhile.
 pub fn advise(stuck: Layout) -> List<Step> {
   await race(() => { await until @ready_count > 0 }, () => await sleep(longest_wait))
-  on_exit(() => @question = :unasked)
-  @question = :waiting(stuck)
-  await until @question is :answered(_) or @ready_count == 0
-  if @question is :answered(steps) { steps } else { miller.advise(stuck.hill, stuck.pieces) }
+  if @ready_count > 0 {
+    @question = :waiting(stuck)
+
+    // Only a panic ends the workers.
+    await until @question is :answered(_) or @ready_count == 0
+    if @question is :answered(steps) { return steps }
+  }
+
+  miller.advise(stuck.hill, stuck.pieces)
 }
 
 // Stopping a search would end its worker. So one that's called off runs to its end, and the other

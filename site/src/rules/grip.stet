@@ -46,7 +46,11 @@ pub fn extent(layout: Layout, piece: Piece) -> List<Area> {
   (start, end) = ends(layout, piece)
   thickness = if piece.kind() == :chisel { 5.0 } else { 9.0 }
   List.filled_by(16, i => {
-    Area.around(start.toward(end, F64(i) / 16.0), start.toward(end, F64(i + 1) / 16.0), margin: thickness)
+    Area.around(
+      start.toward(end, F64(i) / 16.0),
+      start.toward(end, F64(i + 1) / 16.0),
+      margin: thickness,
+    )
   })
 }
 
