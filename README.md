@@ -64,7 +64,7 @@ These are only tested:
 - **The mason's aim follows the rule below,** which is compared with trying every place in full. To save time he skips places that the stone never gets near, and stops watching a stone that's wedged for good. That changes no choice, on layouts where stones jam too.
 - **The miller answers with the same plan when the server stalls, refuses or sends an error.** After five seconds he makes no request, and the page doesn't freeze. site/test/connection.py tries that on the built page, for two layouts.
 - What ends a plan and what doesn't, with two tabs too. The hillside shows only its next step, and brings that into view.
-- **On a phone, no button is covered or cut off,** by a card, another button or a notice. The miller's need no scrolling, and a swipe reaches the rest of a card. That's checked on every hill at the three smallest sizes, and on one hill at five more.
+- **On a phone, no button is covered or cut off,** by a card, another button or a notice. The miller's need no scrolling, and a swipe reaches the rest of a card's words. That's checked on every hill at the three smallest sizes, and on one hill at five more. It leaves out the help and the replay's row of cuts, which scroll.
 - No number hides another, or a chisel, at any zoom. The tests can tell two numbers on the canvas apart, but can't read them.
 - A tab doesn't save over a layout that it hasn't shown. The browser can still lose one of two saves that are milliseconds apart.
 - A piece that's brought into view is clear of the cards and the zoom buttons, on generated canvases and in six windows.
@@ -72,7 +72,7 @@ These are only tested:
 - The camera can reach every piece, and zooming in keeps the point under the pointer.
 - What the page shows and saves, and what a click, a drag, a finger, a pinch, the wheel or a key does. Which tones are played is tested, but not how they sound.
 
-The miller should answer within three seconds, and the mason within half a second. Both were only timed by hand, in Chromium on a four-core machine, and no real phone has been tried. With twelve chisels on the last hill, the miller took about one second and the mason 0.1 s. On the slowest layouts that searches found, the miller took about 3.5 s, which the owner accepts, and the mason about 0.5 s.
+The miller should answer within three seconds, and the mason within half a second. Apart from that script's two layouts, both were only timed by hand, in Chromium on a four-core machine, and no real phone has been tried. With twelve chisels on the last hill, the miller took about one second and the mason 0.1 s. On the slowest layouts that searches found, the miller took about 3.5 s, which the owner accepts, and the mason about 0.5 s.
 
 `stet prove --thorough` and `stet test --thorough --scripts` check all of this but those times. The page tests need Chromium, and the script needs Python 3 too.
 
