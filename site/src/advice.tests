@@ -1,10 +1,11 @@
 import json
 import test_tabs { BrowserTab, css }
 import ./helpers {
-  area_of, ask_the_miller, chisels_at, headline, near_miss, open_game, open_hill, open_phone,
-  roll_to_the_end, saved_pieces, saved_progress, settle, the_three, twelve_chisels,
+  area_of, ask_the_miller, headline, open_game, open_hill, open_phone, roll_to_the_end,
+  saved_pieces, saved_progress, settle,
 }
 import ./rules/hills { Hill }
+import ./rules/samples { chisels_at, near_miss, the_three, twelve_chisels }
 
 with test_tabs
 

@@ -3,6 +3,7 @@ import ./helpers {
   area_of, choose_hill, click_at, color, has_stone_at, headline, open_game, open_phone, settle,
 }
 import ./rules/hills { Hill }
+import ./rules/samples { the_three }
 import ./rules/vector { Area, Vector }
 
 with test_tabs
@@ -67,7 +68,7 @@ test "pressing things at random never breaks the page" {
 }
 
 test "the outlook is good news just when the stone rolls out of sight" {
-  tab = helpers.open_hill(:bank, helpers.the_three()[..2])
+  tab = helpers.open_hill(:bank, the_three()[..2])
   expect tab.count(css(".outlook")) == 1 and tab.count(css(".outlook.good")) == 0
 
   // This stone will stick in the last stretch, which the color mustn't give away.
@@ -164,7 +165,7 @@ test "on the smallest phones, swipes bring the last of a card's words into sight
   (width, height) = each((320, 568), (360, 553), (568, 320))
   (keys, last) =
     each(("escape", ".outlook"), ("t t", ".report p:last-of-type"), ("t t w", ".gauge"))
-  tab = open_phone(width, height, :bank, helpers.the_three())
+  tab = open_phone(width, height, :bank, the_three())
   for key in keys.split(' ') { tab.press(key) }
 
   for _ in 0..2 {

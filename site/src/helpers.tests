@@ -1,10 +1,10 @@
 import json
-import random
 import test_tabs { BoundingBox, BrowserTab, TestColor, css, open_blank_tab, open_tab, wait }
 import ./rules/camera { Camera }
 import ./rules/hills { Hill }
 import ./rules/layout { Layout, Piece }
 import ./rules/progress { Progress }
+import ./rules/samples { the_four }
 import ./rules/vector { Area, Vector }
 
 pub fn hillside() -> Text { css("#hillside") }
@@ -65,18 +65,8 @@ pub fn choose_hill(tab: BrowserTab, title: Str) {
   settle()
 }
 
-// These cut 25%, 16%, 38% and 22.7% along the sides of the four corners. Half the square of each is
-// its share of the block, which leaves 859 kg, and that stone gets down the first hill.
 pub fn set_four_chisels(tab: BrowserTab) {
-  click_at(tab, 255.0, -48.0)
-  click_at(tab, 320.0, -50.0)
-  click_at(tab, 410.0, 25.0)
-  click_at(tab, 450.0, 45.0)
-}
-
-// The same four, and a fifth.
-pub fn four_chisels_and(x: Int, y: Int) -> List<Piece> {
-  [:chisel(255, -48), :chisel(320, -50), :chisel(410, 25), :chisel(450, 45), :chisel(x, y)]
+  for tip in Layout(:bank, the_four()).course().chisels { click_at(tab, tip.x, tip.y) }
 }
 
 pub fn roll_to_the_end(tab: BrowserTab) {
@@ -85,18 +75,6 @@ pub fn roll_to_the_end(tab: BrowserTab) {
 }
 
 pub fn stone_card(tab: BrowserTab) -> List<Text> { tab.texts(css(".stone-card p")) }
-
-// These win the last hill, and use every one of its pieces.
-pub fn busiest_pieces() -> List<Piece> {
-  tips = [
-    (288, -69), (304, -48), (317, 17), (323, 0), (338, -24), (338, -9), (406, 34), (456, 77),
-    (469, 119), (517, 122), (682, 291), (702, 221),
-  ]
-  var pieces: List<Piece> = [:ramp(1034, 1297)]
-  for (x, y) in tips { pieces.push(:chisel(x, y)) }
-
-  pieces
-}
 
 pub fn open_last_hill(pieces: List<Piece>) -> BrowserTab { open_hill(:rise, pieces) }
 
@@ -125,44 +103,6 @@ pub fn open_phone(width: Int, height: Int, hill: Hill, pieces: List<Piece> = [])
 
 pub fn area_of(box: BoundingBox) -> Area {
   Area.around(Vector(box.x, box.y), Vector(box.x + box.width, box.y + box.height))
-}
-
-pub fn chisels_at(tips: [(Int, Int)]) -> List<Piece> { tips.map(((x, y)) => Piece.chisel(x, y)) }
-
-// On the first hill, these knock off three corners, and the stone sticks in the last stretch.
-pub fn the_three() -> List<Piece> { chisels_at([(255, -48), (320, -50), (410, 25)]) }
-
-// On the first hill, two of these are each a unit from getting the stone to the mill.
-pub fn near_miss() -> List<Piece> {
-  chisels_at([(690, 240), (450, 120), (424, 44), (301, -71), (254, -60)])
-}
-
-// On the last hill, these all cut, and the stone then stops dead in the ditch.
-pub fn twelve_chisels() -> List<Piece> {
-  chisels_at([
-    (288, -69), (304, -48), (317, 17), (323, 0), (338, -24), (338, -9), (611, 173), (456, 77),
-    (469, 119), (517, 122), (682, 291), (702, 221),
-  ])
-}
-
-// Whatever the numbers, these are pieces that a player might set: the chisels are near the track.
-pub fn scattered(hill: Hill, ramps: [(u8, u8)], tips: [(u8, u8)]) -> Layout {
-  var set_out = Layout(hill)
-  for (x, span) in ramps {
-    _ = set_out.add(:ramp(240 + 4 * Int(x), 300 + 4 * Int(x) + span))
-  }
-
-  for (x, depth) in tips {
-    _ = set_out.add(:chisel(240 + 2 * Int(x), Int(x) + Int(depth) / 2 - 110))
-  }
-
-  set_out
-}
-
-pub fn shuffled(pieces: [Piece], seed: Int) -> List<Piece> {
-  var rng = random.new(seed), mixed: List<Piece> = pieces
-  rng.shuffle(edit mixed)
-  mixed
 }
 
 pub fn saved_progress(tab: BrowserTab) -> Progress {

@@ -3,6 +3,7 @@ import ./helpers {
   click_at, headline, open_game, roll_to_the_end, set_four_chisels, spares, stone_card,
 }
 import ./rules/layout { Piece }
+import ./rules/samples { busiest_pieces, twelve_chisels }
 
 with test_tabs
 
@@ -98,9 +99,7 @@ test "the gauge of a stone that's delivered ends at the mill" {
 }
 
 test "a stone that jams in a ditch isn't said to have rocked back" {
-  var chisels = helpers.busiest_pieces().filter(piece => piece.kind() == :chisel)
-  chisels[6] = :chisel(611, 173)
-  tab = helpers.open_last_hill(chisels)
+  tab = helpers.open_last_hill(twelve_chisels())
   roll_to_the_end(tab)
   expect tab.texts(css(".report p")) == ["With 16 sides, it came down hard and stopped dead."]
   tab.press("w")
@@ -108,7 +107,7 @@ test "a stone that jams in a ditch isn't said to have rocked back" {
 }
 
 test "the last hill ends in a cloud of flour, with no hill to follow" {
-  tab = helpers.open_last_hill(helpers.busiest_pieces())
+  tab = helpers.open_last_hill(busiest_pieces())
   clear_air = helpers.color(tab, 1440.0, 410.0)
   roll_to_the_end(tab)
   expect helpers.color(tab, 1440.0, 410.0).b > clear_air.b

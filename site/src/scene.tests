@@ -1,12 +1,11 @@
 import json
 import test_tabs { BrowserTab, TestColor, css, wait }
-import ./helpers {
-  four_chisels_and, has_chisel_at, hillside, open_hill, roll_to_the_end, stone_card,
-}
+import ./helpers { color, has_chisel_at, hillside, open_hill, roll_to_the_end, stone_card }
 import ./rules/camera { Camera }
 import ./rules/layout { Layout, Piece }
 import ./rules/progress { Progress }
 import ./rules/run { Run }
+import ./rules/samples { chisels_at, four_chisels_and, last_hills_chisels, the_three }
 import ./rules/vector { Vector }
 
 with test_tabs
@@ -196,7 +195,7 @@ test "the plan reads the same, whatever a chisel in the last stretch will do" {
 }
 
 test "a new ramp goes where the stone was last seen, and not where it ends up" {
-  chisels = helpers.busiest_pieces().filter(piece => piece.kind() == :chisel)
+  chisels = last_hills_chisels()
   expect Layout(:rise, chisels).roll().frames.any(frame => frame.pose.origin.x > 1270.0)
   tab = open_hill(:rise, chisels)
   tab.click("Add a ramp")
@@ -239,7 +238,7 @@ test "the hillside shows only the next step, as a ghost, and only while planning
 
 test "the piece that's to be moved is circled, and no other is" {
   set_time_limit(120s)
-  tab = open_hill(:bank, helpers.the_three() + [:chisel(450, 25)])
+  tab = open_hill(:bank, the_three() + [:chisel(450, 25)])
   helpers.ask_the_miller(tab)
   helpers.settle()
   rings = [(469.0, 25.0), (339.0, -50.0)].map(((x, y)) => helpers.pixel(tab, x, y - 8.0))
@@ -248,7 +247,7 @@ test "the piece that's to be moved is circled, and no other is" {
 
 test "on a phone, a step that's far down the hill is brought into view" {
   set_time_limit(120s)
-  tips = helpers.chisels_at([(263, -87), (356, -27), (478, 99), (514, 114), (673, 191)])
+  tips = chisels_at([(263, -87), (356, -27), (478, 99), (514, 114), (673, 191)])
   tab = open_hill(:ditch, tips)
   tab.resize(390, 700)
   helpers.ask_the_miller(tab)

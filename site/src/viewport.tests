@@ -1,8 +1,8 @@
 import json
 import test_tabs { BoundingBox, BrowserTab, TestColor, css, wait }
 import ./helpers {
-  area_of, choose_hill, has_chisel_at, has_stone_at, hillside, open_game, open_phone, pixel, settle,
-  spares,
+  area_of, choose_hill, color, has_chisel_at, has_stone_at, hillside, open_game, open_phone, pixel,
+  settle, spares,
 }
 import ./rules/camera { Camera }
 import ./rules/grip { ends }
@@ -10,6 +10,7 @@ import ./rules/hills { Hill }
 import ./rules/layout { Layout, Piece }
 import ./rules/progress { Progress }
 import ./rules/run { Frame }
+import ./rules/samples { busiest_pieces, chisels_at, the_three }
 import ./rules/stone { Stone }
 import ./rules/vector { Area, Vector }
 
@@ -156,7 +157,7 @@ test "in any window, the replay shows the whole stone from the brink to the mill
   set_time_limit(120s)
   (width, height) =
     each((1366, 650), (961, 450), (961, 700), (1000, 1300), (2560, 600), (390, 700), (740, 340))
-  set_out = Layout(:rise, helpers.busiest_pieces())
+  set_out = Layout(:rise, busiest_pieces())
   boxes = replay_first_cut(helpers.open_last_hill(set_out.pieces), set_out, width, height)
   trip = set_out.roll()
   expect trip.has_arrived
@@ -230,7 +231,7 @@ test "on a phone, no new chisel is left behind the zoom buttons" {
   set_time_limit(120s)
   (width, height) = each((390, 664), (375, 667))
   tab = open_phone(width, height, :ditch)
-  for chisel in helpers.chisels_at([(680, 210), (920, 351), (900, 354)]) {
+  for chisel in chisels_at([(680, 210), (920, 351), (900, 354)]) {
     tab.tap("Add a chisel")
     expect helpers.saved_pieces(tab).last() == chisel
     expect Sight.of(tab).is_clear(ends(Layout(:ditch), chisel))
@@ -345,7 +346,7 @@ test "asking the miller again brings his step back into view" {
 
 test "on the narrowest phone, the dashed outline of each step is in clear view" {
   set_time_limit(120s)
-  steps = helpers.chisels_at([(361, 38), (478, 110), (668, 173)])
+  steps = chisels_at([(361, 38), (478, 110), (668, 173)])
   taken = each(0..3)
   tab = open_phone(320, 568, :bank)
   helpers.ask_the_miller(tab)
@@ -367,7 +368,7 @@ fn shows_block(sight: Sight) -> Bool {
 test "on a short phone, a hill opens with the whole block and its first chisels in the picture" {
   set_time_limit(120s)
   (width, height) = each((375, 553), (360, 560))
-  chisels = helpers.the_three()[..2]
+  chisels = the_three()[..2]
   sight = Sight.of(open_phone(width, height, :ditch, chisels))
   expect shows_block(sight) and chisels.all(chisel => sight.is_clear(ends(Layout(:ditch), chisel)))
 }

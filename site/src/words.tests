@@ -1,6 +1,9 @@
-import ./helpers { chisels_at, near_miss, scattered, the_three, twelve_chisels }
 import ./rules/hills { Hill }
 import ./rules/layout { Layout }
+import ./rules/samples {
+  busiest_pieces, chisel_near_track, chisels_at, last_hills_chisels, near_miss, scattered,
+  the_three, twelve_chisels,
+}
 
 test "the next star is measured from its own weight" {
   expect next_star(:bank, 870) == "Keep 10 kg more for a second star."
@@ -9,8 +12,8 @@ test "the next star is measured from its own weight" {
 
 test "a stone is said to have rocked back just when it did" (which: u8, across: u8, down: u8) {
   // These stones are round enough to reach the ditch, and there's no ramp over it.
-  var chisels = helpers.busiest_pieces().filter(piece => piece.kind() == :chisel)
-  chisels[Int(which) % 12] = :chisel(240 + 2 * Int(across), Int(across) + Int(down) / 2 - 110)
+  var chisels = last_hills_chisels()
+  chisels[Int(which) % 12] = chisel_near_track(across, down)
   trip = Layout(:rise, chisels).roll()
   var turned_back = 0.0
   for i in 1..trip.frames.size {
@@ -37,7 +40,7 @@ test "a stone that's too slow is told which corner stopped it, and by how much" 
 
 test "a stone that stops dead, or arrives, is given no reason" {
   expect reason(:rise, twelve_chisels()) is none
-  expect reason(:rise, helpers.busiest_pieces()) is none
+  expect reason(:rise, busiest_pieces()) is none
 }
 
 // This finds the swing again from the frames, the landings and the cuts.

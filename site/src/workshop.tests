@@ -1,9 +1,9 @@
 import test_tabs { BrowserTab, TestColor, css, wait }
 import ./helpers {
-  ask_the_miller, chisels_at, has_chisel_at, headline, open_game, open_hill, saved_pieces,
-  stone_card, twelve_chisels,
+  ask_the_miller, has_chisel_at, headline, open_game, open_hill, saved_pieces, stone_card,
 }
 import ./rules/camera { Camera }
+import ./rules/samples { chisels_at, twelve_chisels }
 
 with test_tabs
 

@@ -1,7 +1,6 @@
-import random
-import ../helpers { chisels_at, scattered, shuffled, the_three }
 import ../words
 import ./hills { Hill }
+import ./samples { chisels_at, scattered, seeded_pairs, shuffled, the_three }
 
 fn with_chisel(start: Layout, chisel: Piece) -> Layout {
   Layout(start.hill, start.pieces + [chisel])
@@ -83,8 +82,7 @@ fn plain_aim(start: Layout) -> Piece? {
 test "each press follows the rule as it's worded, in whatever order the pieces were set" {
   set_time_limit(120s)
   (hill, seed) = (each(Hill.all), each(0..4))
-  var rng = random.new(10 * Int(hill) + seed)
-  numbers = List.filled_by(14, _ => (u8(rng.below(256)), u8(rng.below(256))))
+  numbers = seeded_pairs(10 * Int(hill) + seed)
   var set_out = scattered(hill, numbers[..seed % 3], numbers[2..2 + hill.chisels * seed / 4])
   while set_out.spare(:chisel) > 0 {
     chisel = aimed(set_out)

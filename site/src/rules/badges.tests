@@ -1,7 +1,7 @@
-import ../helpers { chisels_at, scattered, twelve_chisels }
 import ./forecast { foreseen }
 import ./hills { Hill }
 import ./layout { Piece }
+import ./samples { chisels_at, scattered, twelve_chisels }
 
 const desktop = Camera.home(Vector(1280.0, 684.0))
 const phone = Camera.home(Vector(390.0, 300.0))

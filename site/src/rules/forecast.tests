@@ -1,5 +1,6 @@
 import ./hills { Hill }
 import ./layout { Layout, Piece }
+import ./samples { four_chisels_and, last_hills_chisels, the_four }
 
 test "a corner's trail ends where it's cut off, and two more begin there" {
   trip = Layout(:bank, [:chisel(254, -60)]).roll()
@@ -20,29 +21,22 @@ test "the forecast gives away an early stop, but not an arrival" {
   expect won.has_arrived and not foreseen(won).has_arrived and not stops_in_sight(foreseen(won))
 }
 
-const four: List<Piece> = [:chisel(255, -48), :chisel(320, -50), :chisel(410, 25), :chisel(450, 45)]
-
-fn four_and(x: Int, y: Int) -> Layout { Layout(:bank, four + [Piece.chisel(x, y)]) }
-
 test "a cut that's just out of sight doesn't move the stone where it's last seen" {
-  trip = four_and(1298, 394).roll()
+  trip = Layout(:bank, four_chisels_and(1298, 394)).roll()
   expect 1270.0 < trip.cuts[4].frame.pose.origin.x < 1280.0
-  expect foreseen(trip).last().pose == foreseen(Layout(:bank, four).roll()).last().pose
+  expect foreseen(trip).last().pose == foreseen(Layout(:bank, the_four()).roll()).last().pose
 }
 
 test "a cut changes the forecast just if it's in sight" (across: u8, down: u8) {
-  trip = four_and(1280 + Int(across) % 100, 370 + Int(down) % 100).roll()
+  pieces = four_chisels_and(1280 + Int(across) % 100, 370 + Int(down) % 100)
+  trip = Layout(:bank, pieces).roll()
   is_seen = trip.cuts[4..].any(cut => cut.frame.pose.origin.x < 1260.0)
-  expect (foreseen(trip) != foreseen(Layout(:bank, four).roll())) == is_seen
+  expect (foreseen(trip) != foreseen(Layout(:bank, the_four()).roll())) == is_seen
 }
 
 // A stone that's round enough to go out of sight, as a rule, and one more chisel on its way there.
 fn far_layout(hill: Hill, across: u8, up: u8) -> Layout {
-  tips = [
-    (288, -69), (304, -48), (317, 17), (323, 0), (338, -24), (338, -9), (406, 34), (456, 77),
-    (469, 119), (517, 122), (682, 291),
-  ]
-  rounders = if hill == :rise { tips.map(((x, y)) => Piece.chisel(x, y)) } else { four }
+  rounders: List<Piece> = if hill == :rise { last_hills_chisels()[..11] } else { the_four() }
   x = 1120 + Int(across)
   y = hill.ground().y_at(F64(x)).to_int_clamped() - 30 - Int(up) % 100
   Layout(hill, rounders + [Piece.chisel(x, y), :ramp(780, 960)])

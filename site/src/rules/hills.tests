@@ -1,5 +1,6 @@
 import ./layout { Layout, Piece }
 import ./outline
+import ./samples { busiest_pieces }
 
 // A search found these. They spoil the puzzles.
 fn solution(hill: Hill) -> List<Piece> {
@@ -23,11 +24,7 @@ fn solution(hill: Hill) -> List<Piece> {
       :chisel(255, -75), :chisel(334, -45), :chisel(370, 12), :chisel(473, 63), :chisel(580, 163),
       :chisel(659, 172), :chisel(689, 229), :chisel(843, 332), :ramp(1001, 1277), :ramp(615, 891),
     ]
-    :rise => [
-      :chisel(288, -69), :chisel(304, -48), :chisel(317, 17), :chisel(323, 0), :chisel(338, -24),
-      :chisel(338, -9), :chisel(406, 34), :chisel(456, 77), :chisel(469, 119), :chisel(517, 122),
-      :chisel(682, 291), :chisel(702, 221), :ramp(1034, 1297),
-    ]
+    :rise => busiest_pieces()
   }
 }
 

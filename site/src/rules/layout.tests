@@ -1,4 +1,5 @@
 import ./hills { Hill }
+import ./samples { chisel_near_track }
 
 test "a piece is kept on the hill, and a surplus one is left out" {
   layout = Layout(:ditch, [:chisel(0, 900), :ramp(1300, 9000), :ramp(400, 500), :chisel(640, -900)])
@@ -34,9 +35,7 @@ test "the spent pieces are the chisels that have cut, and at the start there are
   tips: List<(u8, u8)>,
 ) {
   var layout = Layout(hill, [:ramp(780, 960)])
-  for (across, down) in tips {
-    _ = layout.add(:chisel(240 + 2 * Int(across), Int(across) + Int(down) / 2 - 110))
-  }
+  for (across, down) in tips { _ = layout.add(chisel_near_track(across, down)) }
 
   trip = layout.roll()
   ramps = layout.pieces.count(piece => piece.kind() == :ramp)

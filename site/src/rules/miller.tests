@@ -1,5 +1,6 @@
-import random
-import ../helpers { chisels_at, near_miss, scattered, shuffled, the_three, twelve_chisels }
+import ./samples {
+  chisels_at, near_miss, scattered, seeded_pairs, shuffled, the_three, twelve_chisels,
+}
 
 fn plan_for(start: Layout) -> Plan {
   Plan.checked(start, advise(start.hill, start.pieces)) else panic("he has no plan")
@@ -127,8 +128,7 @@ test "he keeps the player's chisels if two more pieces will do" {
 test "any layout that sticks gets a plan that keeps its promise, however its pieces are listed" {
   set_time_limit(120s)
   (hill, seed) = (each(Hill.all), each(0..4))
-  var rng = random.new(seed)
-  numbers = List.filled_by(14, _ => (u8(rng.below(256)), u8(rng.below(256))))
+  numbers = seeded_pairs(seed)
   var set_out = scattered(hill, numbers[..seed % 3], numbers[2..5 + 3 * seed])
   expect set_out.roll().score() is none
   var plan = plan_for(set_out)

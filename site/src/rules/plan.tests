@@ -1,4 +1,4 @@
-import ../helpers { the_three }
+import ./samples { the_three }
 
 const fourth = Piece.chisel(450, 25)
 const lowered = Piece.chisel(450, 34)

@@ -1,6 +1,7 @@
 import ./hills { Hill }
 import ./layout { Layout, Piece }
 import ./run { Run }
+import ./samples { chisel_near_track, chisels_at, scattered }
 import ./tumble { Course }
 
 test "the replay lingers on every cut for over half a second, even at ten frames a second" {
@@ -45,7 +46,7 @@ test "so does every cut of any layout" (hill: Hill, tips: List<(u8, u8, Bool)>) 
   set_time_limit(120s)
   var set_out = Layout(hill)
   for (across, down, is_pair) in tips {
-    chisel = Piece.chisel(240 + 2 * Int(across), Int(across) + Int(down) / 2 - 110)
+    chisel = chisel_near_track(across, down)
     _ = set_out.add(chisel)
     if is_pair { _ = set_out.add(chisel) }
   }
@@ -57,24 +58,15 @@ test "a stone that has settled with its weight ahead of its pivot isn't read as 
   tips = [
     (521, 115), (645, 192), (538, 192), (263, -41), (741, 282), (240, -50), (498, 138), (498, 138),
   ]
-  trip = Layout(:barrow, tips.map(((x, y)) => Piece.chisel(x, y))).roll()
+  trip = Layout(:barrow, chisels_at(tips)).roll()
   expect not trip.has_arrived and reading(trip, trip.duration()).status != :tips_onward
-}
-
-fn roll_past(hill: Hill, tips: [(u8, u8)]) -> Run {
-  var set_out = Layout(hill)
-  for (across, down) in tips {
-    _ = set_out.add(:chisel(240 + 2 * Int(across), Int(across) + Int(down) / 2 - 110))
-  }
-
-  set_out.roll()
 }
 
 test "the stone does what its reading says, until it next lands or is cut" (
   hill: Hill,
   tips: List<(u8, u8)>,
 ) {
-  trip = roll_past(hill, tips)
+  trip = scattered(hill, [], tips).roll()
   events = trip.thuds.map(thud => thud.time) + trip.cuts.map(cut => cut.frame.time)
   for i in 1..trip.frames.size {
     (frame, next) = (trip.frames[i - 1], trip.frames[i])
@@ -94,7 +86,7 @@ test "at any moment when the reading is onward, the stone's next move is onward"
   hill: Hill,
   tips: List<(u8, u8)>,
 ) {
-  trip = roll_past(hill, tips)
+  trip = scattered(hill, [], tips).roll()
   for i, frame in trip.frames {
     if trip.frames.get(i + 1)?.time == frame.time { continue }
     next = trip.frames[i..].first_where(later => later.pose != frame.pose)

@@ -3,6 +3,7 @@ import ./ground { Ground }
 import ./hills { Hill }
 import ./layout { Layout, Piece }
 import ./run { Frame, Run, stone_after }
+import ./samples { last_hills_chisels, scattered }
 import ./stone { Stone }
 import ./vector { Vector }
 
@@ -199,16 +200,7 @@ test "the same holds on the real hills, under ramps that may cross" (
   tips: List<(u8, u8)>,
 ) {
   set_time_limit(120s)
-  var set_out = Layout(hill)
-  for (x, span) in ramps {
-    _ = set_out.add(:ramp(240 + 4 * Int(x), 300 + 4 * Int(x) + span))
-  }
-
-  for (x, depth) in tips {
-    _ = set_out.add(:chisel(240 + 2 * Int(x), Int(x) + Int(depth) / 2 - 110))
-  }
-
-  expect_sound_physics(set_out.course())
+  expect_sound_physics(scattered(hill, ramps, tips).course())
 }
 
 // Each chisel of a heap meets the corner that the last one left, so the sides get very short.
@@ -234,11 +226,7 @@ test "the same holds for a stone with a side of a ten-billionth" {
 }
 
 test "the same holds for a round stone that climbs out of a bowl and tumbles back in" {
-  tips = [
-    (288, -69), (304, -48), (317, 17), (323, 0), (338, -24), (338, -9), (406, 34), (456, 77),
-    (469, 119), (517, 122), (682, 291), (702, 221),
-  ]
-  hillside = Layout(:rise, tips.map(((x, y)) => Piece.chisel(x, y))).course()
+  hillside = Layout(:rise, last_hills_chisels()).course()
   bowl = [Vector(1000.0, 440.0), Vector(1100.0, 440.0), Vector(1200.0, 415.0), Vector(2000.0, 50.0)]
   course = Course { ..hillside, ground: Ground { points: hillside.ground.points[..4] + bowl } }
 
