@@ -1,8 +1,7 @@
-import json
 import test_tabs { BrowserTab, css }
 import ./helpers {
-  area_of, ask_the_miller, headline, open_game, open_hill, open_phone, roll_to_the_end,
-  saved_pieces, saved_progress, settle,
+  area_of, ask_the_miller, choose_hill, click_at, headline, open_game, open_hill, point_at,
+  roll_to_the_end, saved_pieces, saved_progress, settle, store_progress,
 }
 import ./rules/hills { Hill }
 import ./rules/samples { chisels_at, near_miss, the_three, twelve_chisels }
@@ -85,7 +84,7 @@ fn expect_promise_kept(tab: BrowserTab) -> Int {
 test "from an empty hill, his steps deliver what he promised, for one star" {
   set_time_limit(120s)
   hill = each(Hill.all)
-  tab = open_hill(hill, [])
+  tab = open_hill(hill)
   expect expect_promise_kept(tab) <= [5, 6, 8, 6, 10, 13][Int(hill)]
   expect tab.attribute(css(".report .stars"), "aria-label") == "1 of 3 stars"
 }
@@ -122,7 +121,7 @@ fn are_choices_in_sight(tab: BrowserTab) -> Bool {
 
 test "on the narrowest phone, each of his steps can be tapped" {
   set_time_limit(120s)
-  tab = open_phone(320, 568, :bank)
+  tab = open_hill(:bank, screen: :phone(320, 568))
   ask_the_miller(tab)
   for step in 1..=3 {
     expect headline(tab) == "Step {step} of 3" and are_choices_in_sight(tab)
@@ -138,7 +137,7 @@ test "on the narrowest phone, each of his steps can be tapped" {
 test "on a small phone, a best score leaves room for his buttons" {
   set_time_limit(120s)
   (width, height) = each((320, 568), (360, 560), (375, 553), (568, 320))
-  tab = open_phone(width, height, :ditch)
+  tab = open_hill(:ditch, screen: :phone(width, height))
   _ = expect_promise_kept(tab)
   for button in ["Adjust", "Clear the hill"] { tab.click(button) }
 
@@ -150,7 +149,7 @@ test "on a small phone, a best score leaves room for his buttons" {
 }
 
 fn open_at_step_two() -> BrowserTab {
-  tab = open_hill(:terraces, [])
+  tab = open_hill(:terraces)
   ask_the_miller(tab)
   tab.click("Do it")
   expect headline(tab) == "Step 2 of 4"
@@ -182,8 +181,8 @@ test "a plan lasts through rolls and replays, and asking again goes on with it" 
   expect tab.texts(css(".report")) == card and saved_pieces(tab).size == 1
 
   // Nor does it end if a piece is only selected, or the same hill is chosen.
-  helpers.click_at(tab, 450.0, 116.0)
-  helpers.choose_hill(tab, "The Terraces")
+  click_at(tab, 450.0, 116.0)
+  choose_hill(tab, "The Terraces")
   expect tab.texts(css(".report")) == card
   for key in ["p", "right"] { tab.press(key) }
 
@@ -207,9 +206,9 @@ test "it ends with a change of hill, or a reload" {
   if each(true, false) {
     tab.reload()
   } else {
-    helpers.choose_hill(tab, "The Ditch")
+    choose_hill(tab, "The Ditch")
     expect headline(tab) == "The Ditch"
-    helpers.choose_hill(tab, "The Terraces")
+    choose_hill(tab, "The Terraces")
   }
 
   expect_plan_ended(tab, 1)
@@ -222,7 +221,7 @@ test "a step isn't applied to another tab's layout, even if this tab slept throu
   if is_rolling { roll_to_the_end(tab) }
   var theirs = saved_progress(tab)
   theirs.drafts["terraces"] = the_three()
-  tab.store(:local, "knocking-off-the-corners", json.encode(theirs), is_heard: is_heard)
+  store_progress(tab, theirs, is_heard: is_heard)
   for key in ["m", "d"] { tab.press(key) }
 
   expect_plan_ended(tab, 3)
@@ -243,7 +242,10 @@ test "two tabs that have the same plan take each step just once between them" {
 test "a change while he's thinking ends the plan before it's shown" {
   set_time_limit(120s)
   (key, pieces) = each(("c", 1), ("x", 0))
-  tab = open_hill(:terraces, [])
+  tab = open_hill(:terraces)
+
+  // Straight after a reload, he's still waiting for his workers.
+  if each(true, false) { tab.reload() }
   for pressed in ["t", "t", "m"] { tab.press(pressed) }
 
   expect headline(tab) == "The miller is thinking…"
@@ -270,9 +272,9 @@ test "searches that were called off don't answer a later question" {
 test "a step that's taken in the middle of a drag is applied to the layout without the drag" {
   set_time_limit(120s)
   tab = open_at_step_two()
-  helpers.point_at(tab, 450.0, 116.0)
+  point_at(tab, 450.0, 116.0)
   tab.pointer_down()
-  helpers.point_at(tab, 500.0, 100.0)
+  point_at(tab, 500.0, 100.0)
   tab.press("d")
   tab.pointer_up()
   expect saved_pieces(tab) == [:chisel(437, 116), :chisel(570, 178)]

@@ -1,6 +1,7 @@
 import test_tabs { BrowserTab, css, wait }
 import ./helpers {
-  area_of, choose_hill, click_at, color, has_stone_at, headline, open_game, open_phone, settle,
+  area_of, choose_hill, click_at, color, has_stone_at, headline, open_game, open_hill, point_at,
+  settle, stone_card,
 }
 import ./rules/hills { Hill }
 import ./rules/samples { the_three }
@@ -55,10 +56,10 @@ test "the card and the sketch show the cut that a chisel will make" {
 
 test "hovering shows the chip that a click would take, and changes nothing" {
   tab = open_game()
-  helpers.point_at(tab, 255.0, -48.0)
+  point_at(tab, 255.0, -48.0)
   chip = color(tab, 255.0, -64.0)
   expect (chip.r, chip.g, chip.b) == (0x1f, 0x6f, 0xb2)
-  expect helpers.stone_card(tab) == ["1000 kg", "4 sides, as planned"]
+  expect stone_card(tab) == ["1000 kg", "4 sides, as planned"]
 }
 
 test "pressing things at random never breaks the page" {
@@ -68,7 +69,7 @@ test "pressing things at random never breaks the page" {
 }
 
 test "the outlook is good news just when the stone rolls out of sight" {
-  tab = helpers.open_hill(:bank, the_three()[..2])
+  tab = open_hill(:bank, the_three()[..2])
   expect tab.count(css(".outlook")) == 1 and tab.count(css(".outlook.good")) == 0
 
   // This stone will stick in the last stretch, which the color mustn't give away.
@@ -111,7 +112,7 @@ fn expect_all_in_reach(tab: BrowserTab, width: Int, height: Int) {
 
 // Goes through every screen, before the hill has a best score and after.
 fn expect_playable(width: Int, height: Int, hill: Hill) {
-  tab = open_phone(width, height, hill)
+  tab = open_hill(hill, screen: :phone(width, height))
   for _ in 0..2 {
     for key in ["t", "t", "s", "t", "m"] {
       expect_all_in_reach(tab, width, height)
@@ -150,7 +151,7 @@ test "on larger phones, every button is in sight and clear of the rest" {
 test "on a phone, a notice covers no button" {
   set_time_limit(120s)
   (width, height) = each((320, 568), (360, 553), (390, 664), (568, 320), (844, 390))
-  tab = open_phone(width, height, :terraces, List.filled(4, :chisel(1300, 300)))
+  tab = open_hill(:terraces, List.filled(4, :chisel(1300, 300)), screen: :phone(width, height))
   for _ in 0..3 { click_at(tab, 330.0, 0.0) }
 
   for key in ["t", "t", "m"] { tab.press(key) }
@@ -165,7 +166,7 @@ test "on the smallest phones, swipes bring the last of a card's words into sight
   (width, height) = each((320, 568), (360, 553), (568, 320))
   (keys, last) =
     each(("escape", ".outlook"), ("t t", ".report p:last-of-type"), ("t t w", ".gauge"))
-  tab = open_phone(width, height, :bank, the_three())
+  tab = open_hill(:bank, the_three(), screen: :phone(width, height))
   for key in keys.split(' ') { tab.press(key) }
 
   for _ in 0..2 {

@@ -1,6 +1,7 @@
 import test_tabs
 import ./helpers {
-  choose_hill, click_at, has_chisel_at, has_plank_at, hillside, open_game, pixel, point_at, spares,
+  choose_hill, click_at, has_chisel_at, has_plank_at, hillside, open_game, pixel, point_at, settle,
+  spares,
 }
 
 with test_tabs
@@ -62,7 +63,7 @@ test "a drag that's interrupted puts the chisel back" {
 test "a chisel that's dragged up from the brink stays in the picture" {
   tab = open_game()
   tab.resize(1366, 650)
-  helpers.settle()
+  settle()
   click_at(tab, 240.0, -60.0)
   tab.pointer_down()
   point_at(tab, 240.0, -250.0)

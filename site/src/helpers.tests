@@ -1,5 +1,5 @@
 import json
-import test_tabs { BoundingBox, BrowserTab, TestColor, css, open_blank_tab, open_tab, wait }
+import test_tabs { BoundingBox, BrowserTab, TestColor, css, open_blank_tab, wait }
 import ./rules/camera { Camera }
 import ./rules/hills { Hill }
 import ./rules/layout { Layout, Piece }
@@ -9,8 +9,25 @@ import ./rules/vector { Area, Vector }
 
 pub fn hillside() -> Text { css("#hillside") }
 
-pub fn open_game() -> BrowserTab {
-  tab = open_tab("/")
+// Only a phone has a touch screen, which gets larger buttons and text than a window of its size.
+pub type Screen = desktop | window(width: Int, height: Int) | phone(width: Int, height: Int)
+
+// Opens the game as it was last saved.
+pub fn open_game() -> BrowserTab { start(open_blank_tab()) }
+
+// Opens a saved game that has nothing in it but these pieces.
+pub fn open_hill(hill: Hill, pieces: List<Piece> = [], screen: Screen = :desktop) -> BrowserTab {
+  tab = open_blank_tab()
+  if screen is :phone(_, _) { tab.add_touch_screen() }
+  if screen is :window(width, height) | :phone(width, height) { tab.resize(width, height) }
+  var kept = Progress { hill: hill.name }
+  kept.drafts[hill.name] = pieces
+  store_progress(tab, kept)
+  start(tab)
+}
+
+fn start(tab: BrowserTab) -> BrowserTab {
+  tab.visit("/")
   tab.set_frame_rate(5)
   settle()
   tab
@@ -76,42 +93,8 @@ pub fn roll_to_the_end(tab: BrowserTab) {
 
 pub fn stone_card(tab: BrowserTab) -> List<Text> { tab.texts(css(".stone-card p")) }
 
-pub fn open_last_hill(pieces: List<Piece>) -> BrowserTab { open_hill(:rise, pieces) }
-
-pub fn open_hill(hill: Hill, pieces: List<Piece>) -> BrowserTab {
-  var kept = Progress { hill: hill.name }
-  kept.drafts[hill.name] = pieces
-  tab = open_game()
-  tab.store(:local, "knocking-off-the-corners", json.encode(kept))
-  tab.reload()
-  tab
-}
-
-// A touch screen has larger buttons and larger text than a window of the same size.
-pub fn open_phone(width: Int, height: Int, hill: Hill, pieces: List<Piece> = []) -> BrowserTab {
-  var kept = Progress { hill: hill.name }
-  kept.drafts[hill.name] = pieces
-  tab = open_blank_tab()
-  tab.add_touch_screen()
-  tab.resize(width, height)
-  tab.store(:local, "knocking-off-the-corners", json.encode(kept))
-  tab.visit("/")
-  tab.set_frame_rate(5)
-  settle()
-  tab
-}
-
 pub fn area_of(box: BoundingBox) -> Area {
   Area.around(Vector(box.x, box.y), Vector(box.x + box.width, box.y + box.height))
-}
-
-pub fn saved_progress(tab: BrowserTab) -> Progress {
-  json.decode<Progress>(tab.stored(:local, "knocking-off-the-corners") else return Progress {})
-}
-
-pub fn saved_pieces(tab: BrowserTab) -> List<Piece> {
-  kept = saved_progress(tab)
-  kept.draft(kept.last_hill()).pieces
 }
 
 // Rolls the stone, and waits for the miller's plan.
@@ -119,4 +102,24 @@ pub fn ask_the_miller(tab: BrowserTab) {
   roll_to_the_end(tab)
   tab.click("Ask the miller")
   settle()
+}
+
+// This isn't taken from saved.stet, so that a change there, which would lose games, fails a test.
+pub const storage_key = "knocking-off-the-corners"
+
+// An open page hears this as it would another tab's save.
+pub fn store_progress(tab: BrowserTab, kept: Progress, is_heard: Bool = true) {
+  tab.store(:local, storage_key, json.encode(kept), is_heard: is_heard)
+}
+
+pub fn saved_text(tab: BrowserTab) -> Text? { tab.stored(:local, storage_key) }
+
+pub fn saved_progress(tab: BrowserTab) -> Progress {
+  json.decode<Progress>(saved_text(tab) else return Progress {})
+}
+
+// The pieces that are saved for the hill that's open.
+pub fn saved_pieces(tab: BrowserTab) -> List<Piece> {
+  kept = saved_progress(tab)
+  kept.draft(kept.last_hill()).pieces
 }

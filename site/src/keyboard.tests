@@ -1,5 +1,8 @@
 import test_tabs
-import ./helpers { click_at, has_chisel_at, headline, open_game, point_at, spares }
+import ./helpers {
+  choose_hill, click_at, has_chisel_at, has_stone_at, headline, hillside, open_game, point_at,
+  saved_text, settle, spares,
+}
 
 with test_tabs
 
@@ -42,47 +45,47 @@ test "keys don't reach the game while the help is open" {
 
 test "Right slides a ramp along, and Up lengthens it" {
   tab = open_game()
-  helpers.choose_hill(tab, "The Ditch")
+  choose_hill(tab, "The Ditch")
 
   // It's laid from 629 to 829.
   for key in ["r", "shift+right", "up"] { tab.press(key) }
 
-  expect (tab.stored(:local, "knocking-off-the-corners") else "").contains(`{"ramp":[639,840]}`)
+  expect (saved_text(tab) else "").contains(`{"ramp":[639,840]}`)
 }
 
 test "with no piece selected, the arrows look along the hill" {
   tab = open_game()
   tab.resize(660, 800)
-  helpers.settle()
+  settle()
   tab.press_in("How to play", "tab")
-  expect tab.is_focused(helpers.hillside())
+  expect tab.is_focused(hillside())
 
   // A tenth of the canvas is 100 units here.
   tab.press("right")
-  expect helpers.has_stone_at(tab, 86.0, -44.0)
+  expect has_stone_at(tab, 86.0, -44.0)
 
   // With a piece selected, they move only that.
   for key in ["c", "shift+left", "shift+left", "left"] { tab.press(key) }
 
-  expect helpers.has_stone_at(tab, 86.0, -44.0) and has_chisel_at(tab, 499.0, 140.0)
+  expect has_stone_at(tab, 86.0, -44.0) and has_chisel_at(tab, 499.0, 140.0)
 }
 
 test "the browser's shortcut for Forward doesn't move the selected piece" {
   tab = open_game()
   for key in ["c", "alt+right"] { tab.press(key) }
 
-  expect (tab.stored(:local, "knocking-off-the-corners") else "").contains(`{"chisel":[620,140]}`)
+  expect (saved_text(tab) else "").contains(`{"chisel":[620,140]}`)
 }
 
 test "no editing key changes the layout while Alt, Ctrl or Meta is held" {
   set_time_limit(120s)
   tab = open_game()
   tab.press("c")
-  before = tab.stored(:local, "knocking-off-the-corners")
+  before = saved_text(tab)
   for modifier in ["alt", "ctrl", "meta"] {
     for key in ["up", "down", "left", "right", "backspace", "delete", "c"] {
       tab.press("{modifier}+{key}")
-      expect tab.stored(:local, "knocking-off-the-corners") == before
+      expect saved_text(tab) == before
     }
   }
 

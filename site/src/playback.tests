@@ -1,6 +1,7 @@
 import test_tabs { becomes_true, css, wait }
 import ./helpers {
-  click_at, headline, open_game, roll_to_the_end, set_four_chisels, spares, stone_card,
+  click_at, color, headline, open_game, open_hill, roll_to_the_end, set_four_chisels, spares,
+  stone_card,
 }
 import ./rules/layout { Piece }
 import ./rules/samples { busiest_pieces, twelve_chisels }
@@ -56,7 +57,7 @@ test "the replay shows each cut in turn, and can be paused on any of them" {
 
 test "twelve chisels in one place each have their own moment in the replay" {
   set_time_limit(120s)
-  tab = helpers.open_last_hill(List.filled(12, Piece.chisel(255, -48)))
+  tab = open_hill(:rise, List.filled(12, Piece.chisel(255, -48)))
   roll_to_the_end(tab)
   tab.click("Slow replay")
   for cut in 1..=12 {
@@ -85,7 +86,7 @@ test "the gauge compares the stone's spin with what it needs" {
 }
 
 test "the gauge of a stone that's delivered ends at the mill" {
-  tab = helpers.open_hill(:terraces, [
+  tab = open_hill(:terraces, [
     :chisel(582, 160), :chisel(589, 146), :chisel(640, 180), :chisel(738, 179), :ramp(705, 973),
     :ramp(1087, 1331),
   ])
@@ -99,7 +100,7 @@ test "the gauge of a stone that's delivered ends at the mill" {
 }
 
 test "a stone that jams in a ditch isn't said to have rocked back" {
-  tab = helpers.open_last_hill(twelve_chisels())
+  tab = open_hill(:rise, twelve_chisels())
   roll_to_the_end(tab)
   expect tab.texts(css(".report p")) == ["With 16 sides, it came down hard and stopped dead."]
   tab.press("w")
@@ -107,10 +108,10 @@ test "a stone that jams in a ditch isn't said to have rocked back" {
 }
 
 test "the last hill ends in a cloud of flour, with no hill to follow" {
-  tab = helpers.open_last_hill(busiest_pieces())
-  clear_air = helpers.color(tab, 1440.0, 410.0)
+  tab = open_hill(:rise, busiest_pieces())
+  clear_air = color(tab, 1440.0, 410.0)
   roll_to_the_end(tab)
-  expect helpers.color(tab, 1440.0, 410.0).b > clear_air.b
+  expect color(tab, 1440.0, 410.0).b > clear_air.b
   expect headline(tab) == "855 kg delivered" and not tab.is_visible("Next hill")
   expect tab.is_visible("A millstone with 16 sides. The miller has never seen a finer one.")
 }

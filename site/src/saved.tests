@@ -1,8 +1,7 @@
-import json
 import test_tabs { css }
 import ./helpers {
-  choose_hill, click_at, has_chisel_at, headline, open_game, roll_to_the_end, set_four_chisels,
-  spares, stone_card,
+  choose_hill, click_at, has_chisel_at, headline, hillside, open_game, roll_to_the_end,
+  saved_progress, set_four_chisels, spares, stone_card, storage_key, store_progress,
 }
 import ./rules/progress { Progress }
 
@@ -69,7 +68,7 @@ test "whatever is pressed after another tab saves, Undo leads back to that tab's
     "Clear the hill",
     "Undo",
     "Redo",
-    helpers.hillside(),
+    hillside(),
     css("[role=tab]", text: "The Ditch"),
   )
   tab = open_game()
@@ -78,12 +77,11 @@ test "whatever is pressed after another tab saves, Undo leads back to that tab's
   var theirs = Progress {}
   theirs.drafts["bank"] = [:chisel(255, -48), :chisel(320, -50)]
   theirs.drafts["ditch"] = [:chisel(255, -48), :chisel(410, 25)]
-  tab.store(:local, "knocking-off-the-corners", json.encode(theirs), is_heard: is_heard)
+  store_progress(tab, theirs, is_heard: is_heard)
   if tab.is_enabled(control) { tab.click(control) }
   while tab.is_enabled("Undo") { tab.click("Undo") }
 
-  kept = json.decode<Progress>(tab.stored(:local, "knocking-off-the-corners") else "")
-  expect kept.drafts == theirs.drafts and spares(tab)[0] == "3 left"
+  expect saved_progress(tab).drafts == theirs.drafts and spares(tab)[0] == "3 left"
 }
 
 test "with no room to save, a layout lasts as long as the tab does" {
@@ -104,7 +102,7 @@ test "with no room to save, a layout lasts as long as the tab does" {
 
 test "a save that can't be read gives a fresh start" {
   tab = open_game()
-  tab.store(:local, "knocking-off-the-corners", `{"drafts": 7}`)
+  tab.store(:local, storage_key, `{"drafts": 7}`)
   tab.reload()
   expect headline(tab) == "Easy Bank" and spares(tab) == ["5 left"]
 }

@@ -1,9 +1,10 @@
-import json
 import test_tabs { BrowserTab, TestColor, css, wait }
-import ./helpers { color, has_chisel_at, hillside, open_hill, roll_to_the_end, stone_card }
+import ./helpers {
+  ask_the_miller, color, has_chisel_at, headline, hillside, open_game, open_hill, pixel,
+  roll_to_the_end, saved_pieces, settle, stone_card,
+}
 import ./rules/camera { Camera }
 import ./rules/layout { Layout, Piece }
-import ./rules/progress { Progress }
 import ./rules/run { Run }
 import ./rules/samples { chisels_at, four_chisels_and, last_hills_chisels, the_three }
 import ./rules/vector { Vector }
@@ -127,15 +128,15 @@ test "the stone passes in front of a spent chisel" {
 }
 
 test "the help says that each chisel cuts once" {
-  tab = helpers.open_game()
+  tab = open_game()
   tab.click("How to play")
   expect tab.has_text(css(".help"), "Each chisel cuts once")
 }
 
 // A tag is painted on the canvas, so this tells which it is by how wide its top edge is.
 fn tag_on(tab: BrowserTab, x: Int, y: Int) -> Text? {
-  helpers.settle()
-  foot = helpers.pixel(tab, F64(x) + 16.0, F64(y) - 10.0)
+  settle()
+  foot = pixel(tab, F64(x) + 16.0, F64(y) - 10.0)
   ink = TestColor { r: 0x3a, g: 0x2c, b: 0x26, a: 255 }
   if tab.color_at(hillside(), foot.x, foot.y - 25.0) != ink { return none }
   is_wide = tab.color_at(hillside(), foot.x - 42.0, foot.y - 25.0) == ink
@@ -147,7 +148,7 @@ test "a chisel at the mill's door is too far to tell, though it will cut" {
   expect tag_on(tab, 1380, 420) == "Too far to tell" and tag_on(tab, 450, 45) is none
   expect stone_card(tab) == ["859 kg", "8 sides, so far"]
   roll_to_the_end(tab)
-  expect helpers.headline(tab) == "841 kg delivered" and stone_card(tab) == ["841 kg", "9 sides"]
+  expect headline(tab) == "841 kg delivered" and stone_card(tab) == ["841 kg", "9 sides"]
 }
 
 test "it's still too far to tell when the stone will stick short of it" {
@@ -157,7 +158,7 @@ test "it's still too far to tell when the stone will stick short of it" {
   expect tag_on(tab, 1380, 420) == "Too far to tell"
   expect stone_card(tab) == ["884 kg", "8 sides, so far"]
   roll_to_the_end(tab)
-  expect helpers.headline(tab) == "Stuck, 0.9 m short" and has_chisel_at(tab, 1380.0, 420.0)
+  expect headline(tab) == "Stuck, 0.9 m short" and has_chisel_at(tab, 1380.0, 420.0)
 }
 
 test "a chisel is too far to tell from x = 1190 on" {
@@ -166,7 +167,7 @@ test "a chisel is too far to tell from x = 1190 on" {
   tab = open_hill(:bank, four_chisels_and(x, 260))
   expect tag_on(tab, x, 260) == label and stone_card(tab) == ["859 kg", sides]
   roll_to_the_end(tab)
-  expect helpers.headline(tab) == "859 kg delivered"
+  expect headline(tab) == "859 kg delivered"
 }
 
 test "no chisel is too far to tell if the stone is seen to stop" {
@@ -199,8 +200,7 @@ test "a new ramp goes where the stone was last seen, and not where it ends up" {
   expect Layout(:rise, chisels).roll().frames.any(frame => frame.pose.origin.x > 1270.0)
   tab = open_hill(:rise, chisels)
   tab.click("Add a ramp")
-  kept = tab.stored(:local, "knocking-off-the-corners") else panic("nothing was saved")
-  expect json.decode<Progress>(kept).draft(:rise).pieces.last() == Piece.ramp(1160, 1360)
+  expect saved_pieces(tab).last() == Piece.ramp(1160, 1360)
 }
 
 const chalk = TestColor { r: 0xd4, g: 0x14, b: 0x8c, a: 255 }
@@ -216,14 +216,14 @@ fn has_chalk_near(tab: BrowserTab, at: Vector) -> Bool {
 
 // The top edge of a ghost's handle.
 fn has_ghost_at(tab: BrowserTab, x: F64, y: F64) -> Bool {
-  helpers.settle()
-  has_chalk_near(tab, helpers.pixel(tab, x + 24.0, y - 5.5))
+  settle()
+  has_chalk_near(tab, pixel(tab, x + 24.0, y - 5.5))
 }
 
 test "the hillside shows only the next step, as a ghost, and only while planning" {
   set_time_limit(120s)
-  tab = open_hill(:terraces, [])
-  helpers.ask_the_miller(tab)
+  tab = open_hill(:terraces)
+  ask_the_miller(tab)
   expect has_ghost_at(tab, 437.0, 116.0) and not has_chisel_at(tab, 437.0, 116.0)
   expect not has_ghost_at(tab, 570.0, 178.0)
   tab.click("Do it")
@@ -239,9 +239,9 @@ test "the hillside shows only the next step, as a ghost, and only while planning
 test "the piece that's to be moved is circled, and no other is" {
   set_time_limit(120s)
   tab = open_hill(:bank, the_three() + [:chisel(450, 25)])
-  helpers.ask_the_miller(tab)
-  helpers.settle()
-  rings = [(469.0, 25.0), (339.0, -50.0)].map(((x, y)) => helpers.pixel(tab, x, y - 8.0))
+  ask_the_miller(tab)
+  settle()
+  rings = [(469.0, 25.0), (339.0, -50.0)].map(((x, y)) => pixel(tab, x, y - 8.0))
   expect rings.map(top => has_chalk_near(tab, top - Vector(0.0, 4.0))) == [true, false]
 }
 
@@ -250,7 +250,7 @@ test "on a phone, a step that's far down the hill is brought into view" {
   tips = chisels_at([(263, -87), (356, -27), (478, 99), (514, 114), (673, 191)])
   tab = open_hill(:ditch, tips)
   tab.resize(390, 700)
-  helpers.ask_the_miller(tab)
+  ask_the_miller(tab)
   wait(2s)
   expect tab.is_visible("Step 1 of 1") and tab.is_visible("Add a ramp at the dashed outline.")
 
@@ -265,8 +265,8 @@ const badge_paper = TestColor { r: 0xff, g: 0xf9, b: 0xec, a: 255 }
 // A number is painted on the canvas, so this returns a few of its pixels. It's none if there's no
 // badge in the usual place, which is just past the end of the handle.
 fn number_on(tab: BrowserTab, x: F64, y: F64) -> List<TestColor>? {
-  helpers.settle()
-  center = helpers.pixel(tab, x + 38.0, y) + Vector(13.0, 0.0)
+  settle()
+  center = pixel(tab, x + 38.0, y) + Vector(13.0, 0.0)
   rim = [-6.5, 6.5].map(across => tab.color_at(hillside(), center.x + across, center.y))
   if rim.any(color => color != badge_paper) { return none }
   List.filled_by(9, i => tab.color_at(hillside(), center.x - 2.0, center.y + F64(i - 4)))

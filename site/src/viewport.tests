@@ -1,14 +1,12 @@
-import json
 import test_tabs { BoundingBox, BrowserTab, TestColor, css, wait }
 import ./helpers {
-  area_of, choose_hill, color, has_chisel_at, has_stone_at, hillside, open_game, open_phone, pixel,
-  settle, spares,
+  area_of, ask_the_miller, choose_hill, click_at, color, has_chisel_at, has_stone_at, hillside,
+  open_game, open_hill, pixel, roll_to_the_end, saved_pieces, settle, spares,
 }
 import ./rules/camera { Camera }
 import ./rules/grip { ends }
 import ./rules/hills { Hill }
 import ./rules/layout { Layout, Piece }
-import ./rules/progress { Progress }
 import ./rules/run { Frame }
 import ./rules/samples { busiest_pieces, chisels_at, the_three }
 import ./rules/stone { Stone }
@@ -47,11 +45,6 @@ test "a new hill is shown whole, however the last was zoomed" {
   choose_hill(tab, "The Ditch")
   wait(2s)
   expect has_stone_at(tab, 186.0, -44.0)
-}
-
-fn saved_pieces(tab: BrowserTab) -> List<Piece> {
-  text = tab.stored(:local, "knocking-off-the-corners") else return []
-  json.decode<Progress>(text).draft(:bank).pieces
 }
 
 // The wheel turns over the middle of the canvas, and far enough to reach a limit.
@@ -106,7 +99,7 @@ test "a pinch zooms by as much as the fingers spread, and sets nothing" {
 
 test "a pinch that starts on a chisel zooms, and leaves the chisel where it is" {
   tab = open_game()
-  helpers.click_at(tab, 600.0, 195.0)
+  click_at(tab, 600.0, 195.0)
   pinch(tab, pixel(tab, 600.0, 195.0), 100.0, 200.0)
 
   // Its handle was 32 from its tip, and looks twice as far.
@@ -148,7 +141,7 @@ fn replay_first_cut(tab: BrowserTab, set_out: Layout, width: Int, height: Int) -
 test "in a short window, the replay's card doesn't hide a cut at the brink" {
   set_time_limit(120s)
   set_out = Layout(:rise, List.filled(12, Piece.chisel(240, -9)))
-  boxes = replay_first_cut(helpers.open_last_hill(set_out.pieces), set_out, 1280, 560)
+  boxes = replay_first_cut(open_hill(:rise, set_out.pieces), set_out, 1280, 560)
   cut = set_out.roll().cuts[0]
   expect boxes.shows(cut.chip_center(), cut.frame)
 }
@@ -158,7 +151,7 @@ test "in any window, the replay shows the whole stone from the brink to the mill
   (width, height) =
     each((1366, 650), (961, 450), (961, 700), (1000, 1300), (2560, 600), (390, 700), (740, 340))
   set_out = Layout(:rise, busiest_pieces())
-  boxes = replay_first_cut(helpers.open_last_hill(set_out.pieces), set_out, width, height)
+  boxes = replay_first_cut(open_hill(:rise, set_out.pieces), set_out, width, height)
   trip = set_out.roll()
   expect trip.has_arrived
 
@@ -204,12 +197,12 @@ fn open_pixels(size: Vector, covered: [Area], columns: [F64]) -> List<Vector> {
 }
 
 fn first_chisel_set(tab: BrowserTab, pixels: [Vector]) -> (Vector, Vector) {
-  count = helpers.saved_pieces(tab).size
+  count = saved_pieces(tab).size
   for at in pixels {
     tab.point_at(hillside(), at.x, at.y)
     tab.pointer_down()
     tab.pointer_up()
-    if helpers.saved_pieces(tab).get(count) is some(:chisel(x, y)) {
+    if saved_pieces(tab).get(count) is some(:chisel(x, y)) {
       tab.press("ctrl+z")
       return (at, Vector(F64(x), F64(y)))
     }
@@ -230,10 +223,10 @@ fn Sight.is_clear(self, line: (Vector, Vector), spare: F64 = 1.0) -> Bool {
 test "on a phone, no new chisel is left behind the zoom buttons" {
   set_time_limit(120s)
   (width, height) = each((390, 664), (375, 667))
-  tab = open_phone(width, height, :ditch)
+  tab = open_hill(:ditch, screen: :phone(width, height))
   for chisel in chisels_at([(680, 210), (920, 351), (900, 354)]) {
     tab.tap("Add a chisel")
-    expect helpers.saved_pieces(tab).last() == chisel
+    expect saved_pieces(tab).last() == chisel
     expect Sight.of(tab).is_clear(ends(Layout(:ditch), chisel))
   }
 }
@@ -241,13 +234,13 @@ test "on a phone, no new chisel is left behind the zoom buttons" {
 test "a piece that's added or selected is in clear view, and the view moves only if it must" {
   set_time_limit(120s)
   (width, height) = each((320, 568), (568, 320), (961, 450), (1280, 720))
-  tab = open_phone(width, height, :rise, [:chisel(1280, 450)])
+  tab = open_hill(:rise, [:chisel(1280, 450)], screen: :phone(width, height))
   tab.click("Zoom in")
   if each(true, false) { tab.click("Show all") }
   var before = Sight.of(tab)
   for (key, index) in [("c", 1), ("r", 2), ("p", 0)] {
     tab.press(key)
-    line = ends(Layout(:rise), helpers.saved_pieces(tab)[index])
+    line = ends(Layout(:rise), saved_pieces(tab)[index])
     after = Sight.of(tab)
     expect after.is_clear(line)
     if (Sight { ..after, camera: before.camera }).is_clear(line, spare: 12.0) {
@@ -281,14 +274,14 @@ fn shows_whole_hill(tab: BrowserTab, hill: Hill) -> Bool {
 test "Show all lasts through a roll, and comes back after a replay" {
   set_time_limit(120s)
   (width, height, hill) = each((390, 664, Hill.bank), (667, 331, Hill.ditch))
-  tab = open_phone(width, height, hill)
+  tab = open_hill(hill, screen: :phone(width, height))
   expect not shows_whole_hill(tab, hill)
   for button in ["Show all", "Tip the block", "Skip to the end", "Adjust"] {
     tab.tap(button)
     expect shows_whole_hill(tab, hill)
   }
 
-  helpers.roll_to_the_end(tab)
+  roll_to_the_end(tab)
   tab.tap("Slow replay")
   expect not shows_whole_hill(tab, hill)
   tab.tap("Adjust")
@@ -315,9 +308,9 @@ test "whatever view was chosen comes back after a roll and a replay, with a plan
     (true, "Zoom in, Zoom in"),
   )
 
-  tab = open_phone(width, height, :ditch)
+  tab = open_hill(:ditch, screen: :phone(width, height))
   tab.set_reduced_motion(true)
-  if has_plan { helpers.ask_the_miller(tab) }
+  if has_plan { ask_the_miller(tab) }
   for button in buttons.split_text(", ") {
     tab.click(button)
     settle()
@@ -336,10 +329,10 @@ test "whatever view was chosen comes back after a roll and a replay, with a plan
 
 test "asking the miller again brings his step back into view" {
   set_time_limit(120s)
-  tab = open_phone(390, 664, :terraces)
-  helpers.ask_the_miller(tab)
+  tab = open_hill(:terraces, screen: :phone(390, 664))
+  ask_the_miller(tab)
   tab.click("Show all")
-  helpers.ask_the_miller(tab)
+  ask_the_miller(tab)
   sight = Sight.of(tab)
   expect sight.camera.scale > 0.6 and sight.is_clear(ends(Layout(:terraces), :chisel(437, 116)))
 }
@@ -348,8 +341,8 @@ test "on the narrowest phone, the dashed outline of each step is in clear view" 
   set_time_limit(120s)
   steps = chisels_at([(361, 38), (478, 110), (668, 173)])
   taken = each(0..3)
-  tab = open_phone(320, 568, :bank)
-  helpers.ask_the_miller(tab)
+  tab = open_hill(:bank, screen: :phone(320, 568))
+  ask_the_miller(tab)
   for _ in 0..taken {
     tab.tap("Do it")
     settle()
@@ -369,20 +362,20 @@ test "on a short phone, a hill opens with the whole block and its first chisels 
   set_time_limit(120s)
   (width, height) = each((375, 553), (360, 560))
   chisels = the_three()[..2]
-  sight = Sight.of(open_phone(width, height, :ditch, chisels))
+  sight = Sight.of(open_hill(:ditch, chisels, screen: :phone(width, height)))
   expect shows_block(sight) and chisels.all(chisel => sight.is_clear(ends(Layout(:ditch), chisel)))
 }
 
 test "on the narrowest phone, the first hill opens with the whole block in the picture" {
   set_time_limit(120s)
-  expect shows_block(Sight.of(open_phone(320, 568, :bank)))
+  expect shows_block(Sight.of(open_hill(:bank, screen: :phone(320, 568))))
 }
 
 // The hills' toolbars differ in height, and so do their canvases.
 test "on the smallest phones, each hill opens on the whole block, whatever was shown before" {
   set_time_limit(120s)
   (width, height) = each((320, 568), (360, 553), (568, 320))
-  tab = open_phone(width, height, :rise)
+  tab = open_hill(:rise, screen: :phone(width, height))
   for hill in Hill.all {
     tab.press("t")
     settle()

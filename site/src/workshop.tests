@@ -1,6 +1,7 @@
 import test_tabs { BrowserTab, TestColor, css, wait }
 import ./helpers {
-  ask_the_miller, has_chisel_at, headline, open_game, open_hill, saved_pieces, stone_card,
+  ask_the_miller, has_chisel_at, headline, hillside, open_game, open_hill, point_at, saved_pieces,
+  stone_card,
 }
 import ./rules/camera { Camera }
 import ./rules/samples { chisels_at, twelve_chisels }
@@ -72,7 +73,7 @@ test "the player's chisels keep their order, which doesn't sway him" {
 
 test "he sets a chisel even if it gets the stone no further, until there's none left" {
   set_time_limit(120s)
-  tab = open_hill(:terraces, [])
+  tab = open_hill(:terraces)
   for meters in ["8.6", "7.8", "7.8", "7.8"] {
     tab.click("Add a chisel")
     expect figures(tab).ends_with(", {meters} m short.")
@@ -85,7 +86,7 @@ test "he sets a chisel even if it gets the stone no further, until there's none 
 
 test "an aimed chisel ends the miller's plan" {
   set_time_limit(120s)
-  tab = open_hill(:terraces, [])
+  tab = open_hill(:terraces)
   ask_the_miller(tab)
   expect headline(tab) == "Step 1 of 4"
   tab.click("Add a chisel")
@@ -106,10 +107,9 @@ test "he finds a place for the twelfth chisel on a crowded hill" {
 test "a press in the middle of a drag aims for the layout without the drag" {
   set_time_limit(120s)
   tab = open_hill(:bank, [:chisel(620, 140)])
-  helpers.settle()
-  helpers.point_at(tab, 630.0, 140.0)
+  point_at(tab, 630.0, 140.0)
   tab.pointer_down()
-  helpers.point_at(tab, 630.0, 60.0)
+  point_at(tab, 630.0, 60.0)
   expect stone_card(tab)[0] == "1000 kg"
   tab.press("c")
   tab.pointer_up()
@@ -125,13 +125,12 @@ test "on a phone, a chisel that's aimed far down the hill is brought into view" 
   wait(2s)
 
   // The view has moved to the middle of the chisel at (980, 319), and shows its red handle.
-  box = tab.bounding_box(helpers.hillside())
+  box = tab.bounding_box(hillside())
   home = Camera.home(Vector(box.width.round(), box.height.round()))
   handle = Vector(1012.0, 319.0)
   at = home.aimed(Vector(999.0, 319.0), home.scale).to_pixel(handle)
   expect not home.shows(handle)
-  expect tab.color_at(helpers.hillside(), at.x, at.y)
-    == TestColor { r: 0xa8, g: 0x3f, b: 0x28, a: 255 }
+  expect tab.color_at(hillside(), at.x, at.y) == TestColor { r: 0xa8, g: 0x3f, b: 0x28, a: 255 }
 }
 
 test "the help says that the button aims" {
