@@ -1,8 +1,9 @@
 import test_tabs { BrowserTab, css }
 import ./helpers {
-  area_of, ask_the_miller, choose_hill, click_at, headline, open_game, open_hill, point_at,
-  roll_to_the_end, saved_pieces, saved_progress, settle, store_progress,
+  ask_the_miller, choose_hill, headline, open_game, open_hill, roll_to_the_end, saved_pieces,
+  saved_progress, settle, store_progress,
 }
+import ./picture { area_of, click_at, point_at }
 import ./rules/hills { Hill }
 import ./rules/samples { chisels_at, near_miss, the_three, twelve_chisels }
 

@@ -1,8 +1,6 @@
 import test_tabs { BrowserTab, css, wait }
-import ./helpers {
-  area_of, choose_hill, click_at, color, has_stone_at, headline, open_game, open_hill, point_at,
-  settle, stone_card,
-}
+import ./helpers { choose_hill, headline, open_game, open_hill, settle, stone_card }
+import ./picture { area_of, click_at, color, has_stone_at, point_at }
 import ./rules/hills { Hill }
 import ./rules/samples { the_three }
 import ./rules/vector { Area, Vector }

@@ -1,8 +1,6 @@
 import test_tabs
-import ./helpers {
-  choose_hill, click_at, has_chisel_at, has_plank_at, hillside, open_game, pixel, point_at, settle,
-  spares,
-}
+import ./helpers { choose_hill, open_game, settle, spares }
+import ./picture { click_at, has_chisel_at, has_plank_at, hillside, pixel, point_at }
 
 with test_tabs
 

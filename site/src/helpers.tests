@@ -1,13 +1,11 @@
+// How tests open the page, work its controls, and read its cards and its storage.
 import json
-import test_tabs { BoundingBox, BrowserTab, TestColor, css, open_blank_tab, wait }
-import ./rules/camera { Camera }
+import test_tabs { BrowserTab, css, open_blank_tab, wait }
+import ./picture { click_at }
 import ./rules/hills { Hill }
 import ./rules/layout { Layout, Piece }
 import ./rules/progress { Progress }
 import ./rules/samples { the_four }
-import ./rules/vector { Area, Vector }
-
-pub fn hillside() -> Text { css("#hillside") }
 
 // Only a phone has a touch screen, which gets larger buttons and text than a window of its size.
 pub type Screen = desktop | window(width: Int, height: Int) | phone(width: Int, height: Int)
@@ -36,44 +34,7 @@ fn start(tab: BrowserTab) -> BrowserTab {
 // Waits for the canvas to be painted.
 pub fn settle() { wait(450ms) }
 
-// Where a point of the world is on the canvas, until someone pans or zooms.
-pub fn pixel(tab: BrowserTab, x: F64, y: F64) -> Vector {
-  box = tab.bounding_box(hillside())
-  Camera.home(Vector(box.width.round(), box.height.round())).to_pixel(Vector(x, y))
-}
-
-pub fn color(tab: BrowserTab, x: F64, y: F64) -> TestColor {
-  settle()
-  at = pixel(tab, x, y)
-  tab.color_at(hillside(), at.x, at.y)
-}
-
-// Whether the dark eye in the middle of the stone is drawn here.
-pub fn has_stone_at(tab: BrowserTab, x: F64, y: F64) -> Bool {
-  color(tab, x, y) == TestColor { r: 0x5d, g: 0x51, b: 0x48, a: 255 }
-}
-
 pub fn headline(tab: BrowserTab) -> Text { tab.texts(css(".report h2")).join("") }
-
-pub fn point_at(tab: BrowserTab, x: F64, y: F64) {
-  at = pixel(tab, x, y)
-  tab.point_at(hillside(), at.x, at.y)
-}
-
-pub fn click_at(tab: BrowserTab, x: F64, y: F64) {
-  point_at(tab, x, y)
-  tab.pointer_down()
-  tab.pointer_up()
-}
-
-// This looks for the red handle, which is to the right of the tip.
-pub fn has_chisel_at(tab: BrowserTab, x: F64, y: F64) -> Bool {
-  color(tab, x + 32.0, y) == TestColor { r: 0xa8, g: 0x3f, b: 0x28, a: 255 }
-}
-
-pub fn has_plank_at(tab: BrowserTab, x: F64, y: F64) -> Bool {
-  color(tab, x, y + 5.0) == TestColor { r: 0xe0, g: 0xb1, b: 0x72, a: 255 }
-}
 
 pub fn spares(tab: BrowserTab) -> List<Text> { tab.texts(css(".spare")) }
 
@@ -92,10 +53,6 @@ pub fn roll_to_the_end(tab: BrowserTab) {
 }
 
 pub fn stone_card(tab: BrowserTab) -> List<Text> { tab.texts(css(".stone-card p")) }
-
-pub fn area_of(box: BoundingBox) -> Area {
-  Area.around(Vector(box.x, box.y), Vector(box.x + box.width, box.y + box.height))
-}
 
 // Rolls the stone, and waits for the miller's plan.
 pub fn ask_the_miller(tab: BrowserTab) {

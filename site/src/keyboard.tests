@@ -1,8 +1,6 @@
 import test_tabs
-import ./helpers {
-  choose_hill, click_at, has_chisel_at, has_stone_at, headline, hillside, open_game, point_at,
-  saved_text, settle, spares,
-}
+import ./helpers { choose_hill, headline, open_game, saved_text, settle, spares }
+import ./picture { click_at, has_chisel_at, has_stone_at, hillside, point_at }
 
 with test_tabs
 

@@ -1,8 +1,8 @@
 import test_tabs { becomes_true, css, wait }
 import ./helpers {
-  click_at, color, headline, open_game, open_hill, roll_to_the_end, set_four_chisels, spares,
-  stone_card,
+  headline, open_game, open_hill, roll_to_the_end, set_four_chisels, spares, stone_card,
 }
+import ./picture { click_at, color }
 import ./rules/layout { Piece }
 import ./rules/samples { busiest_pieces, twelve_chisels }
 

@@ -1,8 +1,9 @@
 import test_tabs { css }
 import ./helpers {
-  choose_hill, click_at, has_chisel_at, headline, hillside, open_game, roll_to_the_end,
-  saved_progress, set_four_chisels, spares, stone_card, storage_key, store_progress,
+  choose_hill, headline, open_game, roll_to_the_end, saved_progress, set_four_chisels, spares,
+  stone_card, storage_key, store_progress,
 }
+import ./picture { click_at, has_chisel_at, hillside }
 import ./rules/progress { Progress }
 
 with test_tabs

@@ -1,9 +1,8 @@
 import test_tabs { BrowserTab, TestColor, css, wait }
 import ./helpers {
-  ask_the_miller, color, has_chisel_at, headline, hillside, open_game, open_hill, pixel,
-  roll_to_the_end, saved_pieces, settle, stone_card,
+  ask_the_miller, headline, open_game, open_hill, roll_to_the_end, saved_pieces, settle, stone_card,
 }
-import ./rules/camera { Camera }
+import ./picture { Picture, color, has_chisel_at, hillside, pixel, sharp_handle }
 import ./rules/layout { Layout, Piece }
 import ./rules/run { Run }
 import ./rules/samples { chisels_at, four_chisels_and, last_hills_chisels, the_three }
@@ -24,7 +23,6 @@ test "after a roll, only the chisel that missed is sharp, and Adjust sharpens th
   expect tips.all(tip => has_chisel_at(tab, tip.x, tip.y))
 }
 
-const sharp_handle = TestColor { r: 0xa8, g: 0x3f, b: 0x28, a: 255 }
 const dull_handle = TestColor { r: 0x8a, g: 0x82, b: 0x79, a: 255 }
 const dull_blade = TestColor { r: 0x6b, g: 0x6f, b: 0x72, a: 255 }
 
@@ -36,30 +34,17 @@ fn open_replay(set_out: Layout, width: Int, height: Int) -> BrowserTab {
   tab
 }
 
-// A paused replay, once the camera has caught up with the stone.
-data Still { tab: BrowserTab, time: F64, camera: Camera }
-
-fn Still.at(tab: BrowserTab, trip: Run, time: F64) -> Still {
-  wait(2s)
-  box = tab.bounding_box(hillside())
-  size = Vector(box.width.round(), box.height.round())
-  Still { tab, time, camera: Camera.close_up(size, trip.frame_at(time).pose.origin) }
-}
-
-fn drag_timeline(tab: BrowserTab, trip: Run, time: F64) -> Still {
-  thousandths = (time / trip.duration() * 1000.0).round().to_int_clamped()
+// The timeline goes in thousandths, so this also returns the time at which it stopped.
+fn drag_timeline(tab: BrowserTab, trip: Run, wanted: F64) -> (Picture, F64) {
+  thousandths = (wanted / trip.duration() * 1000.0).round().to_int_clamped()
   tab.type("Moment in the replay", "{thousandths}")
-  Still.at(tab, trip, F64(thousandths) / 1000.0 * trip.duration())
-}
-
-fn Still.color(self, point: Vector) -> TestColor {
-  at = @camera.to_pixel(point)
-  @tab.color_at(hillside(), at.x, at.y)
+  time = F64(thousandths) / 1000.0 * trip.duration()
+  (Picture.in_replay(tab, trip.frame_at(time)), time)
 }
 
 // This looks in several places, since a spark or the plumb line may cross the handle.
-fn Still.has_level_handle(self, tip: Vector, color: TestColor) -> Bool {
-  [25.0, 30.0, 35.0].any(along => @color(tip + Vector(along, 0.0)) == color)
+fn has_level_handle(still: Picture, tip: Vector, color: TestColor) -> Bool {
+  [25.0, 30.0, 35.0].any(along => still.color(tip + Vector(along, 0.0)) == color)
 }
 
 test "between cuts 2 and 3, two chisels are spent, and back at the start none is" {
@@ -69,11 +54,11 @@ test "between cuts 2 and 3, two chisels are spent, and back at the start none is
 
   // This window is wide enough to show all five. The cuts come at 0.26, 1.19, 1.76 and 1.93.
   tab = open_replay(set_out, 1600, 500)
-  between = drag_timeline(tab, trip, 1.5)
-  expect tips.map(tip => between.has_level_handle(tip, sharp_handle))
+  (between, _) = drag_timeline(tab, trip, 1.5)
+  expect tips.map(tip => has_level_handle(between, tip, sharp_handle))
     == [false, false, true, true, true]
-  start = drag_timeline(tab, trip, 0.0)
-  expect tips.all(tip => start.has_level_handle(tip, sharp_handle))
+  (start, _) = drag_timeline(tab, trip, 0.0)
+  expect tips.all(tip => has_level_handle(start, tip, sharp_handle))
 }
 
 test "whichever way the timeline is dragged, a chisel looks sharp just until it has cut" {
@@ -90,11 +75,11 @@ test "whichever way the timeline is dragged, a chisel looks sharp just until it 
   tab = open_replay(set_out, width, height)
   moments = trip.cuts.flat_map(cut => [cut.frame.time - 0.01, cut.frame.time + 0.01])
   for moment in moments + moments.reversed() {
-    still = drag_timeline(tab, trip, moment)
+    (still, time) = drag_timeline(tab, trip, moment)
     for chisel, tip in tips {
       if not still.camera.shows(tip + Vector(30.0, 0.0)) { continue }
-      has_cut = trip.cuts.any(cut => cut.chisel == chisel and cut.frame.time <= still.time)
-      expect still.has_level_handle(tip, sharp_handle) == not has_cut
+      has_cut = trip.cuts.any(cut => cut.chisel == chisel and cut.frame.time <= time)
+      expect has_level_handle(still, tip, sharp_handle) == not has_cut
     }
   }
 }
@@ -109,10 +94,10 @@ test "a chisel is dull but still in place at its cut, and then swings down" {
   (width, height) = each((1366, 650), (390, 700))
   tab = open_replay(set_out, width, height)
   tab.click("Show cut 1")
-  at_cut = Still.at(tab, trip, trip.cuts[0].frame.time)
-  expect at_cut.has_level_handle(tip, dull_handle)
+  at_cut = Picture.in_replay(tab, trip.frame_at(trip.cuts[0].frame.time))
+  expect has_level_handle(at_cut, tip, dull_handle)
   expect at_cut.color(tip + Vector(9.0, -1.0)) == dull_blade
-  later = drag_timeline(tab, trip, 1.7)
+  (later, _) = drag_timeline(tab, trip, 1.7)
   expect later.color(tip + Vector(9.0, -1.0)) != dull_blade
   expect later.color(hanging_blade(tip)) == dull_blade
 }
@@ -122,7 +107,7 @@ test "the stone passes in front of a spent chisel" {
   set_out = Layout(:bank, four_chisels_and(700, 100))
   trip = set_out.roll()
   tab = open_replay(set_out, 1366, 650)
-  still = drag_timeline(tab, trip, 1.25)
+  (still, _) = drag_timeline(tab, trip, 1.25)
   bare_stone = TestColor { r: 0xdd, g: 0xd6, b: 0xc6, a: 255 }
   expect still.color(hanging_blade(Vector(255.0, -48.0))) == bare_stone
 }
@@ -255,9 +240,8 @@ test "on a phone, a step that's far down the hill is brought into view" {
   expect tab.is_visible("Step 1 of 1") and tab.is_visible("Add a ramp at the dashed outline.")
 
   // The ramp goes from (660, 292.5) to (940, 390), so its middle is now the canvas's.
-  box = tab.bounding_box(hillside())
-  expect not Camera.home(Vector(box.width, box.height)).shows(Vector(800.0, 341.0))
-  expect has_chalk_near(tab, Vector(box.width, box.height) / 2.0)
+  home = Picture.at_home(tab).camera
+  expect not home.shows(Vector(800.0, 341.0)) and has_chalk_near(tab, home.size / 2.0)
 }
 
 const badge_paper = TestColor { r: 0xff, g: 0xf9, b: 0xec, a: 255 }

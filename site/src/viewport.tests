@@ -1,16 +1,14 @@
-import test_tabs { BoundingBox, BrowserTab, TestColor, css, wait }
+import test_tabs { BrowserTab, TestColor, css, wait }
 import ./helpers {
-  area_of, ask_the_miller, choose_hill, click_at, color, has_chisel_at, has_stone_at, hillside,
-  open_game, open_hill, pixel, roll_to_the_end, saved_pieces, settle, spares,
+  ask_the_miller, choose_hill, open_game, open_hill, roll_to_the_end, saved_pieces, settle, spares,
 }
-import ./rules/camera { Camera }
+import ./picture { Picture, click_at, click_pixel, has_chisel_at, has_stone_at, hillside, pixel }
 import ./rules/grip { ends }
 import ./rules/hills { Hill }
 import ./rules/layout { Layout, Piece }
-import ./rules/run { Frame }
 import ./rules/samples { busiest_pieces, chisels_at, the_three }
 import ./rules/stone { Stone }
-import ./rules/vector { Area, Vector }
+import ./rules/vector { Vector }
 
 with test_tabs
 
@@ -59,10 +57,7 @@ test "the wheel zooms in to four pixels a unit, and out again to the whole hill"
 
   // The middle of the canvas is still at (815, 195). Its height isn't a whole number of pixels, and
   // the wheel's position is, so y may be one out.
-  middle = pixel(tab, 815.0, 195.0)
-  tab.point_at(hillside(), middle.x - 200.0, middle.y + 80.0)
-  tab.pointer_down()
-  tab.pointer_up()
+  click_pixel(tab, pixel(tab, 815.0, 195.0) + Vector(-200.0, 80.0))
   expect saved_pieces(tab) is [:chisel(765, 214..=216)] and not has_stone_at(tab, 186.0, -44.0)
   spin_wheel(tab, 200.0)
   expect has_stone_at(tab, 186.0, -44.0) and has_chisel_at(tab, 765.0, 215.0)
@@ -106,44 +101,26 @@ test "a pinch that starts on a chisel zooms, and leaves the chisel where it is" 
   expect has_chisel_at(tab, 632.0, 195.0) and saved_pieces(tab) == [:chisel(600, 195)]
 }
 
-// What's on the screen during a replay.
-data Boxes { canvas: BoundingBox, cards: List<BoundingBox> }
-
-fn Boxes.pixel_of(self, point: Vector, frame: Frame) -> Vector {
-  size = Vector(@canvas.width.round(), @canvas.height.round())
-  Camera.close_up(size, frame.pose.origin).to_pixel(frame.pose.place(point))
-}
-
-fn Boxes.shows(self, point: Vector, frame: Frame) -> Bool {
-  at = @pixel_of(point, frame)
-  spot = BoundingBox { x: @canvas.x + at.x, y: @canvas.y + at.y, width: 1.0, height: 1.0 }
-  spot.overlaps(@canvas) and not @cards.any(card => card.overlaps(spot))
-}
-
-fn replay_first_cut(tab: BrowserTab, set_out: Layout, width: Int, height: Int) -> Boxes {
+fn replay_first_cut(set_out: Layout, width: Int, height: Int) -> Picture {
+  tab = open_hill(set_out.hill, set_out.pieces)
   for key in ["t", "t", "s"] { tab.press(key) }
 
   tab.click("Show cut 1")
   tab.resize(width, height)
-  wait(2s)
-  boxes = Boxes {
-    canvas: tab.bounding_box(hillside()),
-    cards: tab.bounding_boxes(css(".report, .stone-card")),
-  }
-
-  // The green dot at the stone's center shows that the page draws it where `pixel_of` says.
   cut = set_out.roll().cuts[0]
-  dot = boxes.pixel_of(cut.rest.center, cut.frame)
-  expect tab.color_at(hillside(), dot.x, dot.y) == TestColor { r: 0x22, g: 0x70, b: 0x3a, a: 255 }
-  boxes
+  still = Picture.in_replay(tab, cut.frame)
+
+  // The green dot at the stone's center shows that the page's camera is the picture's.
+  expect still.color(cut.frame.pose.place(cut.rest.center))
+    == TestColor { r: 0x22, g: 0x70, b: 0x3a, a: 255 }
+  still
 }
 
 test "in a short window, the replay's card doesn't hide a cut at the brink" {
   set_time_limit(120s)
   set_out = Layout(:rise, List.filled(12, Piece.chisel(240, -9)))
-  boxes = replay_first_cut(open_hill(:rise, set_out.pieces), set_out, 1280, 560)
-  cut = set_out.roll().cuts[0]
-  expect boxes.shows(cut.chip_center(), cut.frame)
+  still = replay_first_cut(set_out, 1280, 560)
+  expect still.shows(set_out.roll().cuts[0].place())
 }
 
 test "in any window, the replay shows the whole stone from the brink to the mill" {
@@ -151,73 +128,15 @@ test "in any window, the replay shows the whole stone from the brink to the mill
   (width, height) =
     each((1366, 650), (961, 450), (961, 700), (1000, 1300), (2560, 600), (390, 700), (740, 340))
   set_out = Layout(:rise, busiest_pieces())
-  boxes = replay_first_cut(open_hill(:rise, set_out.pieces), set_out, width, height)
+  still = replay_first_cut(set_out, width, height)
   trip = set_out.roll()
   expect trip.has_arrived
 
   // Every chip was once inside the uncut block.
   for frame in trip.frames {
-    expect Stone.block().corners.all(corner => boxes.shows(corner, frame))
+    later = still.close_up(frame)
+    expect Stone.block().corners.all(corner => later.shows(frame.pose.place(corner)))
   }
-}
-
-fn picture_size(tab: BrowserTab) -> Vector {
-  box = tab.bounding_box(hillside())
-  Vector(box.width.round(), box.height.round())
-}
-
-// What the player can see of the hill. `covered` is in the canvas's pixels.
-data Sight { camera: Camera, covered: List<Area> }
-
-// Waits for the camera to come to rest, and finds it to within a pixel or two, by setting a chisel
-// at two pixels and seeing where each is saved. Both are undone.
-fn Sight.of(tab: BrowserTab) -> Sight {
-  wait(2s)
-  (size, corner) = (picture_size(tab), area_of(tab.bounding_box(hillside())).low)
-  covered = tab.bounding_boxes(css(".stage button, .report, .stone-card")).map(box => {
-    Area { low: area_of(box).low - corner, high: area_of(box).high - corner }
-  })
-
-  (left_pixel, left) = first_chisel_set(tab, open_pixels(size, covered, [0.38, 0.25, 0.1]))
-  (right_pixel, right) = first_chisel_set(tab, open_pixels(size, covered, [0.68, 0.55, 0.9]))
-  scale = left_pixel.distance_to(right_pixel) / left.distance_to(right)
-  Sight {
-    camera: Camera { size, center: left + (size / 2.0 - left_pixel) / scale, scale },
-    covered,
-  }
-}
-
-fn open_pixels(size: Vector, covered: [Area], columns: [F64]) -> List<Vector> {
-  rows = [0.4, 0.55, 0.25, 0.7, 0.1, 0.85]
-  columns
-    .flat_map(
-      across => rows.map(down => Vector((size.x * across).round(), (size.y * down).round()))
-    )
-    .filter(at => not covered.any(cover => cover.overlaps(Area.around(at, at, margin: 4.0))))
-}
-
-fn first_chisel_set(tab: BrowserTab, pixels: [Vector]) -> (Vector, Vector) {
-  count = saved_pieces(tab).size
-  for at in pixels {
-    tab.point_at(hillside(), at.x, at.y)
-    tab.pointer_down()
-    tab.pointer_up()
-    if saved_pieces(tab).get(count) is some(:chisel(x, y)) {
-      tab.press("ctrl+z")
-      return (at, Vector(F64(x), F64(y)))
-    }
-  }
-
-  panic("the track isn't in view")
-}
-
-// Whether the line is all in the picture and uncovered, with this many pixels to spare.
-fn Sight.is_clear(self, line: (Vector, Vector), spare: F64 = 1.0) -> Bool {
-  List.filled_by(21, i => @camera.to_pixel(line.0.toward(line.1, F64(i) / 20.0))).all(at => {
-    spot = Area.around(at, at, margin: spare)
-    Area.around(Vector {}, @camera.size).holds(spot)
-      and not @covered.any(cover => cover.overlaps(spot))
-  })
 }
 
 test "on a phone, no new chisel is left behind the zoom buttons" {
@@ -227,7 +146,7 @@ test "on a phone, no new chisel is left behind the zoom buttons" {
   for chisel in chisels_at([(680, 210), (920, 351), (900, 354)]) {
     tab.tap("Add a chisel")
     expect saved_pieces(tab).last() == chisel
-    expect Sight.of(tab).is_clear(ends(Layout(:ditch), chisel))
+    expect Picture.surveyed(tab).shows_line(ends(Layout(:ditch), chisel))
   }
 }
 
@@ -237,13 +156,13 @@ test "a piece that's added or selected is in clear view, and the view moves only
   tab = open_hill(:rise, [:chisel(1280, 450)], screen: :phone(width, height))
   tab.click("Zoom in")
   if each(true, false) { tab.click("Show all") }
-  var before = Sight.of(tab)
+  var before = Picture.surveyed(tab)
   for (key, index) in [("c", 1), ("r", 2), ("p", 0)] {
     tab.press(key)
     line = ends(Layout(:rise), saved_pieces(tab)[index])
-    after = Sight.of(tab)
-    expect after.is_clear(line)
-    if (Sight { ..after, camera: before.camera }).is_clear(line, spare: 12.0) {
+    after = Picture.surveyed(tab)
+    expect after.shows_line(line)
+    if (Picture { ..after, camera: before.camera }).shows_line(line, spare: 12.0) {
       for end in [line.0, line.1] {
         expect after.camera.to_pixel(end).distance_to(before.camera.to_pixel(end)) < 4.0
       }
@@ -256,7 +175,8 @@ test "a piece that's added or selected is in clear view, and the view moves only
 // The mason's tree and the mill's wall are where the widest view has them.
 fn shows_whole_hill(tab: BrowserTab, hill: Hill) -> Bool {
   wait(2s)
-  widest = Camera.home(picture_size(tab)).aimed(Vector {}, 0.0)
+  home = Picture.at_home(tab)
+  widest = Picture { ..home, camera: home.camera.aimed(Vector {}, 0.0) }
   marks = [
     (Vector(52.0, -68.0), TestColor { r: 0x7d, g: 0x56, b: 0x38, a: 255 }),
     (
@@ -265,10 +185,7 @@ fn shows_whole_hill(tab: BrowserTab, hill: Hill) -> Bool {
     ),
   ]
 
-  marks.all(((point, color)) => {
-    at = widest.to_pixel(point)
-    tab.color_at(hillside(), at.x, at.y) == color
-  })
+  marks.all(((point, paint)) => widest.color(point) == paint)
 }
 
 test "Show all lasts through a roll, and comes back after a replay" {
@@ -291,7 +208,7 @@ test "Show all lasts through a roll, and comes back after a replay" {
 // Pixels from all over the picture, once the camera has come to rest.
 fn glimpse(tab: BrowserTab) -> List<TestColor> {
   wait(4s)
-  size = picture_size(tab)
+  size = Picture.at_home(tab).camera.size
   List.filled_by(200, i => {
     tab.color_at(hillside(), size.x * F64(i % 20) / 20.0, size.y * F64(i / 20) / 10.0)
   })
@@ -333,8 +250,8 @@ test "asking the miller again brings his step back into view" {
   ask_the_miller(tab)
   tab.click("Show all")
   ask_the_miller(tab)
-  sight = Sight.of(tab)
-  expect sight.camera.scale > 0.6 and sight.is_clear(ends(Layout(:terraces), :chisel(437, 116)))
+  seen = Picture.surveyed(tab)
+  expect seen.camera.scale > 0.6 and seen.shows_line(ends(Layout(:terraces), :chisel(437, 116)))
 }
 
 test "on the narrowest phone, the dashed outline of each step is in clear view" {
@@ -348,13 +265,13 @@ test "on the narrowest phone, the dashed outline of each step is in clear view" 
     settle()
   }
 
-  expect Sight.of(tab).is_clear(ends(Layout(:bank), steps[taken]), spare: 8.0)
+  expect Picture.surveyed(tab).shows_line(ends(Layout(:bank), steps[taken]), spare: 8.0)
 }
 
 // The block is 88 across, and waits with its middle at (186, -44).
-fn shows_block(sight: Sight) -> Bool {
+fn shows_block(seen: Picture) -> Bool {
   Stone.block().corners.all(corner => {
-    sight.is_clear((Vector(186.0, -44.0), Vector(186.0, -44.0) + corner))
+    seen.shows_line((Vector(186.0, -44.0), Vector(186.0, -44.0) + corner))
   })
 }
 
@@ -362,13 +279,13 @@ test "on a short phone, a hill opens with the whole block and its first chisels 
   set_time_limit(120s)
   (width, height) = each((375, 553), (360, 560))
   chisels = the_three()[..2]
-  sight = Sight.of(open_hill(:ditch, chisels, screen: :phone(width, height)))
-  expect shows_block(sight) and chisels.all(chisel => sight.is_clear(ends(Layout(:ditch), chisel)))
+  seen = Picture.surveyed(open_hill(:ditch, chisels, screen: :phone(width, height)))
+  expect shows_block(seen) and chisels.all(chisel => seen.shows_line(ends(Layout(:ditch), chisel)))
 }
 
 test "on the narrowest phone, the first hill opens with the whole block in the picture" {
   set_time_limit(120s)
-  expect shows_block(Sight.of(open_hill(:bank, screen: :phone(320, 568))))
+  expect shows_block(Picture.surveyed(open_hill(:bank, screen: :phone(320, 568))))
 }
 
 // The hills' toolbars differ in height, and so do their canvases.
@@ -380,7 +297,7 @@ test "on the smallest phones, each hill opens on the whole block, whatever was s
     tab.press("t")
     settle()
     choose_hill(tab, hill.title)
-    expect shows_block(Sight.of(tab))
+    expect shows_block(Picture.surveyed(tab))
     tab.click("Zoom in")
   }
 }

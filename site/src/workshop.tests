@@ -1,9 +1,6 @@
-import test_tabs { BrowserTab, TestColor, css, wait }
-import ./helpers {
-  ask_the_miller, has_chisel_at, headline, hillside, open_game, open_hill, point_at, saved_pieces,
-  stone_card,
-}
-import ./rules/camera { Camera }
+import test_tabs { BrowserTab, css, wait }
+import ./helpers { ask_the_miller, headline, open_game, open_hill, saved_pieces, stone_card }
+import ./picture { Picture, has_chisel_at, point_at, sharp_handle }
 import ./rules/samples { chisels_at, twelve_chisels }
 
 with test_tabs
@@ -125,12 +122,10 @@ test "on a phone, a chisel that's aimed far down the hill is brought into view" 
   wait(2s)
 
   // The view has moved to the middle of the chisel at (980, 319), and shows its red handle.
-  box = tab.bounding_box(hillside())
-  home = Camera.home(Vector(box.width.round(), box.height.round()))
+  home = Picture.at_home(tab)
+  moved = Picture { ..home, camera: home.camera.aimed(Vector(999.0, 319.0), home.camera.scale) }
   handle = Vector(1012.0, 319.0)
-  at = home.aimed(Vector(999.0, 319.0), home.scale).to_pixel(handle)
-  expect not home.shows(handle)
-  expect tab.color_at(hillside(), at.x, at.y) == TestColor { r: 0xa8, g: 0x3f, b: 0x28, a: 255 }
+  expect not home.camera.shows(handle) and moved.color(handle) == sharp_handle
 }
 
 test "the help says that the button aims" {

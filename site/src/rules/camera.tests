@@ -119,8 +119,7 @@ test "both ends of any step are brought into view, clear of the cards" (
   start = Camera.home(size).aimed(mill, F64(zoom) / 60.0)
   seen = start.showing(tips.map(((tip, end)) => Area.around(tip, end, margin: 10.0)), covers)
   for point in tips.flat_map(((tip, end)) => [tip, end]) {
-    spot = Area.around(seen.to_pixel(point), seen.to_pixel(point), margin: 1.0)
-    expect seen.shows(point) and not covers.any(cover => cover.overlaps(spot))
+    expect seen.shows(point) and is_uncovered(seen, covers, point, 1.0)
   }
 }
 
@@ -133,13 +132,15 @@ test "on the smallest canvas, a move along the whole hill is kept clear of the z
   expect seen.to_pixel(bottom).x < 208.0 or seen.to_pixel(bottom).y < 88.0
 }
 
-// Whether every point of the line is on the canvas and uncovered, with this many pixels to spare.
-fn is_clear(seen: Camera, line: (Vector, Vector), spare: F64) -> Bool {
-  List.filled_by(101, i => seen.to_pixel(line.0.toward(line.1, F64(i) / 100.0))).all(at => {
-    spot = Area.around(at, at, margin: spare)
-    Area.around(Vector {}, seen.size).holds(spot)
-      and not covers_on(seen.size).any(cover => cover.overlaps(spot))
-  })
+// Whether the point is on the canvas and behind no cover, with this many pixels to spare.
+pub fn is_uncovered(seen: Camera, covers: [Area], point: Vector, spare: F64) -> Bool {
+  spot = Area.around(seen.to_pixel(point), seen.to_pixel(point), margin: spare)
+  Area.around(Vector {}, seen.size).holds(spot) and not covers.any(cover => cover.overlaps(spot))
+}
+
+pub fn is_line_uncovered(seen: Camera, covers: [Area], line: (Vector, Vector), spare: F64) -> Bool {
+  points = List.filled_by(101, i => line.0.toward(line.1, F64(i) / 100.0))
+  points.all(point => is_uncovered(seen, covers, point, spare))
 }
 
 test "on any canvas and from any view, a piece is uncovered, and a clear one leaves the view alone" (
@@ -150,16 +151,18 @@ test "on any canvas and from any view, a piece is uncovered, and a clear one lea
   gaze: u8,
 ) {
   size = each(canvas(width, height), Vector(320.0, 128.0), Vector(961.0, 256.0))
+  covers = covers_on(size)
   start = Camera.home(size).aimed(block.toward(mill, F64(gaze) / 255.0), F64(zoom) / 60.0)
   for x in 240..=1380 by 60 {
     for piece in [Piece.chisel(x, -9000), Piece.chisel(x, 9000), Piece.ramp(x, x + 280)] {
       set_out = Layout(hill, [piece])
       placed = set_out.pieces.first() else continue
       line = ends(set_out, placed)
-      seen = start.uncovering(extent(set_out, placed), covers_on(size))
-      expect is_clear(seen, line, 4.0 * seen.scale) and seen.scale <= start.scale + 1e-9
+      seen = start.uncovering(extent(set_out, placed), covers)
+      expect is_line_uncovered(seen, covers, line, 4.0 * seen.scale)
+      expect seen.scale <= start.scale + 1e-9
       thickness = if placed.kind() == :chisel { 6.0 } else { 27.0 }
-      if is_clear(start, line, thickness * start.scale) { expect seen == start }
+      if is_line_uncovered(start, covers, line, thickness * start.scale) { expect seen == start }
     }
   }
 }
@@ -171,10 +174,10 @@ test "on any phone's canvas, each hill opens with all of the block's first swing
   taller: u8,
 ) {
   home = Camera.home(Vector(320.0 + 2.5 * F64(wider), 128.0 + 3.0 * F64(taller)))
-  trip = Layout(hill).roll()
+  (covers, trip) = (covers_on(home.size), Layout(hill).roll())
   for frame in trip.frames.filter(frame => frame.time <= trip.thuds[1].time) {
     for corner in Stone.block().corners {
-      expect is_clear(home, (frame.pose.origin, frame.pose.place(corner)), 4.0)
+      expect is_line_uncovered(home, covers, (frame.pose.origin, frame.pose.place(corner)), 4.0)
     }
   }
 }
