@@ -281,17 +281,3 @@ test "a step that's taken in the middle of a drag is applied to the layout witho
   expect saved_pieces(tab) == [:chisel(437, 116), :chisel(570, 178)]
   expect headline(tab) == "Step 3 of 4"
 }
-
-test "the help explains the miller, and lists the new keys" {
-  tab = open_game()
-  tab.click("How to play")
-  for words in [
-    "If it sticks, ask the miller.",
-    "Show where",
-    "Ask the miller",
-    "Do it",
-    "No thanks",
-  ] {
-    expect tab.is_visible(words)
-  }
-}

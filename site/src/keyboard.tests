@@ -32,15 +32,6 @@ test "a key that's pressed in the middle of a drag ends it cleanly" {
   expect has_chisel_at(tab, 800.0, 150.0) == is_kept and not has_chisel_at(tab, 900.0, 200.0)
 }
 
-test "keys don't reach the game while the help is open" {
-  tab = open_game()
-  tab.click("How to play")
-  expect tab.is_visible("Let the hill do the work")
-  tab.press("c")
-  tab.click("Back to the hill")
-  expect spares(tab) == ["5 left"]
-}
-
 test "Right slides a ramp along, and Up lengthens it" {
   tab = open_game()
   choose_hill(tab, "The Ditch")

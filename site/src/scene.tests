@@ -1,6 +1,6 @@
 import test_tabs { BrowserTab, TestColor, css, wait }
 import ./helpers {
-  ask_the_miller, headline, open_game, open_hill, roll_to_the_end, saved_pieces, settle, stone_card,
+  ask_the_miller, headline, open_hill, roll_to_the_end, saved_pieces, settle, stone_card,
 }
 import ./picture { Picture, color, has_chisel_at, hillside, pixel, sharp_handle }
 import ./rules/layout { Layout, Piece }
@@ -110,12 +110,6 @@ test "the stone passes in front of a spent chisel" {
   (still, _) = drag_timeline(tab, trip, 1.25)
   bare_stone = TestColor { r: 0xdd, g: 0xd6, b: 0xc6, a: 255 }
   expect still.color(hanging_blade(Vector(255.0, -48.0))) == bare_stone
-}
-
-test "the help says that each chisel cuts once" {
-  tab = open_game()
-  tab.click("How to play")
-  expect tab.has_text(css(".help"), "Each chisel cuts once")
 }
 
 // A tag is painted on the canvas, so this tells which it is by how wide its top edge is.

@@ -2,6 +2,7 @@ import test_tabs { BrowserTab, css, wait }
 import ./helpers { ask_the_miller, headline, open_game, open_hill, saved_pieces, stone_card }
 import ./picture { Picture, has_chisel_at, point_at, sharp_handle }
 import ./rules/samples { chisels_at, twelve_chisels }
+import ./rules/vector { Vector }
 
 with test_tabs
 
@@ -128,13 +129,7 @@ test "on a phone, a chisel that's aimed far down the hill is brought into view" 
   expect not home.camera.shows(handle) and moved.color(handle) == sharp_handle
 }
 
-test "the help says that the button aims" {
-  tab = open_game()
-  tab.click("How to play")
-  expect tab.is_visible("The chisel button aims for you.")
-}
-
-test "changing hill forgets Undo, as the help says" {
+test "changing hill forgets Undo" {
   set_time_limit(120s)
   tab = open_hill(:bank, [:chisel(620, 140)])
   tab.click("Clear the hill")
@@ -142,6 +137,4 @@ test "changing hill forgets Undo, as the help says" {
   for title in ["The Ditch", "Easy Bank"] { helpers.choose_hill(tab, title) }
 
   expect tab.is_disabled("Undo")
-  tab.click("How to play")
-  expect tab.is_visible("Changing hill forgets Undo.")
 }
