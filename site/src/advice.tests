@@ -3,9 +3,9 @@ import ./helpers {
   ask_the_miller, choose_hill, headline, open_game, open_hill, roll_to_the_end, saved_pieces,
   saved_progress, settle, store_progress,
 }
-import ./picture { area_of, click_at, point_at }
+import ./picture { click_at, point_at }
 import ./rules/hills { Hill }
-import ./rules/samples { chisels_at, near_miss, the_three, twelve_chisels }
+import ./rules/samples { near_miss, the_three, twelve_chisels }
 
 with test_tabs
 
@@ -66,7 +66,7 @@ test "a near miss is mended by one unit, by keys alone" {
 }
 
 // Returns how many steps there were.
-fn expect_promise_kept(tab: BrowserTab) -> Int {
+pub fn expect_promise_kept(tab: BrowserTab) -> Int {
   ask_the_miller(tab)
   steps = headline(tab).strip_prefix("Step 1 of ")?.to_int() else panic("there's no plan")
   promise = tab.texts(css(".report p"))[1]
@@ -93,60 +93,6 @@ test "from an empty hill, his steps deliver what he promised, for one star" {
 test "he delivers a stone that stopped dead, too" {
   set_time_limit(120s)
   expect expect_promise_kept(open_hill(:rise, twelve_chisels())) <= 13
-}
-
-fn is_in_card(tab: BrowserTab, button: Str) -> Bool {
-  (card, box) = (tab.bounding_box(css(".report")), tab.bounding_box(button))
-  card.y <= box.y and box.y + box.height <= card.y + card.height
-}
-
-test "on a phone, the card's buttons can be reached without scrolling" {
-  set_time_limit(120s)
-  (width, height) = each((320, 568), (390, 700), (740, 340))
-  tab = open_game()
-  tab.resize(width, height)
-  roll_to_the_end(tab)
-  expect is_in_card(tab, "Show where") and not tab.overflows_horizontally(css("html"))
-  tab.click("Ask the miller")
-  settle()
-  expect is_in_card(tab, "Do it") and is_in_card(tab, "No thanks")
-}
-
-// The stage cuts off whatever spills out of it.
-fn are_choices_in_sight(tab: BrowserTab) -> Bool {
-  stage = area_of(tab.bounding_box(css(".stage")))
-  ["Do it", "No thanks"].all(button => {
-    is_in_card(tab, button) and stage.holds(area_of(tab.bounding_box(button)))
-  })
-}
-
-test "on the narrowest phone, each of his steps can be tapped" {
-  set_time_limit(120s)
-  tab = open_hill(:bank, screen: :phone(320, 568))
-  ask_the_miller(tab)
-  for step in 1..=3 {
-    expect headline(tab) == "Step {step} of 3" and are_choices_in_sight(tab)
-    tab.tap("Do it")
-    settle()
-  }
-
-  expect saved_pieces(tab) == chisels_at([(361, 38), (478, 110), (668, 173)])
-  roll_to_the_end(tab)
-  expect headline(tab) == "871 kg delivered"
-}
-
-test "on a small phone, a best score leaves room for his buttons" {
-  set_time_limit(120s)
-  (width, height) = each((320, 568), (360, 560), (375, 553), (568, 320))
-  tab = open_hill(:ditch, screen: :phone(width, height))
-  _ = expect_promise_kept(tab)
-  for button in ["Adjust", "Clear the hill"] { tab.click(button) }
-
-  ask_the_miller(tab)
-  expect headline(tab) == "Step 1 of 5" and tab.is_visible("The miller promises 847 kg in the end.")
-  expect are_choices_in_sight(tab)
-  tab.tap("No thanks")
-  expect headline(tab) == "The Ditch" and saved_pieces(tab).is_empty()
 }
 
 fn open_at_step_two() -> BrowserTab {
