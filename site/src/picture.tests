@@ -6,6 +6,7 @@ import ./rules/run { Frame }
 import ./rules/vector { Area, Vector }
 
 pub const sharp_handle = TestColor { r: 0xa8, g: 0x3f, b: 0x28, a: 255 }
+const chalk = TestColor { r: 0xd4, g: 0x14, b: 0x8c, a: 255 }
 
 pub fn hillside() -> Text { css("#hillside") }
 
@@ -86,6 +87,15 @@ pub fn click_pixel(tab: BrowserTab, at: Vector) {
   tab.point_at(hillside(), at.x, at.y)
   tab.pointer_down()
   tab.pointer_up()
+}
+
+// The miller's marks are in chalk. This looks all round the pixel, which may be between two dashes.
+pub fn has_chalk_near(tab: BrowserTab, at: Vector) -> Bool {
+  [0.0, -1.0, 1.0].any(down => {
+    [0.0, -2.0, 2.0, 4.0].any(
+      across => tab.color_at(hillside(), at.x + across, at.y + down) == chalk
+    )
+  })
 }
 
 // This and the helpers below it go by the picture at home.

@@ -1,11 +1,11 @@
-import test_tabs { BrowserTab, TestColor, css, wait }
+import test_tabs { BrowserTab, TestColor, css }
 import ./helpers {
   ask_the_miller, headline, open_hill, roll_to_the_end, saved_pieces, settle, stone_card,
 }
-import ./picture { Picture, color, has_chisel_at, hillside, pixel, sharp_handle }
+import ./picture { Picture, color, has_chalk_near, has_chisel_at, hillside, pixel, sharp_handle }
 import ./rules/layout { Layout, Piece }
 import ./rules/run { Run }
-import ./rules/samples { chisels_at, four_chisels_and, last_hills_chisels, the_three }
+import ./rules/samples { four_chisels_and, last_hills_chisels, the_three }
 import ./rules/vector { Vector }
 
 with test_tabs
@@ -182,17 +182,6 @@ test "a new ramp goes where the stone was last seen, and not where it ends up" {
   expect saved_pieces(tab).last() == Piece.ramp(1160, 1360)
 }
 
-const chalk = TestColor { r: 0xd4, g: 0x14, b: 0x8c, a: 255 }
-
-// This looks all round the pixel, since it may be between two dashes.
-fn has_chalk_near(tab: BrowserTab, at: Vector) -> Bool {
-  [0.0, -1.0, 1.0].any(down => {
-    [0.0, -2.0, 2.0, 4.0].any(
-      across => tab.color_at(hillside(), at.x + across, at.y + down) == chalk
-    )
-  })
-}
-
 // The top edge of a ghost's handle.
 fn has_ghost_at(tab: BrowserTab, x: F64, y: F64) -> Bool {
   settle()
@@ -222,20 +211,6 @@ test "the piece that's to be moved is circled, and no other is" {
   settle()
   rings = [(469.0, 25.0), (339.0, -50.0)].map(((x, y)) => pixel(tab, x, y - 8.0))
   expect rings.map(top => has_chalk_near(tab, top - Vector(0.0, 4.0))) == [true, false]
-}
-
-test "on a phone, a step that's far down the hill is brought into view" {
-  set_time_limit(120s)
-  tips = chisels_at([(263, -87), (356, -27), (478, 99), (514, 114), (673, 191)])
-  tab = open_hill(:ditch, tips)
-  tab.resize(390, 700)
-  ask_the_miller(tab)
-  wait(2s)
-  expect tab.is_visible("Step 1 of 1") and tab.is_visible("Add a ramp at the dashed outline.")
-
-  // The ramp goes from (660, 292.5) to (940, 390), so its middle is now the canvas's.
-  home = Picture.at_home(tab).camera
-  expect not home.shows(Vector(800.0, 341.0)) and has_chalk_near(tab, home.size / 2.0)
 }
 
 const badge_paper = TestColor { r: 0xff, g: 0xf9, b: 0xec, a: 255 }

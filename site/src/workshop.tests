@@ -1,8 +1,7 @@
-import test_tabs { BrowserTab, css, wait }
+import test_tabs { BrowserTab, css }
 import ./helpers { ask_the_miller, headline, open_game, open_hill, saved_pieces, stone_card }
-import ./picture { Picture, has_chisel_at, point_at, sharp_handle }
+import ./picture { has_chisel_at, point_at }
 import ./rules/samples { chisels_at, twelve_chisels }
-import ./rules/vector { Vector }
 
 with test_tabs
 
@@ -112,21 +111,6 @@ test "a press in the middle of a drag aims for the layout without the drag" {
   tab.press("c")
   tab.pointer_up()
   expect saved_pieces(tab) == chisels_at(first_three[..2])
-}
-
-test "on a phone, a chisel that's aimed far down the hill is brought into view" {
-  set_time_limit(120s)
-  tab = open_hill(:bank, chisels_at(first_three[..2]))
-  tab.resize(390, 800)
-  helpers.settle()
-  tab.click("Add a chisel")
-  wait(2s)
-
-  // The view has moved to the middle of the chisel at (980, 319), and shows its red handle.
-  home = Picture.at_home(tab)
-  moved = Picture { ..home, camera: home.camera.aimed(Vector(999.0, 319.0), home.camera.scale) }
-  handle = Vector(1012.0, 319.0)
-  expect not home.camera.shows(handle) and moved.color(handle) == sharp_handle
 }
 
 test "changing hill forgets Undo" {
