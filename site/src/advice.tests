@@ -1,11 +1,13 @@
+// Asking the miller, following his plan, and the marks that show his next step.
 import test_tabs { BrowserTab, css }
 import ./helpers {
   ask_the_miller, choose_hill, headline, open_game, open_hill, roll_to_the_end, saved_pieces,
   saved_progress, settle, store_progress,
 }
-import ./picture { click_at, point_at }
+import ./picture { click_at, has_chalk_near, has_chisel_at, pixel, point_at }
 import ./rules/hills { Hill }
 import ./rules/samples { near_miss, the_three, twelve_chisels }
+import ./rules/vector { Vector }
 
 with test_tabs
 
@@ -147,7 +149,17 @@ test "a plan ends with No thanks or any other change, and the steps that were ta
   expect_plan_ended(tab, pieces)
 }
 
-test "it ends with a change of hill, or a reload" {
+test "an aimed chisel ends the miller's plan" {
+  set_time_limit(120s)
+  tab = open_hill(:terraces)
+  ask_the_miller(tab)
+  expect headline(tab) == "Step 1 of 4"
+  tab.click("Add a chisel")
+  expect saved_pieces(tab) == [:chisel(560, 145)]
+  expect headline(tab) == "The Terraces" and not tab.is_visible("Do it")
+}
+
+test "a plan ends with a change of hill, or a reload" {
   set_time_limit(120s)
   tab = open_at_step_two()
   if each(true, false) {
@@ -226,4 +238,35 @@ test "a step that's taken in the middle of a drag is applied to the layout witho
   tab.pointer_up()
   expect saved_pieces(tab) == [:chisel(437, 116), :chisel(570, 178)]
   expect headline(tab) == "Step 3 of 4"
+}
+
+// The top edge of a ghost's handle.
+fn has_ghost_at(tab: BrowserTab, x: F64, y: F64) -> Bool {
+  settle()
+  has_chalk_near(tab, pixel(tab, x + 24.0, y - 5.5))
+}
+
+test "the hillside shows only the next step, as a ghost, and only while planning" {
+  set_time_limit(120s)
+  tab = open_hill(:terraces)
+  ask_the_miller(tab)
+  expect has_ghost_at(tab, 437.0, 116.0) and not has_chisel_at(tab, 437.0, 116.0)
+  expect not has_ghost_at(tab, 570.0, 178.0)
+  tab.click("Do it")
+  expect has_chisel_at(tab, 437.0, 116.0) and not has_ghost_at(tab, 437.0, 116.0)
+  expect has_ghost_at(tab, 570.0, 178.0)
+  roll_to_the_end(tab)
+  expect not has_ghost_at(tab, 570.0, 178.0)
+  tab.click("Adjust")
+  tab.click("No thanks")
+  expect not has_ghost_at(tab, 570.0, 178.0)
+}
+
+test "the piece that's to be moved is circled, and no other is" {
+  set_time_limit(120s)
+  tab = open_hill(:bank, the_three() + [:chisel(450, 25)])
+  ask_the_miller(tab)
+  settle()
+  rings = [(469.0, 25.0), (339.0, -50.0)].map(((x, y)) => pixel(tab, x, y - 8.0))
+  expect rings.map(top => has_chalk_near(tab, top - Vector(0.0, 4.0))) == [true, false]
 }

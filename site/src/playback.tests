@@ -1,12 +1,36 @@
+// The roll, its result and the slow replay.
 import test_tabs { becomes_true, css, wait }
 import ./helpers {
-  headline, open_game, open_hill, roll_to_the_end, set_four_chisels, spares, stone_card,
+  choose_hill, headline, open_game, open_hill, roll_to_the_end, set_four_chisels, spares,
+  stone_card,
 }
-import ./picture { click_at, color }
+import ./picture { click_at, color, has_stone_at }
 import ./rules/layout { Piece }
 import ./rules/samples { busiest_pieces, twelve_chisels }
 
 with test_tabs
+
+test "an uncut block gets stuck, and Adjust brings it back to the top" {
+  tab = open_game()
+  tab.click("Tip the block")
+  wait(2s)
+  expect headline(tab) == "There it goes…" and not has_stone_at(tab, 186.0, -44.0)
+  wait(5s)
+
+  // It's drawn 741 units from the mill, and 88 of those make a meter.
+  expect has_stone_at(tab, 659.0, 229.0) and headline(tab) == "Stuck, 8.4 m short"
+  tab.click("Adjust")
+  expect has_stone_at(tab, 186.0, -44.0)
+}
+
+test "choosing another hill stops the roll" {
+  tab = open_game()
+  tab.click("Tip the block")
+  wait(1s)
+  choose_hill(tab, "The Ditch")
+  wait(8s)
+  expect tab.is_visible("Tip the block") and has_stone_at(tab, 186.0, -44.0)
+}
 
 test "a stone that arrives scores what it weighs, and leads on to the next hill" {
   set_time_limit(120s)

@@ -1,3 +1,4 @@
+// Zooming, and the replay's close-up. What only a small screen needs is tested in phones/.
 import test_tabs { BrowserTab, TestColor, wait }
 import ./helpers { choose_hill, open_game, open_hill, saved_pieces, spares }
 import ./picture { Picture, click_at, click_pixel, has_chisel_at, has_stone_at, hillside, pixel }

@@ -1,7 +1,9 @@
+// Adding pieces by the buttons, and Undo.
 import test_tabs { BrowserTab, css }
-import ./helpers { ask_the_miller, headline, open_game, open_hill, saved_pieces, stone_card }
+import ./helpers { open_game, open_hill, saved_pieces, stone_card }
 import ./picture { has_chisel_at, point_at }
-import ./rules/samples { chisels_at, twelve_chisels }
+import ./rules/layout { Layout, Piece }
+import ./rules/samples { chisels_at, last_hills_chisels, twelve_chisels }
 
 with test_tabs
 
@@ -51,7 +53,7 @@ test "a chisel that misses stays where it is" {
   expect saved_pieces(tab) == chisels_at([(300, -130), (620, 140)])
 }
 
-test "he aims with a ramp in place" {
+test "the mason aims with a ramp in place" {
   tab = open_hill(:ditch, [:ramp(780, 980)])
   for expected in ["980 kg, 5.9 m short.", "908 kg, 3.3 m short."] {
     tab.click("Add a chisel")
@@ -81,16 +83,6 @@ test "he sets a chisel even if it gets the stone no further, until there's none 
   expect saved_pieces(tab) == chisels_at([(560, 145), (620, 166), (740, 169), (660, 147)])
 }
 
-test "an aimed chisel ends the miller's plan" {
-  set_time_limit(120s)
-  tab = open_hill(:terraces)
-  ask_the_miller(tab)
-  expect headline(tab) == "Step 1 of 4"
-  tab.click("Add a chisel")
-  expect saved_pieces(tab) == [:chisel(560, 145)]
-  expect headline(tab) == "The Terraces" and not tab.is_visible("Do it")
-}
-
 test "he finds a place for the twelfth chisel on a crowded hill" {
   set_time_limit(120s)
   eleven = twelve_chisels()[..11]
@@ -111,6 +103,14 @@ test "a press in the middle of a drag aims for the layout without the drag" {
   tab.press("c")
   tab.pointer_up()
   expect saved_pieces(tab) == chisels_at(first_three[..2])
+}
+
+test "a new ramp goes where the stone was last seen, and not where it ends up" {
+  chisels = last_hills_chisels()
+  expect Layout(:rise, chisels).roll().frames.any(frame => frame.pose.origin.x > 1270.0)
+  tab = open_hill(:rise, chisels)
+  tab.click("Add a ramp")
+  expect saved_pieces(tab).last() == Piece.ramp(1160, 1360)
 }
 
 test "changing hill forgets Undo" {
