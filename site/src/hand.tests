@@ -1,5 +1,5 @@
 import test_tabs
-import ./helpers { choose_hill, open_game, settle, spares }
+import ./helpers { choose_hill, open_game, saved_pieces, settle, spares }
 import ./picture { click_at, has_chisel_at, has_plank_at, hillside, pixel, point_at }
 
 with test_tabs
@@ -17,6 +17,15 @@ test "a click sets a chisel above the slope, but not in the earth or high in the
   expect spares(tab) == ["4 left"]
   tab.click("Remove the piece")
   expect spares(tab) == ["5 left"] and not has_chisel_at(tab, 400.0, 0.0)
+}
+
+test "only the left button sets a chisel" {
+  tab = open_game()
+  point_at(tab, 498.0, 32.0)
+  tab.right_click(hillside())
+  expect saved_pieces(tab).is_empty()
+  click_at(tab, 498.0, 32.0)
+  expect saved_pieces(tab) == [:chisel(498, 32)]
 }
 
 test "there's no sixth chisel, and clearing the hill can be undone" {

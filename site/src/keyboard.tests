@@ -1,5 +1,7 @@
 import test_tabs
-import ./helpers { choose_hill, headline, open_game, saved_text, settle, spares }
+import ./helpers {
+  choose_hill, headline, open_game, open_hill, saved_pieces, saved_text, settle, spares,
+}
 import ./picture { click_at, has_chisel_at, has_stone_at, hillside, point_at }
 
 with test_tabs
@@ -40,6 +42,19 @@ test "Right slides a ramp along, and Up lengthens it" {
   for key in ["r", "shift+right", "up"] { tab.press(key) }
 
   expect (saved_text(tab) else "").contains(`{"ramp":[639,840]}`)
+}
+
+test "Down and Up stop at the shortest ramp and the longest, and leave its left end alone" {
+  set_time_limit(120s)
+  tab = open_hill(:ditch)
+  tab.click("Add a ramp")
+  expect saved_pieces(tab) == [:ramp(629, 829)]
+  for _ in 0..15 { tab.press("shift+down") }
+
+  expect saved_pieces(tab) == [:ramp(629, 689)]
+  for _ in 0..25 { tab.press("shift+up") }
+
+  expect saved_pieces(tab) == [:ramp(629, 909)]
 }
 
 test "with no piece selected, the arrows look along the hill" {

@@ -95,6 +95,22 @@ test "twelve chisels in one place each have their own moment in the replay" {
   }
 }
 
+test "the replay announces the first chisel, and calls a cut of no weight a nick" {
+  tab = open_hill(:bank, List.filled(3, Piece.chisel(255, -48)))
+  roll_to_the_end(tab)
+  expect headline(tab) == "Stuck, 7.8 m short" and stone_card(tab)[1] == "7 sides"
+  tab.click("Slow replay")
+  expect tab.is_visible("Here comes the first chisel.")
+  expect tab.texts(css(".cuts button")) == ["−31 kg", "a nick", "a nick"]
+}
+
+test "the replay of an empty hill lists no cut" {
+  tab = open_game()
+  roll_to_the_end(tab)
+  tab.click("Slow replay")
+  expect tab.is_visible("No chisel touches it.") and tab.count(css(".cuts button")) == 0
+}
+
 test "the gauge compares the stone's spin with what it needs" {
   tab = open_game()
   roll_to_the_end(tab)

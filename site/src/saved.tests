@@ -1,10 +1,11 @@
 import test_tabs { css }
 import ./helpers {
-  choose_hill, headline, open_game, roll_to_the_end, saved_progress, set_four_chisels, spares,
-  stone_card, storage_key, store_progress,
+  choose_hill, headline, open_game, open_hill, roll_to_the_end, saved_progress, set_four_chisels,
+  spares, stone_card, storage_key, store_progress,
 }
 import ./picture { click_at, has_chisel_at, hillside }
 import ./rules/progress { Progress }
+import ./rules/samples { chisels_at }
 
 with test_tabs
 
@@ -106,6 +107,15 @@ test "a save that can't be read gives a fresh start" {
   tab.store(:local, storage_key, `{"drafts": 7}`)
   tab.reload()
   expect headline(tab) == "Easy Bank" and spares(tab) == ["5 left"]
+}
+
+test "a save with a chisel too many opens without the last one" {
+  tips = [(560, 145), (620, 166), (740, 169), (660, 147), (900, 200)]
+  tab = open_hill(:terraces, chisels_at(tips))
+  expect spares(tab)[0] == "0 left" and tab.is_disabled("Add a chisel")
+  expect tips.map(((x, y)) => has_chisel_at(tab, F64(x), F64(y))) == [true, true, true, true, false]
+  expect stone_card(tab) == ["857 kg", "8 sides, as planned"]
+  expect tab.is_visible("As things stand, it stops 7.8 m short.")
 }
 
 test "the sound stays off after a reload" {

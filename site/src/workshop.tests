@@ -1,6 +1,6 @@
 // Adding pieces by the buttons, and Undo.
 import test_tabs { BrowserTab, css }
-import ./helpers { open_game, open_hill, saved_pieces, stone_card }
+import ./helpers { headline, open_game, open_hill, roll_to_the_end, saved_pieces, stone_card }
 import ./picture { has_chisel_at, point_at }
 import ./rules/layout { Layout, Piece }
 import ./rules/samples { chisels_at, last_hills_chisels, twelve_chisels }
@@ -83,6 +83,40 @@ test "he sets a chisel even if it gets the stone no further, until there's none 
   expect saved_pieces(tab) == chisels_at([(560, 145), (620, 166), (740, 169), (660, 147)])
 }
 
+test "eight presses deliver a stone down Long Meadow, and N then opens the next hill" {
+  set_time_limit(120s)
+  tab = open_hill(:meadow)
+  for _ in 0..8 { tab.click("Add a chisel") }
+
+  expect saved_pieces(tab) == chisels_at([
+    (720, 248), (720, 198), (860, 271), (840, 298), (1120, 359), (940, 326), (1220, 346),
+    (1200, 365),
+  ])
+  roll_to_the_end(tab)
+  expect headline(tab) == "799 kg delivered" and stone_card(tab) == ["799 kg", "12 sides"]
+  expect tab.attribute(css(".report .stars"), "aria-label") == "1 of 3 stars"
+  tab.press("n")
+  expect headline(tab) == "The Terraces"
+}
+
+test "a press can spoil a winning layout, which can be brought back, and that can be undone" {
+  set_time_limit(120s)
+  winning = chisels_at([(250, -79), (765, 233), (396, 51), (461, 87)])
+  tab = open_hill(:bank, winning)
+  roll_to_the_end(tab)
+  expect headline(tab) == "791 kg delivered"
+  for button in ["Adjust", "Add a chisel"] { tab.click(button) }
+
+  expect saved_pieces(tab) == winning + [:chisel(560, 117)]
+  roll_to_the_end(tab)
+  expect headline(tab) == "Stuck, 0.2 m short" and tab.has_text(css(".best"), "791 kg")
+  for button in ["Adjust", "Bring back your best layout"] { tab.click(button) }
+
+  expect saved_pieces(tab) == winning
+  tab.click("Undo")
+  expect saved_pieces(tab) == winning + [:chisel(560, 117)]
+}
+
 test "he finds a place for the twelfth chisel on a crowded hill" {
   set_time_limit(120s)
   eleven = twelve_chisels()[..11]
@@ -121,4 +155,13 @@ test "changing hill forgets Undo" {
   for title in ["The Ditch", "Easy Bank"] { helpers.choose_hill(tab, title) }
 
   expect tab.is_disabled("Undo")
+}
+
+test "Redo is offered after Undo, until something else is changed" {
+  tab = open_hill(:ditch)
+  for button in ["Add a chisel", "Undo"] { tab.click(button) }
+
+  expect tab.is_enabled("Redo")
+  tab.click("Add a ramp")
+  expect tab.is_disabled("Redo") and saved_pieces(tab) == [:ramp(629, 829)]
 }

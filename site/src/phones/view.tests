@@ -94,6 +94,18 @@ test "Show all lasts through a roll, and comes back after a replay" {
   expect shows_whole_hill(tab, hill)
 }
 
+test "Show all lasts through a change of height, but turning the phone goes back to the top" {
+  set_time_limit(120s)
+  tab = open_hill(:bank, screen: :phone(390, 664))
+  tab.tap("Show all")
+  expect shows_whole_hill(tab, :bank)
+  tab.resize(390, 600)
+  expect shows_whole_hill(tab, :bank)
+  tab.resize(664, 390)
+  seen = Picture.surveyed(tab)
+  expect shows_block(seen) and seen.camera.to_pixel(Vector(1400.0, 500.0)).x > seen.camera.size.x
+}
+
 // Pixels from all over the picture, once the camera has come to rest.
 fn glimpse(tab: BrowserTab) -> List<TestColor> {
   wait(4s)
