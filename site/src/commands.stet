@@ -73,6 +73,8 @@ pub fn perform(command: Command) {
     :ask => {
       playback.plan()
       advice.ask()
+
+      // The viewport reveals a new step by itself, but not one that's asked for again.
       viewport.reveal_step()
     }
     :accept => advice.take_step()

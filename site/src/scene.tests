@@ -75,7 +75,7 @@ test "whichever way the timeline is dragged, a chisel looks sharp just until it 
   for moment in moments + moments.reversed() {
     (still, time) = drag_timeline(tab, trip, moment)
     for chisel, tip in tips {
-      if not still.camera.shows(tip + Vector(30.0, 0.0)) { continue }
+      if not still.camera.has_well_in_view(tip + Vector(30.0, 0.0)) { continue }
       has_cut = trip.cuts.any(cut => cut.chisel == chisel and cut.frame.time <= time)
       expect has_level_handle(still, tip, sharp_handle) == not has_cut
     }

@@ -28,6 +28,8 @@ pub view Stage() {
     on.keydown={keyboard.look_around(event)}
     on.mount={await animate(element)}
   ></canvas>
+
+  // viewport.stet counts on these coming straight after the canvas.
   if playback.phase == :planning {
     <buttons.Buttons
       can_zoom_in={viewport.can_zoom_in}

@@ -4,10 +4,17 @@ import extra/gestures { Motion }
 import ./advice
 import ./playback
 import ./rules/camera { Camera }
-import ./rules/grip { ends, extent }
+import ./rules/framing { view_of_piece, view_of_step }
+import ./rules/grip { ends }
 import ./rules/hills
 import ./rules/vector { Area, Vector }
 import ./workshop
+
+// Stet's zoom buttons take no class from us, so they're found as what follows the canvas.
+const zoom_buttons = "#hillside + *"
+
+// Those buttons ask for this in place of a factor, when "Show all" is pressed.
+const show_all = 0.0
 
 // The player's own choice of view, on the canvas that it was made for. The canvas's height changes
 // whenever the toolbar wraps, as it may for a roll, and that leaves this as it is.
@@ -49,28 +56,19 @@ pub fn reveal_selected() {
 fn view_of(subject: Subject) -> Camera? {
   set_out = workshop.layout
   match subject {
-    :millers_step => {
-      places = (try advice.step).pieces().map(piece => {
-        (start, end) = ends(set_out, piece)
-        Area.around(start, end, margin: 10.0)
-      })
-
-      @planned.showing(places, covers())
-    }
+    :millers_step => view_of_step(@planned, set_out, try advice.step, covers())
     :selected_piece =>
-      @planned.uncovering(extent(set_out, set_out.pieces[try workshop.selected]), covers())
+      view_of_piece(@planned, set_out, set_out.pieces[try workshop.selected], covers())
   }
 }
 
 // Where the cards and the zoom buttons are, in the canvas's pixels.
 fn covers() -> List<Area> {
   canvas = page.rect("#hillside") else return []
-  [".report", ".stone-card", "#hillside + *"]
-    .filter_map(selector => page.rect(selector))
-    .map(box => {
-      corner = Vector(box.x - canvas.x, box.y - canvas.y)
-      Area.around(corner, corner + Vector(box.width, box.height))
-    })
+  [".report", ".stone-card", zoom_buttons].filter_map(selector => page.rect(selector)).map(box => {
+    corner = Vector(box.x - canvas.x, box.y - canvas.y)
+    Area.around(corner, corner + Vector(box.width, box.height))
+  })
 }
 
 pub fn advance(size: Vector, seconds: F64) {
@@ -84,14 +82,15 @@ pub fn advance(size: Vector, seconds: F64) {
 }
 
 fn resize(size: Vector) {
-  is_same_width = size.x == @canvas_size.x
+  is_new_width = size.x != @canvas_size.x
   @canvas_size = size
-  if not is_same_width {
+
+  // The miller's step may be lost from a view that was chosen for another canvas. But a height that
+  // changes for a roll, and changes back after it, has to leave the view alone.
+  if is_new_width or (playback.phase == :planning and size != @chosen.size) { reveal_step() }
+  if is_new_width {
     @chosen = Camera.home(size)
     @shown = target()
-    reveal_step()
-  } else if playback.phase == :planning and size != @chosen.size {
-    reveal_step()
   }
 }
 
@@ -111,14 +110,18 @@ pub fn follow(motion: Motion) {
   @shown = @chosen
 }
 
-pub fn zoom(factor: F64) { @chosen = zoomed(factor) }
+pub fn zoom(factor: F64) {
+  @chosen = if factor == show_all { @planned.widest(zoom_center()) } else { zoomed(factor) }
+}
+
+fn zoomed(factor: F64) -> Camera { @planned.aimed(zoom_center(), @planned.scale * factor) }
 
 // Zooming closes in on the selected piece, or else on the track, and never on bare sky or earth.
-fn zoomed(factor: F64) -> Camera {
+fn zoom_center() -> Vector {
   brink = F64(hills.brink)
-  x = if @planned.shows(Vector(brink, 0.0)) { brink + 200.0 } else { @planned.center.x }
+  x = if @planned.has_well_in_view(Vector(brink, 0.0)) { brink + 200.0 } else { @planned.center.x }
   track = workshop.hill.ground().point_at(x) - Vector(0.0, 50.0)
-  @planned.aimed(selected_place() else track, @planned.scale * factor)
+  selected_place() else track
 }
 
 fn selected_place() -> Vector? {

@@ -65,7 +65,7 @@ test "on a phone or in a narrow window, a swipe only pans, and a tap then lands 
 fn shows_whole_hill(tab: BrowserTab, hill: Hill) -> Bool {
   wait(2s)
   home = Picture.at_home(tab)
-  widest = Picture { ..home, camera: home.camera.aimed(Vector {}, 0.0) }
+  widest = Picture { ..home, camera: home.camera.widest(Vector {}) }
   marks = [
     (Vector(52.0, -68.0), TestColor { r: 0x7d, g: 0x56, b: 0x38, a: 255 }),
     (

@@ -28,7 +28,7 @@ fn expect_legible(set_out: Layout, camera: Camera) {
   for i, badge in found {
     expect found[..i].all(other => other.center.distance_to(badge.center) >= 19.0)
     expect badge.pin == camera.to_pixel(ends(set_out, set_out.pieces[badge.piece]).1)
-    if camera.shows(camera.to_world(badge.pin)) {
+    if camera.has_well_in_view(camera.to_world(badge.pin)) {
       expect 9.0 <= badge.center.x <= camera.size.x - 9.0
       expect 9.0 <= badge.center.y <= camera.size.y - 9.0
     }
@@ -43,7 +43,7 @@ fn expect_legible(set_out: Layout, camera: Camera) {
 
 test "no number hides another, or a chisel, even with twelve in one place" {
   pieces = each(twelve_chisels(), List.filled(12, Piece.chisel(255, -48)))
-  expect_legible(Layout(:rise, pieces), each(desktop, phone, phone.aimed(phone.center, 0.0)))
+  expect_legible(Layout(:rise, pieces), each(desktop, phone, phone.widest(phone.center)))
 }
 
 test "nor does it in any layout, at any zoom" (

@@ -1,17 +1,17 @@
-import ./grip { ends, extent }
+import ./grip { ends }
 import ./hills { Hill }
 import ./layout { Layout, Piece }
 import ./stone { Stone }
 import ./vector { Area, Vector }
 
 const desktop = Camera.home(Vector(1280.0, 660.0))
-const block = Vector(186.0, -44.0)
-const mill = Vector(1520.0, 400.0)
+pub const block = Vector(186.0, -44.0)
+pub const mill = Vector(1520.0, 400.0)
 
 test "a desktop starts with the whole hill, and a phone with the block" {
   phone = Camera.home(Vector(390.0, 500.0))
-  expect desktop.shows(block) and desktop.shows(mill)
-  expect phone.shows(block) and not phone.shows(mill)
+  expect desktop.has_well_in_view(block) and desktop.has_well_in_view(mill)
+  expect phone.has_well_in_view(block) and not phone.has_well_in_view(mill)
 }
 
 test "zooming keeps the point under the pointer" {
@@ -22,11 +22,11 @@ test "zooming keeps the point under the pointer" {
 }
 
 test "on a phone, a pinch on the block from the widest view ends on the block" {
-  var phone = Camera.home(Vector(390.0, 400.0)).aimed(block, 0.0)
+  var phone = Camera.home(Vector(390.0, 400.0)).widest(block)
   fingers = phone.to_pixel(block)
   for _ in 0..30 { phone = phone.dragged(fingers, fingers, 1.1) }
 
-  expect phone.scale == 4.0 and phone.shows(block)
+  expect phone.scale == 4.0 and phone.has_well_in_view(block)
 }
 
 test "the hill can't be dragged or zoomed out of sight" {
@@ -34,18 +34,41 @@ test "the hill can't be dragged or zoomed out of sight" {
 }
 
 // Anything from a small phone to a large monitor.
-fn canvas(width: u8, height: u8) -> Vector {
+pub fn canvas_of(width: u8, height: u8) -> Vector {
   Vector(300.0 + 10.0 * F64(width), 150.0 + 6.0 * F64(height))
 }
 
+// The zoom buttons, and the cards if the window is wide.
+pub fn covers_on(size: Vector) -> List<Area> {
+  var covers: List<Area> = [Area.around(size - Vector(112.0, 40.0), size)]
+  if size.x > 960.0 {
+    covers.push(Area.around(Vector(16.0, size.y - 200.0), Vector(16.0 + 0.34 * size.x, size.y)))
+    covers.push(Area.around(Vector(size.x - 305.0, 16.0), Vector(size.x, 182.0)))
+  }
+
+  covers
+}
+
+// Whether the point is on the canvas and behind no cover, with this many pixels to spare.
+pub fn is_uncovered(seen: Camera, covers: [Area], point: Vector, spare: F64) -> Bool {
+  spot = Area.around(seen.to_pixel(point), seen.to_pixel(point), margin: spare)
+  Area.around(Vector {}, seen.size).holds(spot) and not covers.any(cover => cover.overlaps(spot))
+}
+
+pub fn is_line_uncovered(seen: Camera, covers: [Area], line: (Vector, Vector), spare: F64) -> Bool {
+  points = List.filled_by(101, i => line.0.toward(line.1, F64(i) / 100.0))
+  points.all(point => is_uncovered(seen, covers, point, spare))
+}
+
 test "the camera can show any piece, wherever it's pushed" (hill: Hill, width: u8, height: u8) {
-  home = Camera.home(canvas(width, height))
+  home = Camera.home(canvas_of(width, height))
   for x in 0..1600 by 40 {
     for piece in [Piece.chisel(x, -9000), Piece.chisel(x, 9000), Piece.ramp(x, x + 100)] {
       set_out = Layout(hill, [piece])
       (start, end) = ends(set_out, set_out.pieces.first() else continue)
       for scale in [home.scale, 4.0] {
-        expect home.aimed(start, scale).shows(start) and home.aimed(end, scale).shows(end)
+        expect home.aimed(start, scale).has_well_in_view(start)
+          and home.aimed(end, scale).has_well_in_view(end)
       }
     }
   }
@@ -56,8 +79,8 @@ test "after any gestures, zooming in keeps the point under the pointer" (
   height: u8,
   gestures: List<(u8, u8, u8)>,
 ) {
-  var seen = Camera.home(canvas(width, height))
-  widest = seen.aimed(block, 0.0)
+  var seen = Camera.home(canvas_of(width, height))
+  widest = seen.widest(block)
   for (across, down, spread) in gestures {
     pointer = Vector(seen.size.x * F64(across), seen.size.y * F64(down)) / 255.0
     zoom = 0.5 + F64(spread) / 128.0
@@ -77,93 +100,17 @@ test "the whole hill stays in view on a canvas of any other height, wherever the
   height: u8,
   new_height: u8,
 ) {
-  home = Camera.home(canvas(width, height))
-  widest = home.aimed(block, 0.0)
+  home = Camera.home(canvas_of(width, height))
+  widest = home.widest(block)
 
   // Where home is the whole hill, there's no "Show all" to choose.
   if widest == home { return }
-  seen = widest.resized(canvas(width, new_height))
+  seen = widest.resized(canvas_of(width, new_height))
   for stone in [block, mill] {
     followed = seen.aimed(stone, seen.scale)
-    expect followed.shows_all() and followed.shows(block) and followed.shows(mill)
-  }
-}
-
-test "a view that already shows a step is left as it is" {
-  expect desktop.showing([Area.around(block, block, margin: 10.0)], []) == desktop
-}
-
-// The zoom buttons, and the cards if the window is wide.
-fn covers_on(size: Vector) -> List<Area> {
-  var covers: List<Area> = [Area.around(size - Vector(112.0, 40.0), size)]
-  if size.x > 960.0 {
-    covers.push(Area.around(Vector(16.0, size.y - 200.0), Vector(16.0 + 0.34 * size.x, size.y)))
-    covers.push(Area.around(Vector(size.x - 305.0, 16.0), Vector(size.x, 182.0)))
-  }
-
-  covers
-}
-
-test "both ends of any step are brought into view, clear of the cards" (
-  hill: Hill,
-  from: (u8, u8),
-  to: (u8, u8),
-  zoom: u8,
-) {
-  (width, height) = each((1366.0, 530.0), (961.0, 330.0), (390.0, 300.0), (320.0, 128.0))
-  size = Vector(width, height)
-  covers = covers_on(size)
-  set_out =
-    Layout(hill, [from, to].map(((x, y)) => Piece.chisel(240 + 5 * Int(x), 3 * Int(y) - 150)))
-  tips = set_out.pieces.map(piece => ends(set_out, piece))
-  start = Camera.home(size).aimed(mill, F64(zoom) / 60.0)
-  seen = start.showing(tips.map(((tip, end)) => Area.around(tip, end, margin: 10.0)), covers)
-  for point in tips.flat_map(((tip, end)) => [tip, end]) {
-    expect seen.shows(point) and is_uncovered(seen, covers, point, 1.0)
-  }
-}
-
-test "on the smallest canvas, a move along the whole hill is kept clear of the zoom buttons" {
-  (top, bottom) = (Vector(240.0, -140.0), Vector(1353.0, 213.0))
-  buttons = Area.around(Vector(208.0, 88.0), Vector(320.0, 128.0))
-  places = [top, bottom].map(point => Area.around(point, point, margin: 10.0))
-  seen = Camera.home(Vector(320.0, 128.0)).showing(places, [buttons])
-  expect seen.shows(top) and seen.shows(bottom) and seen.scale > 0.1
-  expect seen.to_pixel(bottom).x < 208.0 or seen.to_pixel(bottom).y < 88.0
-}
-
-// Whether the point is on the canvas and behind no cover, with this many pixels to spare.
-pub fn is_uncovered(seen: Camera, covers: [Area], point: Vector, spare: F64) -> Bool {
-  spot = Area.around(seen.to_pixel(point), seen.to_pixel(point), margin: spare)
-  Area.around(Vector {}, seen.size).holds(spot) and not covers.any(cover => cover.overlaps(spot))
-}
-
-pub fn is_line_uncovered(seen: Camera, covers: [Area], line: (Vector, Vector), spare: F64) -> Bool {
-  points = List.filled_by(101, i => line.0.toward(line.1, F64(i) / 100.0))
-  points.all(point => is_uncovered(seen, covers, point, spare))
-}
-
-test "on any canvas and from any view, a piece is uncovered, and a clear one leaves the view alone" (
-  hill: Hill,
-  width: u8,
-  height: u8,
-  zoom: u8,
-  gaze: u8,
-) {
-  size = each(canvas(width, height), Vector(320.0, 128.0), Vector(961.0, 256.0))
-  covers = covers_on(size)
-  start = Camera.home(size).aimed(block.toward(mill, F64(gaze) / 255.0), F64(zoom) / 60.0)
-  for x in 240..=1380 by 60 {
-    for piece in [Piece.chisel(x, -9000), Piece.chisel(x, 9000), Piece.ramp(x, x + 280)] {
-      set_out = Layout(hill, [piece])
-      placed = set_out.pieces.first() else continue
-      line = ends(set_out, placed)
-      seen = start.uncovering(extent(set_out, placed), covers)
-      expect is_line_uncovered(seen, covers, line, 4.0 * seen.scale)
-      expect seen.scale <= start.scale + 1e-9
-      thickness = if placed.kind() == :chisel { 6.0 } else { 27.0 }
-      if is_line_uncovered(start, covers, line, thickness * start.scale) { expect seen == start }
-    }
+    expect followed.shows_all()
+      and followed.has_well_in_view(block)
+      and followed.has_well_in_view(mill)
   }
 }
 

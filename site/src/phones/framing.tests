@@ -20,7 +20,7 @@ test "on a phone or in a narrow window, a chisel that's aimed far off is brought
   home = Picture.at_home(tab)
   moved = Picture { ..home, camera: home.camera.aimed(Vector(999.0, 319.0), home.camera.scale) }
   handle = Vector(1012.0, 319.0)
-  expect not home.camera.shows(handle) and moved.color(handle) == sharp_handle
+  expect not home.camera.has_well_in_view(handle) and moved.color(handle) == sharp_handle
 }
 
 test "on a phone, no new chisel is left behind the zoom buttons" {
@@ -66,7 +66,7 @@ test "on a phone or in a narrow window, a step that's far down the hill is broug
 
   // The ramp goes from (660, 292.5) to (940, 390), so its middle is now the canvas's.
   home = Picture.at_home(tab).camera
-  expect not home.shows(Vector(800.0, 341.0)) and has_chalk_near(tab, home.size / 2.0)
+  expect not home.has_well_in_view(Vector(800.0, 341.0)) and has_chalk_near(tab, home.size / 2.0)
 }
 
 test "on the narrowest phone, the dashed outline of each step is in clear view" {
