@@ -121,7 +121,7 @@ test "a plan lasts through rolls and replays, and asking again goes on with it" 
   roll_to_the_end(tab)
   expect headline(tab).starts_with("Stuck")
 
-  // Its keys do nothing until the player is planning again.
+  // Its keys do nothing until the player is adjusting again.
   for key in ["d", "x", "w", "d", "x"] { tab.press(key) }
 
   tab.click("Adjust")
@@ -246,7 +246,7 @@ fn has_ghost_at(tab: BrowserTab, x: F64, y: F64) -> Bool {
   has_chalk_near(tab, pixel(tab, x + 24.0, y - 5.5))
 }
 
-test "the hillside shows only the next step, as a ghost, and only while planning" {
+test "the hillside shows only the next step, as a ghost, and only while adjusting" {
   set_time_limit(120s)
   tab = open_hill(:terraces)
   ask_the_miller(tab)

@@ -28,26 +28,26 @@ pub table Command | label: Str                    | keys: Str {
 }
 
 pub fn is_possible(command: Command) -> Bool {
-  is_planning = playback.phase == :planning
+  is_adjusting = playback.phase == :adjusting
   match command {
-    :add_chisel => is_planning and workshop.layout.spare(:chisel) > 0
-    :add_ramp => is_planning and workshop.layout.spare(:ramp) > 0
-    :remove => is_planning and workshop.selected is not none
-    :select | :clear => is_planning and not workshop.layout.pieces.is_empty()
-    :restore => is_planning
+    :add_chisel => is_adjusting and workshop.layout.spare(:chisel) > 0
+    :add_ramp => is_adjusting and workshop.layout.spare(:ramp) > 0
+    :remove => is_adjusting and workshop.selected is not none
+    :select | :clear => is_adjusting and not workshop.layout.pieces.is_empty()
+    :restore => is_adjusting
       and workshop.best is some(best)
       and Layout(workshop.hill, best.pieces) != workshop.layout
-    :undo => is_planning and workshop.can_undo
-    :redo => is_planning and workshop.can_redo
-    :tip => is_planning
+    :undo => is_adjusting and workshop.can_undo
+    :redo => is_adjusting and workshop.can_redo
+    :tip => is_adjusting
     :skip => playback.phase == :rolling or playback.is_in_replay
     :replay => playback.phase == :ended
     :show_where => playback.phase == :ended and workshop.run.sticking_point() is not none
     :pause => playback.phase == :replaying
     :play => playback.phase == :paused
     :ask => playback.phase == :ended and not workshop.run.has_arrived
-    :accept => is_planning and advice.step is not none
-    :decline => is_planning and (advice.step is not none or advice.is_thinking)
+    :accept => is_adjusting and advice.step is not none
+    :decline => is_adjusting and (advice.step is not none or advice.is_thinking)
     :next_hill =>
       playback.phase == :ended and workshop.run.has_arrived and workshop.hill.next() is not none
     :adjust => true
@@ -71,7 +71,7 @@ pub fn perform(command: Command) {
     :show_where => playback.pause_at(workshop.run.sticking_point()?.time else return)
     :pause => playback.pause_at(playback.time)
     :ask => {
-      playback.plan()
+      playback.adjust()
       advice.ask()
 
       // The viewport reveals a new step by itself, but not one that's asked for again.
@@ -80,7 +80,7 @@ pub fn perform(command: Command) {
     :accept => advice.take_step()
     :decline => advice.end()
     :next_hill => playback.go_to(workshop.hill.next() else return)
-    :adjust => playback.plan()
+    :adjust => playback.adjust()
   }
 
   viewport.reveal_selected()

@@ -90,22 +90,22 @@ test "no chisel is too far to tell if the stone is seen to stop" {
   expect stone_card(tab) == ["1000 kg", "4 sides, as planned"]
 }
 
-test "a far chisel that's seen to cut has no tag, and its cut is in the plan" {
+test "a far chisel that's seen to cut has no tag, and its cut is on the card" {
   tab = open_hill(:bank, four_chisels_and(1298, 440))
   expect tag_on(tab, 1298, 440) is none and stone_card(tab)[1] == "9 sides, as planned"
 }
 
-test "the plan reads the same, whatever a chisel in the last stretch will do" {
+test "the forecast reads the same, whatever a chisel in the last stretch will do" {
   set_time_limit(120s)
-  var plans = Set<(Text, Text?)>(), scores = Set<Int?>()
+  var forecasts = Set<(Text, Text?)>(), scores = Set<Int?>()
   for (x, y) in [(1380, 420), (1340, 300), (1340, 440), (1298, 394), (1200, 260)] {
     tab = open_hill(:bank, four_chisels_and(x, y))
-    plans.add((tab.screen(), tag_on(tab, x, y)))
+    forecasts.add((tab.screen(), tag_on(tab, x, y)))
     scores.add(Layout(:bank, four_chisels_and(x, y)).roll().score())
     tab.close()
   }
 
-  expect scores.size >= 3 and plans.size == 1
+  expect scores.size >= 3 and forecasts.size == 1
 }
 
 const badge_paper = TestColor { r: 0xff, g: 0xf9, b: 0xec, a: 255 }
@@ -120,7 +120,7 @@ fn number_on(tab: BrowserTab, x: F64, y: F64) -> List<TestColor>? {
   List.filled_by(9, i => tab.color_at(hillside(), center.x - 2.0, center.y + F64(i - 4)))
 }
 
-test "while planning, a chisel that's seen to cut is numbered by its cut" {
+test "while adjusting, a chisel that's seen to cut is numbered by its cut" {
   set_time_limit(120s)
   pieces = four_chisels_and(1380, 420)
   tab = open_hill(:bank, pieces[..4].reversed() + [pieces[4]])

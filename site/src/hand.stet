@@ -44,11 +44,12 @@ pub fn press(event: PointerEvent) {
   @hover = none
   if @pointers.count() > 1 {
     workshop.let_go()
-  } else if playback.phase == :planning and grip_under(pixel_of(event), event.touch) is some(held) {
+  } else if playback.phase == :adjusting
+      and grip_under(pixel_of(event), event.touch) is some(held) {
     workshop.pick_up(held, viewport.shown.to_world(pixel_of(event)))
   }
 
-  @may_set_chisel = playback.phase == :planning and not workshop.is_dragging
+  @may_set_chisel = playback.phase == :adjusting and not workshop.is_dragging
 }
 
 pub fn move(event: PointerEvent) {
@@ -72,8 +73,8 @@ pub fn lift(event: PointerEvent) {
   if workshop.is_dragging {
     workshop.drop()
   } else if is_tap and playback.phase == :ended {
-    playback.plan()
-  } else if is_tap and playback.phase == :planning and @may_set_chisel {
+    playback.adjust()
+  } else if is_tap and playback.phase == :adjusting and @may_set_chisel {
     set_chisel(pixel_of(event))
   }
 }

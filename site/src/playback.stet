@@ -5,9 +5,10 @@ import ./saved
 import ./sound
 import ./workshop
 
-pub type Phase = planning | rolling | ended | replaying | paused
+// The player sets pieces out only while adjusting, which is all the time between rolls.
+pub type Phase = adjusting | rolling | ended | replaying | paused
 
-pub var phase = Phase.planning
+pub var phase = Phase.adjusting
 
 // Seconds since the kick. It runs on after the end, so that the chips settle and the sails turn.
 pub var time = 0.0
@@ -16,20 +17,21 @@ pub live is_in_replay = @phase == :replaying or @phase == :paused
 
 // A roll and its replay keep the layout that they began with.
 task follow_other_tabs {
-  run while @phase == :planning
+  run while @phase == :adjusting
   restart on saved.progress
 
   workshop.load(workshop.hill)
 }
 
-pub fn plan() {
+// Leaves a roll, its result or its replay.
+pub fn adjust() {
   workshop.let_go()
-  @phase = :planning
+  @phase = :adjusting
   @time = 0.0
 }
 
 pub fn go_to(hill: Hill) {
-  plan()
+  adjust()
   workshop.choose_hill(hill)
 }
 
@@ -61,7 +63,7 @@ pub fn pause_at(moment: F64) {
 pub fn advance(seconds: F64) {
   before = @time
   match @phase {
-    :planning | :paused => return
+    :adjusting | :paused => return
     :rolling | :ended => @time += seconds
     :replaying => @time = replay.advanced(workshop.run, @time, seconds)
   }

@@ -46,7 +46,7 @@ test "a stone that arrives scores what it weighs, and leads on to the next hill"
   expect headline(tab) == "The Ditch" and tab.is_disabled("Undo")
 }
 
-test "a click sets nothing while the stone rolls, and afterward only goes back to planning" {
+test "a click sets nothing while the stone rolls, and afterward only goes back to adjusting" {
   tab = open_game()
   tab.click("Tip the block")
   click_at(tab, 400.0, 0.0)

@@ -36,10 +36,10 @@ live selected_cut = if workshop.selected is some(index) {
 
 data Note { text: Text, foot: Vector }
 
-live standing_notes = notes_on_the_plan()
+live standing_notes = notes_on_the_forecast()
 live numbers = badges(workshop.layout, workshop.forecast, viewport.shown, marked_areas())
 
-fn notes_on_the_plan() -> List<Note> {
+fn notes_on_the_forecast() -> List<Note> {
   var notes = List<Note>()
   if stops_in_sight(workshop.forecast) {
     foot = workshop.forecast.last().pose.origin - Vector(0.0, 64.0)
@@ -89,11 +89,11 @@ pub fn draw(pen: Pen, clock: F64) {
   mason.draw(pen, min(time * 5.0, 3.0 - time * 2.0).clamp(0.0, 1.0), clock)
   draw_spent_chisels(pen)
   block.draw(pen, workshop.run.stone_at(time), workshop.run.frame_at(time).pose)
-  if playback.phase == :planning { draw_forecast(pen) }
+  if playback.phase == :adjusting { draw_forecast(pen) }
   draw_other_pieces(pen)
   debris.draw(pen, workshop.run, ground, time)
   mill.draw_sacks(pen, ground)
-  if playback.phase == :planning { draw_notes(pen) }
+  if playback.phase == :adjusting { draw_notes(pen) }
   if playback.is_in_replay { draw_replay_notes(pen) }
 }
 

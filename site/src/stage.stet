@@ -17,7 +17,7 @@ pub view Stage() {
     tabindex="0"
     role="img"
     aria-label="The hillside"
-    class.can-grab={playback.phase == :planning and hand.is_over_piece}
+    class.can-grab={playback.phase == :adjusting and hand.is_over_piece}
     class.grabbing={workshop.is_dragging}
     on.pointerdown={hand.press(event)}
     on.pointermove={hand.move(event)}
@@ -30,7 +30,7 @@ pub view Stage() {
   ></canvas>
 
   // viewport.stet counts on these coming straight after the canvas.
-  if playback.phase == :planning {
+  if playback.phase == :adjusting {
     <buttons.Buttons
       can_zoom_in={viewport.can_zoom_in}
       can_zoom_out={viewport.can_zoom_out}

@@ -20,7 +20,10 @@ const show_all = 0.0
 // whenever the toolbar wraps, as it may for a roll, and that leaves this as it is.
 var chosen = Camera.home(Vector(1.0, 1.0))
 var canvas_size = Vector(1.0, 1.0)
-live planned = @chosen.resized(@canvas_size)
+
+// That view on the canvas as it is now. It's what's shown while adjusting.
+live working_view = @chosen.resized(@canvas_size)
+
 pub var shown = Camera.home(Vector(1.0, 1.0))
 
 // What's to be brought into view. It waits for a frame, by when the canvas and the cards have their
@@ -28,8 +31,8 @@ pub var shown = Camera.home(Vector(1.0, 1.0))
 type Subject = millers_step | selected_piece
 var wanted: Subject? = none
 
-pub live can_zoom_in = zoomed(2.0).scale > @planned.scale
-pub live can_zoom_out = not @planned.shows_all()
+pub live can_zoom_in = zoomed(2.0).scale > @working_view.scale
+pub live can_zoom_out = not @working_view.shows_all()
 
 task start_each_hill_at_home {
   restart on workshop.hill
@@ -56,9 +59,9 @@ pub fn reveal_selected() {
 fn view_of(subject: Subject) -> Camera? {
   set_out = workshop.layout
   match subject {
-    :millers_step => view_of_step(@planned, set_out, try advice.step, covers())
+    :millers_step => view_of_step(@working_view, set_out, try advice.step, covers())
     :selected_piece =>
-      view_of_piece(@planned, set_out, set_out.pieces[try workshop.selected], covers())
+      view_of_piece(@working_view, set_out, set_out.pieces[try workshop.selected], covers())
   }
 }
 
@@ -73,7 +76,7 @@ fn covers() -> List<Area> {
 
 pub fn advance(size: Vector, seconds: F64) {
   if size != @canvas_size { resize(size) }
-  if playback.phase == :planning and @wanted is some(subject) {
+  if playback.phase == :adjusting and @wanted is some(subject) {
     if view_of(subject) is some(found) { @chosen = found }
     @wanted = none
   }
@@ -87,7 +90,7 @@ fn resize(size: Vector) {
 
   // The miller's step may be lost from a view that was chosen for another canvas. But a height that
   // changes for a roll, and changes back after it, has to leave the view alone.
-  if is_new_width or (playback.phase == :planning and size != @chosen.size) { reveal_step() }
+  if is_new_width or (playback.phase == :adjusting and size != @chosen.size) { reveal_step() }
   if is_new_width {
     @chosen = Camera.home(size)
     @shown = target()
@@ -97,29 +100,36 @@ fn resize(size: Vector) {
 fn target() -> Camera {
   stone = workshop.run.frame_at(playback.time).pose.origin
   match playback.phase {
-    :planning => @planned
-    :rolling | :ended => @planned.aimed(stone, @planned.scale)
+    :adjusting => @working_view
+    :rolling | :ended => @working_view.aimed(stone, @working_view.scale)
     :replaying | :paused => Camera.close_up(@canvas_size, stone)
   }
 }
 
 pub fn follow(motion: Motion) {
-  if playback.phase != :planning { return }
+  if playback.phase != :adjusting { return }
   to = Vector(motion.x, motion.y)
   @chosen = @shown.dragged(to - Vector(motion.dx, motion.dy), to, motion.scale)
   @shown = @chosen
 }
 
 pub fn zoom(factor: F64) {
-  @chosen = if factor == show_all { @planned.widest(zoom_center()) } else { zoomed(factor) }
+  @chosen = if factor == show_all { @working_view.widest(zoom_center()) } else { zoomed(factor) }
 }
 
-fn zoomed(factor: F64) -> Camera { @planned.aimed(zoom_center(), @planned.scale * factor) }
+fn zoomed(factor: F64) -> Camera {
+  @working_view.aimed(zoom_center(), @working_view.scale * factor)
+}
 
 // Zooming closes in on the selected piece, or else on the track, and never on bare sky or earth.
 fn zoom_center() -> Vector {
   brink = F64(hills.brink)
-  x = if @planned.has_well_in_view(Vector(brink, 0.0)) { brink + 200.0 } else { @planned.center.x }
+  x = if @working_view.has_well_in_view(Vector(brink, 0.0)) {
+    brink + 200.0
+  } else {
+    @working_view.center.x
+  }
+
   track = workshop.hill.ground().point_at(x) - Vector(0.0, 50.0)
   selected_place() else track
 }

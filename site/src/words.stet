@@ -66,7 +66,7 @@ fn way(units: Int, less: Str, more: Str) -> Text? {
   "{units.abs().with_noun("unit", "units")} {if units < 0 { less } else { more }}"
 }
 
-pub table advice(hill: Hill) -> Str {
+pub table introduction(hill: Hill) -> Str {
   :bank     => "The miller wants a millstone, and you’d rather not get up. The colored arcs show where each corner will swing. Click just under one to set a chisel, and knock off all four."
   :ditch    => "That ditch swallows millstones. Add a ramp, and drag it by its middle or its ends to make a bridge."
   :meadow   => "The meadow is nearly level, so the stone has to be rounder. Work from the top down, since each cut changes all that follows."

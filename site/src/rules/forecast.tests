@@ -57,7 +57,7 @@ test "the sketch follows the real roll, right up to the edge of sight" (across: 
   }
 }
 
-test "the plan keeps its word, unless the stone rolls back into sight" (across: u8, up: u8) {
+test "the forecast keeps its word, unless the stone rolls back into sight" (across: u8, up: u8) {
   set_out = far_layout(each(Hill.bank, :rise), across, up)
   trip = set_out.roll()
   lost = trip.frames.find_where(frame => frame.pose.origin.x >= 1260.0) else trip.frames.size

@@ -13,7 +13,7 @@ import ./toolbar { Button }
 pub view Report() {
   <section class="report" role="status">
     match playback.phase {
-      :planning => <Planning/>
+      :adjusting => <Adjusting/>
       :rolling => <h2>"There it goes…"</h2>
       :ended => <Outcome/>
       :replaying | :paused => <Commentary/>
@@ -21,7 +21,7 @@ pub view Report() {
   </section>
 }
 
-view Planning() {
+view Adjusting() {
   if advice.is_thinking {
     <h2>"The miller is thinking…"</h2>
     <div class="choices"><Button command={:decline}><Icon name={icons.x}/></Button></div>
@@ -29,7 +29,7 @@ view Planning() {
     <MillersPlan plan={plan}/>
   } else {
     <h2>{workshop.hill.title}</h2>
-    <p>{words.advice(workshop.hill)}</p>
+    <p>{words.introduction(workshop.hill)}</p>
     <Outlook/>
   }
 }

@@ -6,7 +6,7 @@ import ../rules/vector { Vector }
 import ../workshop
 import ./stars { Stars }
 
-live cuts: List<Cut> = if playback.phase == :planning {
+live cuts: List<Cut> = if playback.phase == :adjusting {
   workshop.forecast.cuts
 } else {
   workshop.run.cuts_by(playback.time)
@@ -35,7 +35,7 @@ pub view StoneCard() {
       <p class="weight">"{@stone.kilograms()} kg"</p>
       <p class="sides">
         "{@stone.sides()} sides"
-        if playback.phase == :planning {
+        if playback.phase == :adjusting {
           if @is_unsure { ", so far" } else { ", as planned" }
         }
       </p>

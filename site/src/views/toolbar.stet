@@ -8,7 +8,7 @@ import ./replay { Timeline }
 pub view Toolbar() {
   <footer class="toolbar" tabindex="-1">
     match playback.phase {
-      :planning => <Tools/>
+      :adjusting => <Tools/>
       :rolling => {
         <Button command={:skip}><Icon name={icons.skip_forward}/></Button>
         <Button command={:adjust}><Icon name={icons.hammer}/></Button>
