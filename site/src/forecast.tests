@@ -8,7 +8,7 @@ import ./rules/vector { Vector }
 
 with test_tabs
 
-test "the card and the sketch show the cut that a chisel will make" {
+test "the card and the hillside show the cut that a chisel will make" {
   tab = open_game()
   expect tab.texts(css(".stone-card p")) == ["1000 kg", "4 sides, as planned"]
   expect tab.is_visible("As things stand, it stops 8.4 m short.")

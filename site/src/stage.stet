@@ -51,14 +51,14 @@ fn animate(canvas: HTMLCanvasElement) {
     playback.advance(seconds)
     size = Vector(F64(max(canvas.client_width, 1)), F64(max(canvas.client_height, 1)))
     viewport.advance(size, seconds)
-    aim(pen, viewport.shown)
+    set_up_canvas(pen, viewport.shown)
     is_still = Window.matches_media("(prefers-reduced-motion: reduce)")
     scene.draw(pen, if is_still { 0.0 } else { now / 1000.0 })
   }
 }
 
 // Gives the canvas a pixel for each of the screen's, and has the pen draw in the world's units.
-fn aim(pen: Pen, camera: Camera) {
+fn set_up_canvas(pen: Pen, camera: Camera) {
   canvas = pen.context.canvas
   density = min(window.device_pixel_ratio, 2.0)
   width = (camera.size.x * density).round().to_int_clamped()

@@ -101,7 +101,7 @@ fn target() -> Camera {
   stone = workshop.run.frame_at(playback.time).pose.origin
   match playback.phase {
     :adjusting => @working_view
-    :rolling | :ended => @working_view.aimed(stone, @working_view.scale)
+    :rolling | :ended => @working_view.looking_at(stone, @working_view.scale)
     :replaying | :paused => Camera.close_up(@canvas_size, stone)
   }
 }
@@ -118,7 +118,7 @@ pub fn zoom(factor: F64) {
 }
 
 fn zoomed(factor: F64) -> Camera {
-  @working_view.aimed(zoom_center(), @working_view.scale * factor)
+  @working_view.looking_at(zoom_center(), @working_view.scale * factor)
 }
 
 // Zooming closes in on the selected piece, or else on the track, and never on bare sky or earth.

@@ -18,7 +18,11 @@ test "on a phone or in a narrow window, a chisel that's aimed far off is brought
 
   // The view has moved to the middle of the chisel at (980, 319), and shows its red handle.
   home = Picture.at_home(tab)
-  moved = Picture { ..home, camera: home.camera.aimed(Vector(999.0, 319.0), home.camera.scale) }
+  moved = Picture {
+    ..home,
+    camera: home.camera.looking_at(Vector(999.0, 319.0), home.camera.scale),
+  }
+
   handle = Vector(1012.0, 319.0)
   expect not home.camera.has_well_in_view(handle) and moved.color(handle) == sharp_handle
 }

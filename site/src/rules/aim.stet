@@ -1,5 +1,5 @@
-// Where the mason sets a chisel when it's left to him. He judges each place by the sketch that it
-// would give, so he can't see the last stretch.
+// Where the mason sets a chisel when it's left to him. He judges each place by the forecast that
+// it would give, so he can't see the last stretch.
 import ./forecast { foreseen, meters_short, stops_in_sight }
 import ./grip { first_free_place }
 import ./layout { Layout, Piece, last_x }
@@ -40,7 +40,7 @@ Rank is Ordered
 
 fn best_place(start: Layout) -> Piece? {
   // He takes the best of the places that will do, and has none only if none will.
-  spec seen = sketch(start)
+  spec seen = quick_forecast(start)
   spec places = places_in_reach(start, seen)
   claim (result is none) == every place in places { rank_of(place, start, seen) is none }
   claim if result is some(taken) {
@@ -49,7 +49,7 @@ fn best_place(start: Layout) -> Piece? {
     }
   }
 
-  before = sketch(start)
+  before = quick_forecast(start)
   ranks = places_in_reach(start, before).filter_map(place => rank_of(place, start, before))
   ranks.min().map(best => Piece.chisel(best.x, best.y))
 }
@@ -69,14 +69,14 @@ fn rank_of(place: Piece, start: Layout, before: Run) -> Rank? {
       and after_step(start, :add(place)) is some(changed)
       and every i in 0..changed.pieces.size {
         if i == start.pieces.size or start.cut_by(i, before) is not none {
-          changed.cut_by(i, sketch(changed)) is not none
+          changed.cut_by(i, quick_forecast(changed)) is not none
         }
       }
   }
 
   if start.pieces.has(place) { return none }
   trial = try after_step(copy start, :add(place))
-  after = sketch(trial)
+  after = quick_forecast(trial)
   if trial.cut_by(start.pieces.size, after) is none { return none }
   if not before.cuts.all(was => after.cuts.any(cut => cut.chisel == was.chisel)) { return none }
   (x, y) = figures(place)
@@ -88,6 +88,6 @@ fn tenths_short(seen: Run) -> Int {
   if stops_in_sight(seen) { (meters_short(seen) * 10.0).round().to_int_clamped() } else { 0 }
 }
 
-fn sketch(set_out: Layout) -> Run {
+fn quick_forecast(set_out: Layout) -> Run {
   foreseen(tumble.roll(set_out.course(), ends_if_wedged: true))
 }

@@ -44,7 +44,7 @@ test "if no place will do, the chisel takes the first free place down the hill" 
   expect plain_aim(start) is none and aimed(start) == :chisel(300, -45)
 }
 
-// The pieces that the sketch shows cutting.
+// The pieces that the forecast shows cutting.
 fn cutting(set_out: Layout) -> List<Piece> {
   chisels = set_out.pieces.filter(piece => piece.kind() == :chisel)
   foreseen(set_out.roll()).cuts.map(cut => chisels[cut.chisel])
@@ -143,20 +143,20 @@ fn jammed(way: Jam) -> Layout {
 
 test "he stops watching a stone that's wedged, but not one that will rock back out" {
   wedged = jammed(:for_good)
-  expect wedged.roll().thuds.size > 900 and sketch(wedged).thuds.size < 100
+  expect wedged.roll().thuds.size > 900 and quick_forecast(wedged).thuds.size < 100
 
   // This one is jammed for over 200 swings.
   freed = with_chisel(jammed(:for_a_while), :chisel(260, -65))
-  expect freed.roll().thuds.size > 250 and sketch(freed) == freed.roll()
+  expect freed.roll().thuds.size > 250 and quick_forecast(freed) == freed.roll()
 }
 
 test "where stones jam, his shortcuts change no trial and no choice" {
   set_time_limit(120s)
   start = jammed(each(Jam.all))
   expect aimed(start) == plain_aim(start)
-  for place in places_in_reach(start, sketch(start)) {
+  for place in places_in_reach(start, quick_forecast(start)) {
     trial = with_chisel(start, place)
-    (quick, whole) = (sketch(trial), foreseen(trial.roll()))
+    (quick, whole) = (quick_forecast(trial), foreseen(trial.roll()))
     expect quick.cuts == whole.cuts and meters_short(quick).is_near(meters_short(whole), 1e-8)
   }
 }
@@ -168,7 +168,7 @@ test "no chisel cuts beyond the places that he tries" (
 ) {
   set_time_limit(120s)
   start = scattered(hill, ramps, tips[..min(tips.size, hill.chisels - 1)])
-  left_out = chisels_up_to(last_x, hill)[places_in_reach(start, sketch(start)).size..]
+  left_out = chisels_up_to(last_x, hill)[places_in_reach(start, quick_forecast(start)).size..]
   for place in left_out[..min(left_out.size, 4)] {
     expect not cutting(with_chisel(start, place)).has(place)
   }

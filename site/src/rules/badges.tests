@@ -52,7 +52,7 @@ test "nor does it in any layout, at any zoom" (
   tips: List<(u8, u8)>,
   zoom: u8,
 ) {
-  expect_legible(scattered(hill, ramps, tips), phone.aimed(phone.center, F64(zoom) / 64.0))
+  expect_legible(scattered(hill, ramps, tips), phone.looking_at(phone.center, F64(zoom) / 64.0))
 }
 
 test "a number moves out of a tag's way" {

@@ -32,11 +32,11 @@ pub fn widest_scale(size: Vector) -> F64 { min(size.x / world_size.x, size.y / w
 pub fn Camera.to_world(self, pixel: Vector) -> Vector { @center + (pixel - @size / 2.0) / @scale }
 pub fn Camera.to_pixel(self, point: Vector) -> Vector { (point - @center) * @scale + @size / 2.0 }
 
-pub fn Camera.aimed(self, center: Vector, scale: F64) -> Camera {
+pub fn Camera.looking_at(self, center: Vector, scale: F64) -> Camera {
   Camera { size: @size, center, scale }.confined()
 }
 
-pub fn Camera.widest(self, center: Vector) -> Camera { @aimed(center, widest_scale(@size)) }
+pub fn Camera.widest(self, center: Vector) -> Camera { @looking_at(center, widest_scale(@size)) }
 
 // This view on another canvas. Home stays home, and the whole hill stays whole.
 pub fn Camera.resized(self, size: Vector) -> Camera {
@@ -53,7 +53,7 @@ pub fn Camera.close_up(size: Vector, stone: Vector) -> Camera {
 
 // Moves and zooms so that what was under the pixel `from` is under `to`.
 pub fn Camera.dragged(self, from: Vector, to: Vector, zoom: F64) -> Camera {
-  scale = @aimed(@center, @scale * zoom).scale
+  scale = @looking_at(@center, @scale * zoom).scale
   center = @to_world(from) - (to - @size / 2.0) / scale
 
   // A wide view takes in more than the world, and the player may close in on any of what it shows.

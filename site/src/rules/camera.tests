@@ -67,8 +67,8 @@ test "the camera can show any piece, wherever it's pushed" (hill: Hill, width: u
       set_out = Layout(hill, [piece])
       (start, end) = ends(set_out, set_out.pieces.first() else continue)
       for scale in [home.scale, 4.0] {
-        expect home.aimed(start, scale).has_well_in_view(start)
-          and home.aimed(end, scale).has_well_in_view(end)
+        expect home.looking_at(start, scale).has_well_in_view(start)
+          and home.looking_at(end, scale).has_well_in_view(end)
       }
     }
   }
@@ -107,7 +107,7 @@ test "the whole hill stays in view on a canvas of any other height, wherever the
   if widest == home { return }
   seen = widest.resized(canvas_of(width, new_height))
   for stone in [block, mill] {
-    followed = seen.aimed(stone, seen.scale)
+    followed = seen.looking_at(stone, seen.scale)
     expect followed.shows_all()
       and followed.has_well_in_view(block)
       and followed.has_well_in_view(mill)

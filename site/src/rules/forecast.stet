@@ -25,7 +25,7 @@ pub fn foreseen(run: Run) -> Run {
   Run { frames: run.frames[..=began] + swing_to_sight(start), cuts: run.cuts_by(start.time) }
 }
 
-// The sketch shows no speed, so the times of these frames only keep them in order.
+// The forecast shows no speed, so the times of these frames only keep them in order.
 fn swing_to_sight(start: Frame) -> List<Frame> {
   arm = start.pose.origin - start.pivot
   angle = -((sight - start.pivot.x) / arm.length()).acos() - arm.angle()

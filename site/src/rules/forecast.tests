@@ -42,7 +42,7 @@ fn far_layout(hill: Hill, across: u8, up: u8) -> Layout {
   Layout(hill, rounders + [Piece.chisel(x, y), :ramp(780, 960)])
 }
 
-test "the sketch follows the real roll, right up to the edge of sight" (across: u8, up: u8) {
+test "the forecast follows the real roll, right up to the edge of sight" (across: u8, up: u8) {
   trip = far_layout(each(Hill.bank, :rise), across, up).roll()
   forecast = foreseen(trip)
   expect stops_in_sight(forecast) == trip.frames.all(frame => frame.pose.origin.x < 1260.0)

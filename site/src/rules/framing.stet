@@ -51,7 +51,7 @@ fn roomy_view(current: Camera, places: [Area], covers: [Area], closest: F64) -> 
   (size, middle) = (current.size, middle_of(places))
   while scale > widest_scale(size) / 4.0 {
     // To get clear of a cover, it may have to look to one side, or past the end of the world.
-    usual = current.aimed(middle, scale)
+    usual = current.looking_at(middle, scale)
     centers = [0.0, 0.2, -0.2].map(share => middle + Vector(share * size.x / scale, 0.0))
     for share in [0.0, 0.25, 0.5, 0.75, 1.0] {
       for center in centers {

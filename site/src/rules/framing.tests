@@ -18,7 +18,7 @@ test "both ends of any step are brought into view, clear of the cards" (
   set_out =
     Layout(hill, [from, to].map(((x, y)) => Piece.chisel(240 + 5 * Int(x), 3 * Int(y) - 150)))
   tips = set_out.pieces.map(piece => ends(set_out, piece))
-  start = Camera.home(size).aimed(mill, F64(zoom) / 60.0)
+  start = Camera.home(size).looking_at(mill, F64(zoom) / 60.0)
   seen = view_of_step(start, set_out, :move(set_out.pieces[0], set_out.pieces[1]), covers)
   for point in tips.flat_map(((tip, end)) => [tip, end]) {
     expect seen.has_well_in_view(point) and is_uncovered(seen, covers, point, 1.0)
@@ -45,7 +45,7 @@ test "on any canvas and from any view, a piece is uncovered, and a clear one lea
 ) {
   size = each(canvas_of(width, height), Vector(320.0, 128.0), Vector(961.0, 256.0))
   covers = covers_on(size)
-  start = Camera.home(size).aimed(block.toward(mill, F64(gaze) / 255.0), F64(zoom) / 60.0)
+  start = Camera.home(size).looking_at(block.toward(mill, F64(gaze) / 255.0), F64(zoom) / 60.0)
   for x in 240..=1380 by 60 {
     for piece in [Piece.chisel(x, -9000), Piece.chisel(x, 9000), Piece.ramp(x, x + 280)] {
       set_out = Layout(hill, [piece])

@@ -94,8 +94,8 @@ fn reach_of(trip: Run) -> F64 { trip.last().pose.origin.x }
 fn changes(set_out: Layout) -> List<Step> {
   trip = set_out.roll()
   (ramps, chisels) = (in_order(set_out.pieces, :ramp), in_order(set_out.pieces, :chisel))
-  last_x = reach_of(trip).to_int_clamped() + 40
-  (spans, tips) = (ramps_up_to(last_x), chisels_up_to(last_x, set_out.hill))
+  furthest_x = reach_of(trip).to_int_clamped() + 40
+  (spans, tips) = (ramps_up_to(furthest_x), chisels_up_to(furthest_x, set_out.hill))
   var steps = (spans + tips).map(piece => Step.add(piece))
 
   // A chisel that cuts nothing is as good as a spare one.
@@ -125,9 +125,9 @@ fn idle(set_out: Layout, trip: Run) -> List<Piece> {
 }
 
 // These heights are where the corners swing, and the shallowest cut comes first.
-pub fn chisels_up_to(last_x: Int, hill: Hill) -> List<Piece> {
+pub fn chisels_up_to(furthest_x: Int, hill: Hill) -> List<Piece> {
   var places = List<Piece>()
-  for x in first_x..=last_x by 20 {
+  for x in first_x..=furthest_x by 20 {
     floor = hill.ground().y_at(F64(x)).to_int_clamped()
     for height in [120, 105, 90, 70] { places.push(:chisel(x, floor - height)) }
   }
@@ -136,9 +136,9 @@ pub fn chisels_up_to(last_x: Int, hill: Hill) -> List<Piece> {
 }
 
 // Every hill begins with a straight slope, on which a ramp would lie flat.
-fn ramps_up_to(last_x: Int) -> List<Piece> {
+fn ramps_up_to(furthest_x: Int) -> List<Piece> {
   var places = List<Piece>()
-  for left in 400..=last_x by 20 {
+  for left in 400..=furthest_x by 20 {
     for span in [160, 220, 280] { places.push(:ramp(left, left + span)) }
   }
 
