@@ -2,8 +2,8 @@
 import extra/gestures
 import widgets/toasts
 import ./playback
-import ./rules/grip { Grip, chisel_at, grip_at }
-import ./rules/layout { Piece }
+import ./rules/grip { Grip, grip_at }
+import ./rules/piece { Piece, chisel_at }
 import ./rules/vector { Vector }
 import ./viewport
 import ./workshop
@@ -34,7 +34,7 @@ fn grip_under(pixel: Vector, is_finger: Bool) -> Grip? {
 
 fn chisel_under(pixel: Vector) -> Piece? {
   chisel = chisel_at(viewport.shown.to_world(pixel))
-  if layout.fitted(chisel, workshop.hill) == chisel { chisel } else { none }
+  if chisel.is_allowed(workshop.hill) { chisel } else { none }
 }
 
 pub fn press(event: PointerEvent) {

@@ -3,7 +3,8 @@ import json
 import test_tabs { BrowserTab, css, open_blank_tab, wait }
 import ./picture { click_at }
 import ./rules/hills { Hill }
-import ./rules/layout { Layout, Piece }
+import ./rules/layout { Layout }
+import ./rules/piece { Piece }
 import ./rules/progress { Progress }
 import ./rules/samples { the_four }
 

@@ -5,7 +5,7 @@ import ./helpers {
   stone_card,
 }
 import ./picture { click_at, color, has_stone_at }
-import ./rules/layout { Piece }
+import ./rules/piece { Piece }
 import ./rules/samples { busiest_pieces, twelve_chisels }
 
 with test_tabs

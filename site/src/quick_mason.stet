@@ -2,6 +2,7 @@
 // Wasm. The page waits for his answer, so nothing can come between a press and its chisel.
 import ./rules/aim
 import ./rules/hills { Hill }
-import ./rules/layout { Layout, Piece }
+import ./rules/layout { Layout }
+import ./rules/piece { Piece }
 
 export fn aimed(hill: Hill, pieces: List<Piece>) -> Piece { aim.aimed(Layout(hill, pieces)) }

@@ -1,7 +1,8 @@
 // The player's progress, in the browser's storage.
 import storage
 import ./rules/hills { Hill }
-import ./rules/layout { Layout, Piece }
+import ./rules/layout { Layout }
+import ./rules/piece { Piece }
 import ./rules/progress { Best, Progress }
 
 live slot = storage.slot("knocking-off-the-corners", Progress {})

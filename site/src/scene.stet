@@ -13,9 +13,8 @@ import ./art/sky
 import ./hand
 import ./playback
 import ./rules/badges { badges }
-import ./rules/grip { ends }
 import ./rules/forecast { foreseen, stops_in_sight }
-import ./rules/layout { Piece }
+import ./rules/piece { Piece }
 import ./rules/run { Cut }
 import ./rules/vector { Area, Vector }
 import ./viewport
@@ -63,7 +62,7 @@ fn marked_areas() -> List<Area> {
   var areas = notes.map(note => sketch.tag_area(note.text, camera.to_pixel(note.foot)))
   for piece in advice.step?.pieces() else [] {
     if piece.kind() != :chisel { continue }
-    (tip, end) = ends(workshop.layout, piece)
+    (tip, end) = piece.ends(workshop.hill)
     margin = 8.0 * camera.scale + 6.0
     areas.push(Area.around(camera.to_pixel(tip), camera.to_pixel(end), margin: margin))
   }
@@ -83,7 +82,7 @@ pub fn draw(pen: Pen, clock: F64) {
   sky.draw(pen, workshop.hill, clock)
   land.draw_tree(pen, clock)
   mill.draw(pen, ground, sail_angle())
-  for piece in workshop.layout.pieces { pieces.draw_support(pen, workshop.layout, piece) }
+  for piece in workshop.layout.pieces { pieces.draw_support(pen, workshop.hill, piece) }
 
   land.draw(pen, ground)
   mason.draw(pen, min(time * 5.0, 3.0 - time * 2.0).clamp(0.0, 1.0), clock)
@@ -99,14 +98,14 @@ pub fn draw(pen: Pen, clock: F64) {
 
 fn draw_spent_chisels(pen: Pen) {
   for index, piece in workshop.layout.pieces {
-    if since_cut(index) is some(seconds) { pieces.draw_spent(pen, workshop.layout, piece, seconds) }
+    if since_cut(index) is some(seconds) { pieces.draw_spent(pen, workshop.hill, piece, seconds) }
   }
 }
 
 fn draw_other_pieces(pen: Pen) {
   for index, piece in workshop.layout.pieces {
     if since_cut(index) is none {
-      pieces.draw(pen, workshop.layout, piece, workshop.selected == index)
+      pieces.draw(pen, workshop.hill, piece, workshop.selected == index)
     }
   }
 }
@@ -128,7 +127,7 @@ fn draw_notes(pen: Pen) {
   for note in @standing_notes { tag(pen, note) }
 
   if advice.step is some(step) {
-    marks.draw_step(pen, workshop.layout, step, 1.0 / viewport.shown.scale)
+    marks.draw_step(pen, workshop.hill, step, 1.0 / viewport.shown.scale)
   }
 
   camera = viewport.shown
@@ -138,7 +137,7 @@ fn draw_notes(pen: Pen) {
     () => sketch.draw_badges(pen, @numbers),
   )
   if hand.ghost is some(chisel) and workshop.layout.spare(:chisel) > 0 {
-    pen.faded(0.7, () => pieces.draw(pen, workshop.layout, chisel, false))
+    pen.faded(0.7, () => pieces.draw(pen, workshop.hill, chisel, false))
   }
 
   if (@ghost_cut else @selected_cut) is some(cut) { tag(pen, note_on(cut)) }

@@ -5,7 +5,6 @@ import ./advice
 import ./playback
 import ./rules/camera { Camera }
 import ./rules/framing { view_of_piece, view_of_step }
-import ./rules/grip { ends }
 import ./rules/hills
 import ./rules/vector { Area, Vector }
 import ./workshop
@@ -57,11 +56,10 @@ pub fn reveal_selected() {
 }
 
 fn view_of(subject: Subject) -> Camera? {
-  set_out = workshop.layout
   match subject {
-    :millers_step => view_of_step(@working_view, set_out, try advice.step, covers())
+    :millers_step => view_of_step(@working_view, workshop.hill, try advice.step, covers())
     :selected_piece =>
-      view_of_piece(@working_view, set_out, set_out.pieces[try workshop.selected], covers())
+      view_of_piece(@working_view, workshop.hill, try workshop.selected_piece, covers())
   }
 }
 
@@ -123,18 +121,9 @@ fn zoomed(factor: F64) -> Camera {
 
 // Zooming closes in on the selected piece, or else on the track, and never on bare sky or earth.
 fn zoom_center() -> Vector {
+  if workshop.selected_piece is some(piece) { return piece.middle(workshop.hill) }
   brink = F64(hills.brink)
-  x = if @working_view.has_well_in_view(Vector(brink, 0.0)) {
-    brink + 200.0
-  } else {
-    @working_view.center.x
-  }
-
-  track = workshop.hill.ground().point_at(x) - Vector(0.0, 50.0)
-  selected_place() else track
-}
-
-fn selected_place() -> Vector? {
-  (start, end) = ends(workshop.layout, workshop.layout.pieces[try workshop.selected])
-  start.toward(end, 0.5)
+  shows_brink = @working_view.has_well_in_view(Vector(brink, 0.0))
+  x = if shows_brink { brink + 200.0 } else { @working_view.center.x }
+  workshop.hill.ground().point_at(x) - Vector(0.0, 50.0)
 }

@@ -2,7 +2,8 @@
 import test_tabs { BrowserTab, TestColor, wait }
 import ./helpers { choose_hill, open_game, open_hill, saved_pieces, spares }
 import ./picture { Picture, click_at, click_pixel, has_chisel_at, has_stone_at, hillside, pixel }
-import ./rules/layout { Layout, Piece }
+import ./rules/layout { Layout }
+import ./rules/piece { Piece }
 import ./rules/samples { busiest_pieces }
 import ./rules/stone { Stone }
 import ./rules/vector { Vector }

@@ -1,9 +1,9 @@
 // What the page says about a run.
 import ./art/block { paint_on }
-import ./rules/replay { reading }
 import ./rules/forecast { meters_short, stops_in_sight }
 import ./rules/hills { Hill }
 import ./rules/plan { Step }
+import ./rules/replay { reading }
 import ./rules/run { Cut, Run }
 
 pub fn shortfall(run: Run) -> Text { "{max(meters_short(run), 0.1).to_fixed(1)} m short" }

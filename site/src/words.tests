@@ -1,5 +1,6 @@
 import ./rules/hills { Hill }
 import ./rules/layout { Layout }
+import ./rules/piece { Piece }
 import ./rules/samples {
   busiest_pieces, chisel_near_track, chisels_at, last_hills_chisels, near_miss, scattered,
   the_three, twelve_chisels,
@@ -26,7 +27,7 @@ test "a stone is said to have rocked back just when it did" (which: u8, across: 
   if turned_back < 1e-5 { expect not is_said }
 }
 
-fn reason(hill: Hill, pieces: [layout.Piece]) -> Text? { why_it_stuck(Layout(hill, pieces).roll()) }
+fn reason(hill: Hill, pieces: [Piece]) -> Text? { why_it_stuck(Layout(hill, pieces).roll()) }
 
 test "a stone that's too slow is told which corner stopped it, and by how much" {
   expect reason(:bank, []) == "It stuck on a red corner, with spin 1.3 where it needed 1.4."
@@ -69,7 +70,7 @@ test "the reason is about the first swing in which the spin runs out" (
 }
 
 test "a step says what it does" {
-  tip = layout.Piece.chisel(450, 25)
+  tip = Piece.chisel(450, 25)
   expect instruction(:add(:ramp(800, 900))) == "Add a ramp at the dashed outline."
   expect instruction(:move(tip, :chisel(450, 24))) == "Move the circled chisel 1 unit up."
   expect instruction(:move(tip, :chisel(442, 49)))

@@ -3,9 +3,10 @@ import extra/undo
 import ./advice
 import ./quick_mason
 import ./rules/forecast { foreseen, tag_of }
-import ./rules/grip { Grip, Part, moved, suggested_ramp }
+import ./rules/grip { Grip, moved, suggested_ramp }
 import ./rules/hills { Hill }
-import ./rules/layout { Layout, Piece }
+import ./rules/layout { Layout }
+import ./rules/piece { Piece }
 import ./rules/vector { Vector }
 import ./saved
 
@@ -19,6 +20,7 @@ pub var selected: Int? = none
 
 pub live layout = if @drag is some(held) { after_drag(@settled, held) } else { @settled }
 pub live hill = @settled.hill
+pub live selected_piece = @selected.map(index => @layout.pieces[index])
 pub live run = @layout.roll()
 pub live forecast = foreseen(@run)
 pub live tags = List.filled_by(@layout.pieces.size, index => tag_of(@layout, index, @forecast))

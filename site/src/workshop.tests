@@ -2,7 +2,8 @@
 import test_tabs { BrowserTab, css }
 import ./helpers { headline, open_game, open_hill, roll_to_the_end, saved_pieces, stone_card }
 import ./picture { has_chisel_at, point_at }
-import ./rules/layout { Layout, Piece }
+import ./rules/layout { Layout }
+import ./rules/piece { Piece }
 import ./rules/samples { chisels_at, last_hills_chisels, twelve_chisels }
 
 with test_tabs

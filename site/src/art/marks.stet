@@ -1,8 +1,8 @@
 // The miller's step, as it's marked on the hillside. `pixel` is how long a pixel is in the world,
 // so that the marks can be seen however far the camera has zoomed out.
 import math { pi }
-import ../rules/grip { chisel_length, ends }
-import ../rules/layout { Layout, Piece }
+import ../rules/hills { Hill }
+import ../rules/piece { Piece, chisel_length }
 import ../rules/plan { Step }
 import ../rules/vector { Vector }
 import ./pen { Pen, paper, points }
@@ -11,26 +11,19 @@ import ./pieces
 // Nothing else on the hillside has this color.
 const chalk = "#d4148c"
 
-pub fn draw_step(pen: Pen, layout: Layout, step: Step, pixel: F64) {
+pub fn draw_step(pen: Pen, hill: Hill, step: Step, pixel: F64) {
   if step.before() is some(piece) {
     // It's drawn again, in case another piece lies over it.
-    pieces.draw(pen, layout, piece, false)
-    draw_ring(pen, layout, piece, pixel)
+    pieces.draw(pen, hill, piece, false)
+    draw_ring(pen, hill, piece, pixel)
   }
 
-  if step.after() is some(piece) { draw_ghost(pen, layout, piece, pixel) }
-  if step is :move(from, to) {
-    draw_arrow(pen, middle(layout, from), middle(layout, to), pixel)
-  }
+  if step.after() is some(piece) { draw_ghost(pen, hill, piece, pixel) }
+  if step is :move(from, to) { draw_arrow(pen, from.middle(hill), to.middle(hill), pixel) }
 }
 
-fn middle(layout: Layout, piece: Piece) -> Vector {
-  (start, end) = ends(layout, piece)
-  start.toward(end, 0.5)
-}
-
-fn draw_ring(pen: Pen, layout: Layout, piece: Piece, pixel: F64) {
-  (start, end) = ends(layout, piece)
+fn draw_ring(pen: Pen, hill: Hill, piece: Piece, pixel: F64) {
+  (start, end) = piece.ends(hill)
   aside = (end - start).turned(pi / 2.0) * ((8.0 + 4.0 * pixel) / start.distance_to(end))
   half = List.filled_by(9, i => aside.turned(pi * F64(i) / 8.0))
   ring = half.map(offset => start + offset) + half.map(offset => end - offset)
@@ -39,8 +32,8 @@ fn draw_ring(pen: Pen, layout: Layout, piece: Piece, pixel: F64) {
 }
 
 // It's a dashed outline, and has no post.
-fn draw_ghost(pen: Pen, layout: Layout, piece: Piece, pixel: F64) {
-  (start, end) = ends(layout, piece)
+fn draw_ghost(pen: Pen, hill: Hill, piece: Piece, pixel: F64) {
+  (start, end) = piece.ends(hill)
   length = start.distance_to(end)
   shape = if piece.kind() == :chisel {
     points([0, 0, 9, -5, chisel_length, -6, chisel_length, 5, 7, 4])

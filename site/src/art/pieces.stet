@@ -1,7 +1,7 @@
 // Chisels and ramps.
-import ../rules/grip { chisel_length, ends }
 import ../rules/ground { Ground }
-import ../rules/layout { Layout, Piece }
+import ../rules/hills { Hill }
+import ../rules/piece { Piece, chisel_length }
 import ../rules/vector { Vector }
 import ./pen { Pen, ink, paper, points }
 
@@ -19,9 +19,9 @@ table Edge | blade: Str | handle: Str | ferrule: Str {
 }
 
 // The posts and props, which are drawn before the hill so that they stand in it.
-pub fn draw_support(pen: Pen, layout: Layout, piece: Piece) {
-  ground = layout.hill.ground()
-  (start, end) = ends(layout, piece)
+pub fn draw_support(pen: Pen, hill: Hill, piece: Piece) {
+  ground = hill.ground()
+  (start, end) = piece.ends(hill)
   if piece.kind() == :chisel {
     post(pen, ground, start.toward(end, hinge_share) - Vector(0.0, 7.0))
   } else {
@@ -37,8 +37,8 @@ fn post(pen: Pen, ground: Ground, top: Vector) {
   pen.line([top, foot], timber, 3.2)
 }
 
-pub fn draw(pen: Pen, layout: Layout, piece: Piece, is_selected: Bool) {
-  (start, end) = ends(layout, piece)
+pub fn draw(pen: Pen, hill: Hill, piece: Piece, is_selected: Bool) {
+  (start, end) = piece.ends(hill)
   length = start.distance_to(end)
   pen.at(start, angle: (end - start).angle(), () => {
     if piece.kind() == :chisel {
@@ -50,8 +50,8 @@ pub fn draw(pen: Pen, layout: Layout, piece: Piece, is_selected: Bool) {
 }
 
 // It's dull from the moment of its cut, and swings down from where it stood.
-pub fn draw_spent(pen: Pen, layout: Layout, piece: Piece, since_cut: F64) {
-  (tip, end) = ends(layout, piece)
+pub fn draw_spent(pen: Pen, hill: Hill, piece: Piece, since_cut: F64) {
+  (tip, end) = piece.ends(hill)
   hinge = tip.toward(end, hinge_share)
   swing_left = max(1.0 - since_cut / knock_seconds, 0.0).powi(3)
   pen.at(hinge, angle: knocked_angle * (1.0 - swing_left), () => {

@@ -2,8 +2,7 @@
 import test_tabs { wait }
 import ../helpers { Screen, ask_the_miller, open_hill, saved_pieces, settle }
 import ../picture { Picture, has_chalk_near, sharp_handle }
-import ../rules/grip { ends }
-import ../rules/layout { Layout }
+import ../rules/piece { Piece }
 import ../rules/samples { chisels_at }
 import ../rules/vector { Vector }
 
@@ -34,7 +33,7 @@ test "on a phone, no new chisel is left behind the zoom buttons" {
   for chisel in chisels_at([(680, 210), (920, 351), (900, 354)]) {
     tab.tap("Add a chisel")
     expect saved_pieces(tab).last() == chisel
-    expect Picture.surveyed(tab).shows_line(ends(Layout(:ditch), chisel))
+    expect Picture.surveyed(tab).shows_line(chisel.ends(:ditch))
   }
 }
 
@@ -47,7 +46,7 @@ test "on any touch screen, a new or selected piece is in clear view, which moves
   var before = Picture.surveyed(tab)
   for (key, index) in [("c", 1), ("r", 2), ("p", 0)] {
     tab.press(key)
-    line = ends(Layout(:rise), saved_pieces(tab)[index])
+    line = saved_pieces(tab)[index].ends(:rise)
     after = Picture.surveyed(tab)
     expect after.shows_line(line)
     if (Picture { ..after, camera: before.camera }).shows_line(line, spare: 12.0) {
@@ -84,7 +83,7 @@ test "on the narrowest phone, the dashed outline of each step is in clear view" 
     settle()
   }
 
-  expect Picture.surveyed(tab).shows_line(ends(Layout(:bank), steps[taken]), spare: 8.0)
+  expect Picture.surveyed(tab).shows_line(steps[taken].ends(:bank), spare: 8.0)
 }
 
 test "asking the miller again brings his step back into view" {
@@ -94,5 +93,5 @@ test "asking the miller again brings his step back into view" {
   tab.click("Show all")
   ask_the_miller(tab)
   seen = Picture.surveyed(tab)
-  expect seen.camera.scale > 0.6 and seen.shows_line(ends(Layout(:terraces), :chisel(437, 116)))
+  expect seen.camera.scale > 0.6 and seen.shows_line(Piece.chisel(437, 116).ends(:terraces))
 }

@@ -5,9 +5,7 @@ import ../helpers {
   Screen, ask_the_miller, choose_hill, open_hill, roll_to_the_end, settle, spares,
 }
 import ../picture { Picture, has_chisel_at, has_stone_at, hillside, pixel }
-import ../rules/grip { ends }
 import ../rules/hills { Hill }
-import ../rules/layout { Layout }
 import ../rules/samples { the_three }
 import ../rules/stone { Stone }
 import ../rules/vector { Vector }
@@ -26,7 +24,7 @@ test "on a short phone, a hill opens with the whole block and its first chisels 
   (width, height) = each((375, 553), (360, 560))
   chisels = the_three()[..2]
   seen = Picture.surveyed(open_hill(:ditch, chisels, screen: :phone(width, height)))
-  expect shows_block(seen) and chisels.all(chisel => seen.shows_line(ends(Layout(:ditch), chisel)))
+  expect shows_block(seen) and chisels.all(chisel => seen.shows_line(chisel.ends(:ditch)))
 }
 
 test "on the narrowest phone, the first hill opens with the whole block in the picture" {

@@ -2,8 +2,9 @@
 // it would give, so he can't see the last stretch.
 import ./forecast { foreseen, meters_short, stops_in_sight }
 import ./grip { first_free_place }
-import ./layout { Layout, Piece, last_x }
+import ./layout { Layout }
 import ./miller { chisels_up_to, figures }
+import ./piece { Piece, last_x }
 import ./plan { after_step }
 import ./run { Run, stone_after }
 import ./tumble

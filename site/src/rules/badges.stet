@@ -2,7 +2,6 @@
 // that's worked out here is in the canvas's pixels.
 import math { pi }
 import ./camera { Camera }
-import ./grip { ends }
 import ./layout { Layout }
 import ./run { Run }
 import ./vector { Area, Vector }
@@ -28,7 +27,7 @@ pub fn badges(
   var waiting = List<Badge>()
   for index, piece in layout.pieces {
     if piece.kind() != :chisel { continue }
-    (tip, end) = ends(layout, piece)
+    (tip, end) = piece.ends(layout.hill)
     pin = camera.to_pixel(end)
     taken.push(Area.around(camera.to_pixel(tip), pin, margin: 4.0 * camera.scale))
     number = layout.cut_number(index, forecast) else continue

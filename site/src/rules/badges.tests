@@ -1,6 +1,6 @@
 import ./forecast { foreseen }
 import ./hills { Hill }
-import ./layout { Piece }
+import ./piece { Piece }
 import ./samples { chisels_at, scattered, twelve_chisels }
 
 const desktop = Camera.home(Vector(1280.0, 684.0))
@@ -27,7 +27,7 @@ fn expect_legible(set_out: Layout, camera: Camera) {
   expect found.size == foreseen(set_out.roll()).cuts.size
   for i, badge in found {
     expect found[..i].all(other => other.center.distance_to(badge.center) >= 19.0)
-    expect badge.pin == camera.to_pixel(ends(set_out, set_out.pieces[badge.piece]).1)
+    expect badge.pin == camera.to_pixel(set_out.pieces[badge.piece].ends(set_out.hill).1)
     if camera.has_well_in_view(camera.to_world(badge.pin)) {
       expect 9.0 <= badge.center.x <= camera.size.x - 9.0
       expect 9.0 <= badge.center.y <= camera.size.y - 9.0

@@ -1,6 +1,6 @@
-import ./grip { ends }
 import ./hills { Hill }
-import ./layout { Layout, Piece }
+import ./layout { Layout }
+import ./piece { Piece }
 import ./stone { Stone }
 import ./vector { Area, Vector }
 
@@ -64,8 +64,8 @@ test "the camera can show any piece, wherever it's pushed" (hill: Hill, width: u
   home = Camera.home(canvas_of(width, height))
   for x in 0..1600 by 40 {
     for piece in [Piece.chisel(x, -9000), Piece.chisel(x, 9000), Piece.ramp(x, x + 100)] {
-      set_out = Layout(hill, [piece])
-      (start, end) = ends(set_out, set_out.pieces.first() else continue)
+      placed = Layout(hill, [piece]).pieces.first() else continue
+      (start, end) = placed.ends(hill)
       for scale in [home.scale, 4.0] {
         expect home.looking_at(start, scale).has_well_in_view(start)
           and home.looking_at(end, scale).has_well_in_view(end)

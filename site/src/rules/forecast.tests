@@ -1,5 +1,6 @@
 import ./hills { Hill }
-import ./layout { Layout, Piece }
+import ./layout { Layout }
+import ./piece { Piece }
 import ./samples { four_chisels_and, last_hills_chisels, the_four }
 
 test "a corner's trail ends where it's cut off, and two more begin there" {

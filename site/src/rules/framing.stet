@@ -1,8 +1,8 @@
 // Bringing something into view, which means onto the canvas and out from behind the `covers`. Those
 // are the cards and the buttons, in pixels. A place is a part of the hillside that has to be seen.
 import ./camera { Camera, edge_room, widest_scale }
-import ./grip { ends, extent }
-import ./layout { Layout, Piece }
+import ./hills { Hill }
+import ./piece { Piece }
 import ./plan { Step }
 import ./vector { Area, Vector }
 
@@ -17,17 +17,17 @@ table Clearance | from_edge: F64 | from_covers: F64 {
 
 // The player knows where their own piece is, so the view is disturbed as little as it can be. Only
 // the piece itself has to be seen, however barely and from however far out.
-pub fn view_of_piece(current: Camera, layout: Layout, piece: Piece, covers: [Area]) -> Camera {
-  places = extent(layout, piece)
+pub fn view_of_piece(current: Camera, hill: Hill, piece: Piece, covers: [Area]) -> Camera {
+  places = piece.extent(hill)
   if is_clear(current, places, covers, :bare) { return current }
   roomy_view(current, places, covers, current.scale)
 }
 
 // The miller's step is news, so it has to stand out. A whole box round each of its pieces has to be
 // seen, with room to spare, and from no further out than home unless they're far apart.
-pub fn view_of_step(current: Camera, layout: Layout, step: Step, covers: [Area]) -> Camera {
+pub fn view_of_step(current: Camera, hill: Hill, step: Step, covers: [Area]) -> Camera {
   places = step.pieces().map(piece => {
-    (start, end) = ends(layout, piece)
+    (start, end) = piece.ends(hill)
     Area.around(start, end, margin: mark_margin)
   })
 

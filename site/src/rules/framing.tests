@@ -1,9 +1,10 @@
 import ./camera { block, canvas_of, covers_on, is_line_uncovered, is_uncovered, mill }
 import ./hills { Hill }
+import ./layout { Layout }
 
 test "a view that already shows a step is left as it is" {
   desktop = Camera.home(Vector(1280.0, 660.0))
-  expect view_of_step(desktop, Layout(:bank), :add(:chisel(186, -44)), []) == desktop
+  expect view_of_step(desktop, :bank, :add(:chisel(186, -44)), []) == desktop
 }
 
 test "both ends of any step are brought into view, clear of the cards" (
@@ -17,9 +18,9 @@ test "both ends of any step are brought into view, clear of the cards" (
   covers = covers_on(size)
   set_out =
     Layout(hill, [from, to].map(((x, y)) => Piece.chisel(240 + 5 * Int(x), 3 * Int(y) - 150)))
-  tips = set_out.pieces.map(piece => ends(set_out, piece))
+  tips = set_out.pieces.map(piece => piece.ends(hill))
   start = Camera.home(size).looking_at(mill, F64(zoom) / 60.0)
-  seen = view_of_step(start, set_out, :move(set_out.pieces[0], set_out.pieces[1]), covers)
+  seen = view_of_step(start, hill, :move(set_out.pieces[0], set_out.pieces[1]), covers)
   for point in tips.flat_map(((tip, end)) => [tip, end]) {
     expect seen.has_well_in_view(point) and is_uncovered(seen, covers, point, 1.0)
   }
@@ -31,7 +32,7 @@ test "on the smallest canvas, a move along the whole hill is kept clear of the z
 
   // The first chisel's tip is at `top`, and the second's handle ends at `bottom`.
   step = Step.move(:chisel(240, -140), :chisel(1315, 213))
-  seen = view_of_step(Camera.home(Vector(320.0, 128.0)), Layout(:bank), step, [buttons])
+  seen = view_of_step(Camera.home(Vector(320.0, 128.0)), :bank, step, [buttons])
   expect seen.has_well_in_view(top) and seen.has_well_in_view(bottom) and seen.scale > 0.1
   expect seen.to_pixel(bottom).x < 208.0 or seen.to_pixel(bottom).y < 88.0
 }
@@ -50,8 +51,8 @@ test "on any canvas and from any view, a piece is uncovered, and a clear one lea
     for piece in [Piece.chisel(x, -9000), Piece.chisel(x, 9000), Piece.ramp(x, x + 280)] {
       set_out = Layout(hill, [piece])
       placed = set_out.pieces.first() else continue
-      line = ends(set_out, placed)
-      seen = view_of_piece(start, set_out, placed, covers)
+      line = placed.ends(hill)
+      seen = view_of_piece(start, hill, placed, covers)
       expect is_line_uncovered(seen, covers, line, 4.0 * seen.scale)
       expect seen.scale <= start.scale + 1e-9
       thickness = if placed.kind() == :chisel { 6.0 } else { 27.0 }

@@ -1,5 +1,6 @@
-import ./layout { Layout, Piece }
+import ./layout { Layout }
 import ./outline
+import ./piece { Piece }
 import ./samples { busiest_pieces }
 
 // A search found these. They spoil the puzzles.

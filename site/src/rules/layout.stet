@@ -1,34 +1,9 @@
 // What the player has set out on a hill.
-import json { Json }
-import ./ground { Plank }
 import ./hills { Hill }
+import ./piece { Kind, Piece, plank }
 import ./run { Cut, Run, are_by_different_chisels }
 import ./tumble { Course }
 import ./vector { Vector }
-
-// Pieces stay clear of the waiting block and of the mill's door.
-pub const first_x = hills.brink + 40
-pub const last_x = hills.mill - 20
-
-const shortest_ramp = 60
-const longest_ramp = 280
-
-// How far above the hill a chisel's tip may be.
-const lowest_chisel = 30
-const highest_chisel = 230
-
-// Near the brink, that would be out of the picture. No corner ever swings as high as this.
-const first_y = -140
-
-pub type Kind = chisel | ramp
-
-// A chisel has its tip at x and y. A ramp is a plank that rests on the hill at each end.
-pub type Piece = chisel(x: Int, y: Int) | ramp(left: Int, right: Int)
-pub Piece is Json
-
-pub fn Piece.kind(self) -> Kind {
-  if self is :chisel(_, _) { :chisel } else { :ramp }
-}
 
 pub fn supply(hill: Hill, kind: Kind) -> Int {
   if kind == :chisel { hill.chisels } else { hill.ramps }
@@ -57,7 +32,7 @@ pub fn Layout.add(edit self, piece: Piece) -> Bool {
   claim every i in 0..old @pieces.size { @pieces[i] == old @pieces[i] }
 
   if @spare(piece.kind()) <= 0 { return false }
-  @pieces.push(fitted(piece, @hill))
+  @pieces.push(piece.fitted(@hill))
   true
 }
 
@@ -66,7 +41,7 @@ pub fn Layout.move(edit self, index: Int, piece: Piece) {
   claim @pieces.size == old @pieces.size
   claim every i in 0..@pieces.size { i == index or @pieces[i] == old @pieces[i] }
 
-  @pieces[index] = fitted(piece, @hill)
+  @pieces[index] = piece.fitted(@hill)
 }
 
 pub fn Layout.remove(edit self, index: Int) {
@@ -76,33 +51,6 @@ pub fn Layout.remove(edit self, index: Int) {
   }
 
   _ = @pieces.remove(index)
-}
-
-// The nearest place to this where the piece is allowed.
-pub fn fitted(piece: Piece, hill: Hill) -> Piece {
-  claim result.kind() == piece.kind()
-
-  match piece {
-    :chisel(wanted_x, y) => {
-      x = wanted_x.clamp(first_x, last_x)
-      floor = hill.ground().y_at(F64(x)).to_int_clamped()
-      :chisel(x, y.clamp(max(floor - highest_chisel, first_y), floor - lowest_chisel))
-    }
-    :ramp(wanted_left, right) => {
-      span = ramp_span(wanted_left, right)
-      left = wanted_left.clamp(first_x, last_x - span)
-      :ramp(left, left + span)
-    }
-  }
-}
-
-pub fn ramp_span(left: Int, right: Int) -> Int {
-  Int((i128(right) - left).clamp(shortest_ramp, longest_ramp))
-}
-
-pub fn plank(hill: Hill, left: Int, right: Int) -> Plank {
-  bare = hill.ground()
-  Plank { left: bare.point_at(F64(left)), right: bare.point_at(F64(right)) }
 }
 
 pub fn Layout.course(self) -> Course {

@@ -1,7 +1,8 @@
 // How the miller finds his steps. He rolls each layout that he thinks of all the way, so he sees
 // the last stretch.
 import ./hills { Hill }
-import ./layout { Kind, Layout, Piece, first_x }
+import ./layout { Layout }
+import ./piece { Kind, Piece, first_x }
 import ./plan { Plan, Step, after_step }
 import ./run { Run }
 

@@ -1,5 +1,6 @@
 // The miller's plan. Whatever proposed its steps, it's checked here by rolling each of its layouts.
-import ./layout { Layout, Piece }
+import ./layout { Layout }
+import ./piece { Piece }
 
 pub type Step = add(Piece) | move(from: Piece, to: Piece) | remove(Piece)
 
@@ -20,9 +21,9 @@ pub fn after_step(take changed: Layout, step: Step) -> Layout? {
   claim if result is some(after) { is_after_step(old changed, step, after) }
 
   match step {
-    :add(piece) => if not is_allowed(piece, changed) or not changed.add(piece) { return none }
+    :add(piece) => if not piece.is_allowed(changed.hill) or not changed.add(piece) { return none }
     :move(from, to) => {
-      if from.kind() != to.kind() or not is_allowed(to, changed) { return none }
+      if from.kind() != to.kind() or not to.is_allowed(changed.hill) { return none }
       changed.move(try changed.pieces.find(from), to)
     }
     :remove(piece) => changed.remove(try changed.pieces.find(piece))
@@ -30,8 +31,6 @@ pub fn after_step(take changed: Layout, step: Step) -> Layout? {
 
   changed
 }
-
-fn is_allowed(piece: Piece, set_out: Layout) -> Bool { layout.fitted(piece, set_out.hill) == piece }
 
 // A step changes the one piece that it names, and no other.
 spec fn is_after_step(before: Layout, step: Step, after: Layout) -> Bool {

@@ -1,7 +1,8 @@
 // What's kept between visits: how each hill was left, and the best stone that it has made.
 import json { Json }
 import ./hills { Hill }
-import ./layout { Layout, Piece }
+import ./layout { Layout }
+import ./piece { Piece }
 
 pub data Best { kilograms: Int, pieces: List<Piece> }
 pub Best is Json

@@ -1,5 +1,6 @@
 import ./hills { Hill }
-import ./layout { Layout, Piece }
+import ./layout { Layout }
+import ./piece { Piece }
 import ./run { Run }
 import ./samples { chisel_near_track, chisels_at, scattered }
 import ./tumble { Course }

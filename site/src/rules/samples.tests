@@ -1,7 +1,8 @@
 // The layouts that tests share, and the ways to make more from generated numbers.
 import random
 import ./hills { Hill }
-import ./layout { Layout, Piece }
+import ./layout { Layout }
+import ./piece { Piece }
 
 pub fn chisels_at(tips: [(Int, Int)]) -> List<Piece> { tips.map(((x, y)) => Piece.chisel(x, y)) }
 

@@ -1,7 +1,8 @@
 import ./balance { Balance }
 import ./ground { Ground }
 import ./hills { Hill }
-import ./layout { Layout, Piece }
+import ./layout { Layout }
+import ./piece { Piece }
 import ./run { Frame, Run, stone_after }
 import ./samples { last_hills_chisels, scattered }
 import ./stone { Stone }
