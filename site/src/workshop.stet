@@ -3,10 +3,11 @@ import extra/undo
 import ./advice
 import ./quick_mason
 import ./rules/forecast { foreseen, tag_of }
-import ./rules/grip { Grip, moved, suggested_ramp }
+import ./rules/grip { Grip, moved }
 import ./rules/hills { Hill }
 import ./rules/layout { Layout }
 import ./rules/piece { Piece }
+import ./rules/places { suggested_ramp }
 import ./rules/vector { Vector }
 import ./saved
 

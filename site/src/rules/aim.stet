@@ -1,21 +1,19 @@
 // Where the mason sets a chisel when it's left to him. He judges each place by the forecast that
 // it would give, so he can't see the last stretch.
 import ./forecast { foreseen, meters_short, stops_in_sight }
-import ./grip { first_free_place }
 import ./layout { Layout }
-import ./miller { chisels_up_to, figures }
-import ./piece { Piece, last_x }
+import ./piece { Piece, in_order, last_x, order_key }
+import ./places { chisels_up_to, first_free_place }
 import ./plan { after_step }
 import ./run { Run, stone_after }
+import ./stone { longest_reach }
 import ./tumble
-
-// No corner is more than 62.3 from the block's middle, which moves less than 7 between two frames.
-const longest_reach = 70.0
 
 pub fn aimed(set_out: Layout) -> Piece {
   claim result.kind() == :chisel
 
-  start = Layout(set_out.hill, sorted(set_out.pieces))
+  // The order of the pieces could sway a roll, by rounding or where two chisels are met at once.
+  start = Layout(set_out.hill, in_order(set_out.pieces))
   best_place(start) else first_free_place(start)
 }
 
@@ -24,16 +22,11 @@ pub proof fn order_never_matters(first: Layout, second: Layout) {
   claim if aimed(first) returns place { aimed(second) == place }
 
   permutation_sorted(
-    sorted(first.pieces),
-    sorted(second.pieces),
-    (a, b) => sort_key(a) < sort_key(b),
+    in_order(first.pieces),
+    in_order(second.pieces),
+    (a, b) => order_key(a) < order_key(b),
   )
 }
-
-// The order of the pieces could sway a roll, by rounding or where two chisels are met at once.
-fn sorted(pieces: [Piece]) -> List<Piece> { pieces.sorted_by(sort_key) }
-
-fn sort_key(piece: Piece) -> (Bool, (Int, Int)) { (piece.kind() == :chisel, figures(piece)) }
 
 // He takes the least of these, and each field settles a tie in those before it.
 data Rank { tenths_short: Int, kilograms: Int, x: Int, y: Int }
@@ -75,12 +68,12 @@ fn rank_of(place: Piece, start: Layout, before: Run) -> Rank? {
       }
   }
 
+  :chisel(x, y) = place else return none
   if start.pieces.has(place) { return none }
   trial = try after_step(copy start, :add(place))
   after = quick_forecast(trial)
   if trial.cut_by(start.pieces.size, after) is none { return none }
   if not before.cuts.all(was => after.cuts.any(cut => cut.chisel == was.chisel)) { return none }
-  (x, y) = figures(place)
   Rank { tenths_short: tenths_short(after), kilograms: stone_after(after.cuts).kilograms(), x, y }
 }
 

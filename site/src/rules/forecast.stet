@@ -2,13 +2,13 @@
 import ./hills
 import ./layout { Layout }
 import ./run { Frame, Run, stone_after }
-import ./stone { block_side }
+import ./stone { block_side, longest_reach }
 import ./vector { Vector }
 
 const sight = F64(hills.mill) - 140.0
 
 // A stone that's out of sight can't reach back to a chisel that's before this.
-const first_far_x = sight - 70.0
+const first_far_x = sight - longest_reach
 
 const last_swing_frames = 32
 

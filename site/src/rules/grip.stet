@@ -1,8 +1,6 @@
 // Taking hold of a piece, and moving it.
-import ./hills
 import ./layout { Layout }
-import ./piece { Piece, chisel_at, first_x, last_x, ramp_span, whole_units }
-import ./run { Run }
+import ./piece { Piece, first_x, last_x, ramp_span, whole_units }
 import ./vector { Vector }
 
 pub type Part = whole | left_end | right_end
@@ -33,26 +31,10 @@ fn part_of_ramp(point: Vector, start: Vector, end: Vector, reach: F64) -> Part {
 pub fn moved(piece: Piece, part: Part, offset: Vector) -> Piece {
   (across, down) = (whole_units(offset.x), whole_units(offset.y))
   match (piece, part) {
-    (:chisel(x, y), _) => :chisel(x + across, y + down)
-    (:ramp(left, right), :whole) => :ramp(left + across, right + across)
+    (:chisel(_, _), _) | (_, :whole) => piece.shifted(across, down)
     (:ramp(left, right), :left_end) =>
       :ramp(max(right - ramp_span(left + across, right), first_x), right)
     (:ramp(left, right), :right_end) =>
       :ramp(left, min(left + ramp_span(left, right + across), last_x))
   }
-}
-
-// A ramp that's added by a button goes where the stone is last seen.
-pub fn suggested_ramp(forecast: Run) -> Piece {
-  x = whole_units(forecast.last().pose.origin.x)
-  :ramp(x - 100, x + 100)
-}
-
-// Where a chisel goes if the mason finds nowhere to aim it.
-pub fn first_free_place(layout: Layout) -> Piece {
-  course = layout.course()
-  var x = F64(hills.brink) + 100.0
-  while course.chisels.any(tip => (tip.x - x).abs() < 40.0) { x += 80.0 }
-
-  chisel_at(course.ground.point_at(x) - Vector(0.0, 110.0))
 }

@@ -2,7 +2,8 @@
 // the last stretch.
 import ./hills { Hill }
 import ./layout { Layout }
-import ./piece { Kind, Piece, first_x }
+import ./piece { Piece, in_order, of_kind }
+import ./places { chisels_up_to, ramps_up_to }
 import ./plan { Plan, Step, after_step }
 import ./run { Run }
 
@@ -33,27 +34,14 @@ fn delivers(start: Layout, step: Step) -> Bool {
   after_step(start, step) is some(changed) and changed.roll().has_arrived
 }
 
-// The pieces of one kind, from the top of the hill down. Their order in the layout mustn't matter.
-fn in_order(pieces: [Piece], kind: Kind) -> List<Piece> {
-  pieces.filter(piece => piece.kind() == kind).sorted_by(figures)
-}
-
-pub fn figures(piece: Piece) -> (Int, Int) {
-  match piece {
-    :chisel(x, y) => (x, y)
-    :ramp(left, right) => (left, right)
-  }
-}
-
 // Every straight move of one chisel, in the order that he prefers them.
 fn nudges(start: Layout) -> List<Step> {
   var steps = List<Step>()
-  chisels = in_order(start.pieces, :chisel)
+  chisels = of_kind(in_order(start.pieces), :chisel)
   for length in 1..=longest_nudge {
     for chisel in chisels {
-      (x, y) = figures(chisel)
       for (across, down) in directions {
-        steps.push(:move(chisel, :chisel(x + across * length, y + down * length)))
+        steps.push(:move(chisel, chisel.shifted(across * length, down * length)))
       }
     }
   }
@@ -93,57 +81,34 @@ fn reach_of(trip: Run) -> F64 { trip.last().pose.origin.x }
 
 // Those that undo the least of the player's work come first.
 fn changes(set_out: Layout) -> List<Step> {
-  trip = set_out.roll()
-  (ramps, chisels) = (in_order(set_out.pieces, :ramp), in_order(set_out.pieces, :chisel))
+  (trip, pieces) = (set_out.roll(), in_order(set_out.pieces))
   furthest_x = reach_of(trip).to_int_clamped() + 40
   (spans, tips) = (ramps_up_to(furthest_x), chisels_up_to(furthest_x, set_out.hill))
   var steps = (spans + tips).map(piece => Step.add(piece))
 
   // A chisel that cuts nothing is as good as a spare one.
-  if set_out.spare(:chisel) == 0 and in_order(idle(set_out, trip), :chisel).last() is some(chisel) {
+  if set_out.spare(:chisel) == 0 and in_order(idle_chisels(set_out, trip)).last() is some(chisel) {
     steps += tips.map(tip => Step.move(chisel, tip))
   }
 
-  for chisel in chisels {
-    (x, y) = figures(chisel)
+  for chisel in of_kind(pieces, :chisel) {
     for across in [-8, 8, -24, 24] {
-      for down in [-8, 8, -24, 24] { steps.push(:move(chisel, :chisel(x + across, y + down))) }
+      for down in [-8, 8, -24, 24] { steps.push(:move(chisel, chisel.shifted(across, down))) }
     }
   }
 
-  for ramp in ramps { steps += spans.map(span => Step.move(ramp, span)) }
+  for ramp in of_kind(pieces, :ramp) { steps += spans.map(span => Step.move(ramp, span)) }
 
-  steps + (ramps + chisels).map(piece => Step.remove(piece))
+  steps + pieces.map(piece => Step.remove(piece))
 }
 
-fn idle(set_out: Layout, trip: Run) -> List<Piece> {
+fn idle_chisels(set_out: Layout, trip: Run) -> List<Piece> {
   var found = List<Piece>()
   for index, piece in set_out.pieces {
     if set_out.cut_by(index, trip) is none { found.push(piece) }
   }
 
-  found
-}
-
-// These heights are where the corners swing, and the shallowest cut comes first.
-pub fn chisels_up_to(furthest_x: Int, hill: Hill) -> List<Piece> {
-  var places = List<Piece>()
-  for x in first_x..=furthest_x by 20 {
-    floor = hill.ground().y_at(F64(x)).to_int_clamped()
-    for height in [120, 105, 90, 70] { places.push(:chisel(x, floor - height)) }
-  }
-
-  places
-}
-
-// Every hill begins with a straight slope, on which a ramp would lie flat.
-fn ramps_up_to(furthest_x: Int) -> List<Piece> {
-  var places = List<Piece>()
-  for left in 400..=furthest_x by 20 {
-    for span in [160, 220, 280] { places.push(:ramp(left, left + span)) }
-  }
-
-  places
+  of_kind(found, :chisel)
 }
 
 // A search found these. Each earns one star with few pieces, and no two of its ramps overlap, so
@@ -173,15 +138,15 @@ fn own_layout(hill: Hill) -> List<Piece> {
 // He moves the player's pieces before he adds any, and removes what's left over last. So each of
 // the hill's pieces takes one step at most.
 fn steps_to_own_layout(start: Layout) -> List<Step> {
-  var unused = in_order(start.pieces, :ramp) + in_order(start.pieces, :chisel)
+  var unused = in_order(start.pieces)
   var missing = List<Piece>(), steps = List<Step>()
   for wanted in own_layout(start.hill) {
     if unused.find(wanted) is some(at) { _ = unused.remove(at) } else { missing.push(wanted) }
   }
 
   for wanted in missing {
-    alike = unused.filter(piece => piece.kind() == wanted.kind())
-    if alike.min_by(piece => (figures(piece).0 - figures(wanted).0).abs()) is some(nearest) {
+    alike = of_kind(unused, wanted.kind())
+    if alike.min_by(piece => (piece.left_x() - wanted.left_x()).abs()) is some(nearest) {
       _ = unused.remove(unused.find(nearest) else panic("it came from this list"))
       steps.push(:move(nearest, wanted))
     } else {

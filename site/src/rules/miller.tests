@@ -50,8 +50,7 @@ test "if a nudge delivers the stone, the shortest is his whole plan" (
   // One chisel of a layout that arrives is knocked out of place, so a nudge often mends it.
   var pieces = shuffled(own_layout(hill), seed)
   index = pieces.find_where(piece => piece.kind() == :chisel) else panic("it has no chisel")
-  (x, y) = figures(pieces[index])
-  pieces[index] = :chisel(x + Int(across) % 41 - 20, y + Int(down) % 41 - 20)
+  pieces[index] = pieces[index].shifted(Int(across) % 41 - 20, Int(down) % 41 - 20)
   start = Layout(hill, pieces)
   if start.roll().has_arrived { return }
   step = shortest_nudge(start) else return

@@ -1,4 +1,4 @@
-// A chisel or a ramp: what it is, what shape it has, and where on a hill it's allowed.
+// A chisel or a ramp: what it is, its order among others, its shape, and where it's allowed.
 import json { Json }
 import ./ground { Plank }
 import ./hills { Hill }
@@ -29,6 +29,35 @@ pub Piece is Json
 
 pub fn Piece.kind(self) -> Kind {
   if self is :chisel(_, _) { :chisel } else { :ramp }
+}
+
+pub fn of_kind(pieces: [Piece], kind: Kind) -> List<Piece> {
+  pieces.filter(piece => piece.kind() == kind)
+}
+
+// The mason and the miller take pieces in this order, whatever order they were set in.
+pub fn in_order(pieces: [Piece]) -> List<Piece> { pieces.sorted_by(order_key) }
+
+// Ramps come before chisels, and each kind goes from the top of the hill down.
+pub fn order_key(piece: Piece) -> (Bool, Int, Int) {
+  match piece {
+    :ramp(left, right) => (false, left, right)
+    :chisel(x, y) => (true, x, y)
+  }
+}
+
+pub fn Piece.left_x(self) -> Int {
+  match self {
+    :chisel(x, _) | :ramp(x, _) => x
+  }
+}
+
+// A ramp rests on the ground, so it only goes across.
+pub fn Piece.shifted(self, across: Int, down: Int) -> Piece {
+  match self {
+    :chisel(x, y) => :chisel(x + across, y + down)
+    :ramp(left, right) => :ramp(left + across, right + across)
+  }
 }
 
 pub fn chisel_at(point: Vector) -> Piece { :chisel(whole_units(point.x), whole_units(point.y)) }

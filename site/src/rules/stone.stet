@@ -7,6 +7,10 @@ import ./vector { Vector }
 pub const block_side = 88.0
 pub const block_kilograms = 1000
 
+// The stone touches nothing that's this far from its middle in the nearest frame. No corner is more
+// than 62.3 from that middle, which moves less than 7 between two frames.
+pub const longest_reach = 70.0
+
 pub type Stone {
   outline: Outline,
   // These run clockwise, and are measured from the middle of the uncut block.
