@@ -63,8 +63,8 @@ pub fn perform(command: Command) {
     :remove => workshop.remove_selected()
     :clear => workshop.set_out([])
     :restore => workshop.set_out(workshop.best?.pieces else return)
-    :undo => workshop.undo_change()
-    :redo => workshop.redo_change()
+    :undo => workshop.retrace(:back)
+    :redo => workshop.retrace(:forward)
     :tip => playback.tip()
     :skip => playback.finish()
     :replay | :play => playback.play_slowly()

@@ -11,6 +11,9 @@ import ./rules/places { suggested_ramp }
 import ./rules/vector { Vector }
 import ./saved
 
+// Undo goes back through the history, and Redo goes forward.
+pub type Way = back | forward
+
 data Drag { grip: Grip, from: Vector, to: Vector }
 
 // A drag changes nothing until it's dropped, so forgetting one is all that it takes to cancel it.
@@ -47,9 +50,8 @@ pub fn load(chosen: Hill) {
   draft = saved.progress.draft(chosen)
   if draft == @settled { return }
   let_go()
-  advice.end()
   @history.clear()
-  @settled = draft
+  replace_layout(draft)
 }
 
 pub fn let_go() {
@@ -119,27 +121,29 @@ pub fn select_next() {
 
 pub fn drop() { settle(@layout) }
 
-pub fn undo_change() {
+pub fn retrace(way: Way) {
   let_go()
-  advice.end()
-  seen = copy @settled
-  @history.undo(edit @settled)
-  saved.keep_draft(seen, @settled.pieces)
+  var changed = copy @settled
+  if way == :back { @history.undo(edit changed) } else { @history.redo(edit changed) }
+  save_and_replace(changed)
 }
 
-pub fn redo_change() {
-  let_go()
-  advice.end()
-  seen = copy @settled
-  @history.redo(edit @settled)
-  saved.keep_draft(seen, @settled.pieces)
-}
-
+// Makes a change that can be undone.
 fn settle(take changed: Layout) {
   @drag = none
   if changed == @settled { return }
-  advice.end()
   @history.record(@settled)
+  save_and_replace(changed)
+}
+
+// Each change that's made in this tab comes through here.
+fn save_and_replace(take changed: Layout) {
   saved.keep_draft(@settled, changed.pieces)
+  replace_layout(changed)
+}
+
+// Nothing else writes `settled`, so the miller's plan can't outlast the layout that it's for.
+fn replace_layout(take changed: Layout) {
+  advice.end()
   @settled = changed
 }
