@@ -11,70 +11,11 @@ import ./art/pieces
 import ./art/sketch
 import ./art/sky
 import ./hand
+import ./overlay { Note }
 import ./playback
-import ./rules/badges { badges }
-import ./rules/forecast { foreseen, stops_in_sight }
-import ./rules/piece { Piece }
-import ./rules/run { Cut }
-import ./rules/vector { Area, Vector }
+import ./rules/vector { Vector }
 import ./viewport
-import ./words
 import ./workshop
-
-live trails = forecast.trails(workshop.forecast)
-
-// The cut that's under consideration: the one that a click would add, or else the selected
-// chisel's.
-live ghost_cut = if hand.ghost is some(chisel) { cut_if_added(chisel) } else { none }
-
-live selected_cut = if workshop.selected is some(index) {
-  workshop.layout.cut_by(index, workshop.forecast)
-} else {
-  none
-}
-
-data Note { text: Text, foot: Vector }
-
-live standing_notes = notes_on_the_forecast()
-live numbers = badges(workshop.layout, workshop.forecast, viewport.shown, marked_areas())
-
-fn notes_on_the_forecast() -> List<Note> {
-  var notes = List<Note>()
-  if stops_in_sight(workshop.forecast) {
-    foot = workshop.forecast.last().pose.origin - Vector(0.0, 64.0)
-    notes.push(Note { text: "Stops here", foot })
-  }
-
-  for index, piece in workshop.layout.pieces {
-    if piece is :chisel(x, y) and workshop.tags[index] is some(found) {
-      notes.push(Note { text: found.label, foot: Vector(F64(x) + 16.0, F64(y) - 10.0) })
-    }
-  }
-
-  notes
-}
-
-// What the numbers keep clear of. They'd hop about if that included the tag that follows the mouse.
-fn marked_areas() -> List<Area> {
-  camera = viewport.shown
-  var notes = copy @standing_notes
-  if @selected_cut is some(cut) { notes.push(note_on(cut)) }
-  var areas = notes.map(note => sketch.tag_area(note.text, camera.to_pixel(note.foot)))
-  for piece in advice.step?.pieces() else [] {
-    if piece.kind() != :chisel { continue }
-    (tip, end) = piece.ends(workshop.hill)
-    margin = 8.0 * camera.scale + 6.0
-    areas.push(Area.around(camera.to_pixel(tip), camera.to_pixel(end), margin: margin))
-  }
-
-  areas
-}
-
-fn cut_if_added(chisel: Piece) -> Cut? {
-  var trial = copy workshop.layout
-  if not trial.add(chisel) { return none }
-  trial.cut_by(trial.pieces.size - 1, foreseen(trial.roll()))
-}
 
 // `clock` drives only what moves for show, such as the clouds.
 pub fn draw(pen: Pen, clock: F64) {
@@ -115,16 +56,16 @@ fn since_cut(index: Int) -> F64? {
 }
 
 fn draw_forecast(pen: Pen) {
-  for trail in @trails { sketch.draw_trail(pen, trail) }
+  for trail in overlay.trails { sketch.draw_trail(pen, trail) }
 
   sketch.draw_last_sight(pen, workshop.forecast)
   for cut in workshop.forecast.cuts { sketch.draw_cut(pen, cut, false) }
 
-  if (@ghost_cut else @selected_cut) is some(cut) { sketch.draw_cut(pen, cut, true) }
+  if overlay.considered_cut is some(cut) { sketch.draw_cut(pen, cut, true) }
 }
 
 fn draw_notes(pen: Pen) {
-  for note in @standing_notes { tag(pen, note) }
+  for note in overlay.standing_notes { tag(pen, note) }
 
   if advice.step is some(step) {
     marks.draw_step(pen, workshop.hill, step, 1.0 / viewport.shown.scale)
@@ -134,23 +75,18 @@ fn draw_notes(pen: Pen) {
   pen.at(
     camera.to_world(Vector {}),
     scale: 1.0 / camera.scale,
-    () => sketch.draw_badges(pen, @numbers),
+    () => sketch.draw_badges(pen, overlay.numbers),
   )
   if hand.ghost is some(chisel) and workshop.layout.spare(:chisel) > 0 {
     pen.faded(0.7, () => pieces.draw(pen, workshop.hill, chisel, false))
   }
 
-  if (@ghost_cut else @selected_cut) is some(cut) { tag(pen, note_on(cut)) }
+  if overlay.considered_cut is some(cut) { tag(pen, overlay.note_on(cut)) }
 }
 
 fn draw_replay_notes(pen: Pen) {
   sketch.draw_balance(pen, workshop.run, playback.time)
-  cut = workshop.run.cuts_by(playback.time).last() else return
-  if playback.time - cut.frame.time < 0.5 { tag(pen, note_on(cut)) }
-}
-
-fn note_on(cut: Cut) -> Note {
-  Note { text: words.loss(cut), foot: Vector(cut.place().x, cut.frame.pose.origin.y - 68.0) }
+  if overlay.note_on_the_replay() is some(note) { tag(pen, note) }
 }
 
 fn tag(pen: Pen, note: Note) {

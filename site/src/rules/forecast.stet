@@ -1,7 +1,8 @@
 // What the mason can foresee. The last stretch is too far off for him, so that takes a real roll.
 import ./hills
 import ./layout { Layout }
-import ./run { Frame, Run, stone_after }
+import ./piece { Piece }
+import ./run { Cut, Frame, Run, stone_after }
 import ./stone { block_side, longest_reach }
 import ./vector { Vector }
 
@@ -43,6 +44,12 @@ pub fn stops_in_sight(forecast: Run) -> Bool { forecast.last().pose.origin.x < s
 
 // The block is a meter across.
 pub fn meters_short(run: Run) -> F64 { (F64(hills.mill) - run.last().pose.origin.x) / block_side }
+
+// The cut that one more chisel would be seen to make. It's none if there's no chisel to spare.
+pub fn cut_if_added(take trial: Layout, chisel: Piece) -> Cut? {
+  if not trial.add(chisel) { return none }
+  trial.cut_by(trial.pieces.size - 1, foreseen(trial.roll()))
+}
 
 pub table Tag | label: Str {
   misses      | "Misses"

@@ -35,6 +35,13 @@ test "a cut changes the forecast just if it's in sight" (across: u8, down: u8) {
   expect (foreseen(trip) != foreseen(Layout(:bank, the_four()).roll())) == is_seen
 }
 
+test "one more chisel has a cut to show only if it's to spare, and cuts in sight" {
+  expect cut_if_added(Layout(:bank), :chisel(255, -48))?.kilograms == 31
+  expect cut_if_added(Layout(:bank, the_four()), :chisel(1380, 420)) is none
+  full = Layout(:bank, List.filled(5, Piece.chisel(700, 100)))
+  expect cut_if_added(full, :chisel(255, -48)) is none
+}
+
 // A stone that's round enough to go out of sight, as a rule, and one more chisel on its way there.
 fn far_layout(hill: Hill, across: u8, up: u8) -> Layout {
   rounders: List<Piece> = if hill == :rise { last_hills_chisels()[..11] } else { the_four() }
