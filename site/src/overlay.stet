@@ -1,7 +1,7 @@
 // What's shown over the hillside: the forecast's trails, the tags and the numbers. This works out
 // what they say and where they go, and scene.stet paints them.
 import ./advice
-import ./art/sketch { tag_area }
+import ./art/labels { tag_area }
 import ./hand
 import ./playback
 import ./rules/badges { badges }

@@ -2,13 +2,15 @@
 import ./advice
 import ./art/block
 import ./art/debris
+import ./art/forecast
+import ./art/labels
 import ./art/land
 import ./art/marks
 import ./art/mason
 import ./art/mill
 import ./art/pen { Pen }
 import ./art/pieces
-import ./art/sketch
+import ./art/plumb_line
 import ./art/sky
 import ./hand
 import ./overlay { Note }
@@ -56,12 +58,12 @@ fn since_cut(index: Int) -> F64? {
 }
 
 fn draw_forecast(pen: Pen) {
-  for trail in overlay.trails { sketch.draw_trail(pen, trail) }
+  for trail in overlay.trails { forecast.draw_trail(pen, trail) }
 
-  sketch.draw_last_sight(pen, workshop.forecast)
-  for cut in workshop.forecast.cuts { sketch.draw_cut(pen, cut, false) }
+  forecast.draw_last_sight(pen, workshop.forecast)
+  for cut in workshop.forecast.cuts { forecast.draw_cut(pen, cut, false) }
 
-  if overlay.considered_cut is some(cut) { sketch.draw_cut(pen, cut, true) }
+  if overlay.considered_cut is some(cut) { forecast.draw_cut(pen, cut, true) }
 }
 
 fn draw_notes(pen: Pen) {
@@ -75,7 +77,7 @@ fn draw_notes(pen: Pen) {
   pen.at(
     camera.to_world(Vector {}),
     scale: 1.0 / camera.scale,
-    () => sketch.draw_badges(pen, overlay.numbers),
+    () => labels.draw_badges(pen, overlay.numbers),
   )
   if hand.ghost is some(chisel) and workshop.layout.spare(:chisel) > 0 {
     pen.faded(0.7, () => pieces.draw(pen, workshop.hill, chisel, false))
@@ -85,12 +87,12 @@ fn draw_notes(pen: Pen) {
 }
 
 fn draw_replay_notes(pen: Pen) {
-  sketch.draw_balance(pen, workshop.run, playback.time)
+  plumb_line.draw(pen, workshop.run, playback.time)
   if overlay.note_on_the_replay() is some(note) { tag(pen, note) }
 }
 
 fn tag(pen: Pen, note: Note) {
-  sketch.draw_tag(pen, note.text, note.foot, viewport.shown.scale)
+  labels.draw_tag(pen, note.text, note.foot, viewport.shown.scale)
 }
 
 // The mill stands idle until it has its stone.
