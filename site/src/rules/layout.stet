@@ -1,6 +1,6 @@
 // What the player has set out on a hill.
 import ./hills { Hill }
-import ./piece { Kind, Piece, plank }
+import ./piece { Kind, Piece, fitted, plank }
 import ./run { Cut, Run, are_by_different_chisels }
 import ./tumble { Course }
 import ./vector { Vector }
@@ -32,7 +32,7 @@ pub fn Layout.add(edit self, piece: Piece) -> Bool {
   claim every i in 0..old @pieces.size { @pieces[i] == old @pieces[i] }
 
   if @spare(piece.kind()) <= 0 { return false }
-  @pieces.push(piece.fitted(@hill))
+  @pieces.push(fitted(piece, @hill))
   true
 }
 
@@ -41,7 +41,7 @@ pub fn Layout.move(edit self, index: Int, piece: Piece) {
   claim @pieces.size == old @pieces.size
   claim every i in 0..@pieces.size { i == index or @pieces[i] == old @pieces[i] }
 
-  @pieces[index] = piece.fitted(@hill)
+  @pieces[index] = fitted(piece, @hill)
 }
 
 pub fn Layout.remove(edit self, index: Int) {

@@ -99,10 +99,10 @@ pub fn Piece.extent(self, hill: Hill) -> List<Area> {
 }
 
 // The nearest place to this where the piece is allowed.
-pub fn Piece.fitted(self, hill: Hill) -> Piece {
-  claim result.kind() == @kind()
+pub fn fitted(piece: Piece, hill: Hill) -> Piece {
+  claim result.kind() == piece.kind()
 
-  match self {
+  match piece {
     :chisel(wanted_x, y) => {
       x = wanted_x.clamp(first_x, last_x)
       floor = hill.ground().y_at(F64(x)).to_int_clamped()
@@ -116,7 +116,7 @@ pub fn Piece.fitted(self, hill: Hill) -> Piece {
   }
 }
 
-pub fn Piece.is_allowed(self, hill: Hill) -> Bool { @fitted(hill) == self }
+pub fn Piece.is_allowed(self, hill: Hill) -> Bool { fitted(self, hill) == self }
 
 pub fn ramp_span(left: Int, right: Int) -> Int {
   Int((i128(right) - left).clamp(shortest_ramp, longest_ramp))
