@@ -5,7 +5,7 @@ import ./saved
 import ./sound
 import ./workshop
 
-// The player sets pieces out only while adjusting, which is all the time between rolls.
+// The player sets pieces out only while adjusting.
 pub type Phase = adjusting | rolling | ended | replaying | paused
 
 pub var phase = Phase.adjusting

@@ -1,4 +1,4 @@
-// The forecast, as it's drawn on the hillside between rolls.
+// The forecast, as it's drawn on the hillside while the player adjusts the layout.
 import ../rules/forecast { Trail }
 import ../rules/run { Cut, Run }
 import ../rules/stone { block_side }
